@@ -1,0 +1,82 @@
+// The dock as the planner draws it: a grid of square cells.
+import json { Json }
+
+// Metres below the plan's datum. The range keeps a cell's water within an Int of nanometres.
+pub type Depth = F64 where -1000.0 <= it <= 1000.0, "must be -1000 to 1000"
+
+pub type Cell = wall | island | sea | dock(Depth)
+
+pub fn Cell.is_water(self) -> Bool { self is :sea | :dock(_) }
+
+// A cell as the planner names it, counting from 1 at the top left.
+pub data Place { row: Int, column: Int }
+
+pub Place is Json
+
+pub Place is Shown {
+  fn text(self) -> Text { "row {@row}, column {@column}" }
+}
+
+// Inside the program, a cell is named by its index in `cells`, which runs row by row.
+pub type Basin { pub readonly columns: Size, pub readonly cells: List<Cell> } where columns > 0
+
+pub type DrawingError = empty | uneven(row: Int, size: Int, expected: Int) | bad_cell(Place)
+
+pub DrawingError is Shown {
+  fn text(self) -> Text {
+    match self {
+      :empty => "the first row has no cells"
+      :uneven(row, size, expected) => "row {row} has {size} cells, but row 1 has {expected}"
+      :bad_cell(place) => "{place} must be #, ~ or a depth from -1000 to 1000"
+    }
+  }
+}
+
+fn parse_cell(word: Str) -> Cell? {
+  match word {
+    "#" => :wall
+    "~" => :sea
+    else => :dock(try Depth.of(try word.to_float()))
+  }
+}
+
+// Reads rows such as "~ 4.5 6 #", which is the sea, two depths and a wall.
+pub fn parse(rows: [Text]) -> Basin {
+  columns = (rows.first() else fail DrawingError.empty).words().count()
+  if columns == 0 { fail DrawingError.empty }
+
+  var cells = List<Cell>()
+  for row, line in rows {
+    words = line.words().list()
+    if words.size != columns { fail DrawingError.uneven(row + 1, words.size, columns) }
+    for column, word in words {
+      place = Place { row: row + 1, column: column + 1 }
+      cells.push(parse_cell(word) else fail DrawingError.bad_cell(place))
+    }
+  }
+
+  Basin { columns, cells }
+}
+
+pub fn Basin.rows(self) -> Size { @cells.size / @columns }
+
+pub fn Basin.place(self, cell: Size) -> Place {
+  Place { row: cell / @columns + 1, column: cell % @columns + 1 }
+}
+
+// Returns none if the place is off the grid.
+pub fn Basin.find(self, place: Place) -> Size? {
+  if not (1 <= place.row <= @rows() and 1 <= place.column <= @columns) { return none }
+  (place.row - 1) * @columns + place.column - 1
+}
+
+// Fills in the dock cells of the rectangle that has these two cells at opposite corners.
+pub fn Basin.add_island(edit self, corner: Size, opposite: Size) {
+  (a, b) = (@place(corner), @place(opposite))
+  for row in min(a.row, b.row)..=max(a.row, b.row) {
+    for column in min(a.column, b.column)..=max(a.column, b.column) {
+      cell = @find(Place { row, column }) else panic("both corners are on the grid")
+      if @cells[cell] is :dock(_) { @cells[cell] = :island }
+    }
+  }
+}
