@@ -1,0 +1,51 @@
+// The level of the sea, as a sum of harmonic constituents. Times are seconds since the dye's
+// release.
+import json { Json }
+import math { tau }
+
+pub const hour = 3600
+pub const day = 24 * hour
+
+// A little over a lunar day, so any span this long has a whole daily tide, or two half-daily ones.
+pub const tidal_day = 25 * hour
+
+pub type Level = F64 where -1000.0 <= it <= 1000.0, "must be -1000 to 1000"
+pub type Amplitude = F64 where 0.0 <= it <= 100.0, "must be 0 to 100"
+pub type Period = F64 where it >= 1.0, "must be at least 1"
+pub type Phase = F64 where -360.0 <= it <= 360.0, "must be -360 to 360"
+
+pub data Constituent { amplitude_m: Amplitude, period_h: Period, phase_deg: Phase = 0.0 }
+pub data Tide { mean_level_m: Level = 0.0, constituents: List<Constituent> }
+
+pub Tide is Json
+
+pub fn Tide.level(self, time: F64) -> F64 {
+  var level: F64 = @mean_level_m
+  for wave in @constituents {
+    turns = time / (wave.period_h * F64(hour)) - wave.phase_deg / 360.0
+    level += wave.amplitude_m * (tau * turns).cos()
+  }
+
+  level
+}
+
+// The level when every constituent peaks at once, which the sea never passes.
+pub fn Tide.highest(self) -> F64 {
+  var level: F64 = @mean_level_m
+  for wave in @constituents { level += wave.amplitude_m }
+  level
+}
+
+// When the sea rises or falls fastest in the year after the release.
+pub fn Tide.strongest_time(self) -> Int {
+  interval = 600
+  var strongest = 0, greatest = 0.0, before = @level(0.0)
+  for time in 0..365 * day by interval {
+    after = @level(F64(time + interval))
+    change = (after - before).abs()
+    if change > greatest { (strongest, greatest) = (time, change) }
+    before = after
+  }
+
+  strongest
+}
