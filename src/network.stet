@@ -1,0 +1,133 @@
+// The ways that water can pass between cells. Nothing moves except along a link, so a wall is just
+// the lack of one.
+import ./basin { Basin, Cell, Depth }
+
+// A box culvert between two cells, with its sizes in metres.
+pub data Culvert {
+  from: Size,
+  to: Size,
+  width: F64,
+  height: F64,
+  length: F64?,         // If it's none, the culvert runs straight.
+  floor_depth: Depth?,  // If it's none, the culvert lies on the shallower of the two beds.
+}
+
+// A side is shared by two neighboring cells. A culvert holds its position in the layout's list.
+pub type Kind = side | culvert(Size)
+
+// Flow along a link counts as positive from `from` to `to`.
+pub data Link {
+  from: Size,
+  to: Size,
+  kind: Kind,
+  sill: F64,  // The level that water has to top, to pass.
+  width: F64,
+  height: F64,  // From the sill to the roof. A side has no roof, so this is infinite.
+  length: F64,
+  east: F64,  // With `south`, the unit vector from `from` to `to`.
+  south: F64,
+}
+
+// The level of a cell's bed. The sea is as deep as it needs to be, and no tide tops a wall.
+pub fn bed(cell: Cell) -> F64 {
+  match cell {
+    :dock(depth) => -depth
+    :sea => -F64.infinity()
+    :wall | :island => F64.infinity()
+  }
+}
+
+fn side_link(basin: Basin, cell_size: F64, from: Size, to: Size) -> Link {
+  is_southward = to == from + basin.columns
+  Link {
+    from,
+    to,
+    kind: :side,
+    sill: max(bed(basin.cells[from]), bed(basin.cells[to])),
+    width: cell_size,
+    height: F64.infinity(),
+    length: cell_size,
+    east: if is_southward { 0.0 } else { 1.0 },
+    south: if is_southward { 1.0 } else { 0.0 },
+  }
+}
+
+fn culvert_link(basin: Basin, cell_size: F64, index: Size, culvert: Culvert) -> Link {
+  (a, b) = (basin.place(culvert.from), basin.place(culvert.to))
+  (east, south) = (F64(b.column - a.column), F64(b.row - a.row))
+  distance = east.hypot(south)
+
+  // Any part of the barrel that's below the bed at either end is buried, and carries nothing.
+  higher_bed = max(bed(basin.cells[culvert.from]), bed(basin.cells[culvert.to]))
+  floor = culvert.floor_depth.map(depth => -depth) else higher_bed
+  sill = max(floor, higher_bed)
+  Link {
+    from: culvert.from,
+    to: culvert.to,
+    kind: :culvert(index),
+    sill,
+    width: culvert.width,
+    height: culvert.height - (sill - floor),
+    length: culvert.length else (distance * cell_size),
+    east: east / distance,
+    south: south / distance,
+  }
+}
+
+// Whether some tide can pass along this link, to or from the dock.
+fn is_open(link: Link, basin: Basin, highest_tide: F64) -> Bool {
+  (a, b) = (basin.cells[link.from], basin.cells[link.to])
+  a.is_water()
+    and b.is_water()
+    and (a is :dock(_) or b is :dock(_))
+    and link.sill < highest_tide
+    and link.height > 0.0
+}
+
+// Whether `b` is the next cell east or south of `a`.
+spec fn shares_side(basin: Basin, a: Int, b: Int) -> Bool {
+  (b == a + 1 and b % basin.columns != 0) or b == a + basin.columns
+}
+
+spec fn crosses_no_wall(link: Link, basin: Basin, culverts: [Culvert]) -> Bool {
+  basin.cells.get(link.from) is some(:sea | :dock(_))
+    and basin.cells.get(link.to) is some(:sea | :dock(_))
+    and match link.kind {
+      :side => shares_side(basin, link.from, link.to)
+      :culvert(index) =>
+        culverts.get(index) is some(built) and built.from == link.from and built.to == link.to
+    }
+}
+
+fn sides(basin: Basin) -> List<(Size, Size)> {
+  claim every (a, b) in result { a < b < basin.cells.size and shares_side(basin, a, b) }
+  claim every a in 0..basin.cells.size {
+    every b in 0..basin.cells.size {
+      if shares_side(basin, a, b) { result.has((a, b)) }
+    }
+  }
+
+  var found = List<(Size, Size)>()
+  for cell in 0..basin.cells.size {
+    invariant every (a, b) in found { a < b < basin.cells.size and shares_side(basin, a, b) }
+    invariant every a in 0..cell {
+      every b in 0..basin.cells.size {
+        if shares_side(basin, a, b) { found.has((a, b)) }
+      }
+    }
+
+    (east, south) = (cell + 1, cell + basin.columns)
+    if east < basin.cells.size and east % basin.columns != 0 { found.push((cell, east)) }
+    if south < basin.cells.size { found.push((cell, south)) }
+  }
+
+  found
+}
+
+pub fn links(basin: Basin, cell_size: F64, culverts: [Culvert], highest_tide: F64) -> List<Link> {
+  claim every link in result { crosses_no_wall(link, basin, culverts) }
+
+  var found = sides(basin).map(((from, to)) => side_link(basin, cell_size, from, to))
+  for index, culvert in culverts { found.push(culvert_link(basin, cell_size, index, culvert)) }
+  found.filter(link => is_open(link, basin, highest_tide))
+}
