@@ -1,0 +1,56 @@
+fn cut_off_in(rows: [Text], culverts: [network.Culvert] = []) -> List<Size> {
+  drawn = basin.parse(rows)
+  from_sea(drawn.cells, network.links(drawn, 10.0, culverts, 1.0)).cut_off(drawn.cells)
+}
+
+fn culvert(from: Size, to: Size) -> network.Culvert {
+  network.Culvert { from, to, width: 1.0, height: 1.0, length: none, floor_depth: none }
+}
+
+expect cut_off_in(["~ 2 #", "# # 2"]) == [5]
+expect cut_off_in(["2 2 2", "2 # #", "2 2 ~"]) == []
+
+test "a chain of culverts reaches a pond only if it starts at the sea" {
+  rows: List<Text> = ["~ # 2 # 2"]
+  expect cut_off_in(rows, [culvert(2, 4)]) == [2, 4]
+  expect cut_off_in(rows, [culvert(0, 2)]) == [4]
+  expect cut_off_in(rows, [culvert(4, 2), culvert(0, 2)]) == []
+}
+
+table Tile | word: Str {
+  deep     | "3"
+  mud      | "-0.5"
+  bank     | "-1"
+  wall     | "#"
+  sea      | "~"
+}
+
+type Spot = Int where 0 <= it < 20
+
+// Walks out from one cell of a grid of 4 rows by 5 columns, looking for the sea.
+fn finds_sea(tiles: [Tile], pipes: [(Spot, Spot)], at: Int, edit seen: Set<Int>) -> Bool {
+  if seen.has(at) or tiles[at] is :wall | :bank { return false }
+  if tiles[at] is :sea { return true }
+  seen.add(at)
+  for next in 0..20 {
+    is_beside = (next / 5 - at / 5).abs() + (next % 5 - at % 5).abs() == 1
+    is_piped = pipes.any(((a, b)) => (a == at and b == next) or (a == next and b == at))
+    if (is_beside or is_piped) and finds_sea(tiles, pipes, next, edit seen) { return true }
+  }
+
+  false
+}
+
+test "the cut-off cells are those from which a walk finds no sea" (
+  tiles: [Tile; 20],
+  pipes: List<(Spot, Spot)>,
+) {
+  rows = List.filled_by(4, row => tiles[row * 5..row * 5 + 5].map(tile => tile.word).join(" "))
+  var expected = List<Size>()
+  for at, tile in tiles {
+    var seen = Set<Int>()
+    if tile is not :wall and not finds_sea(tiles, pipes, at, edit seen) { expected.push(at) }
+  }
+
+  expect cut_off_in(rows, pipes.map(((a, b)) => culvert(a, b))) == expected
+}
