@@ -1,0 +1,60 @@
+// The books for one substance, water or dye. Amounts are whole numbers, so they balance exactly
+// whatever the floating-point solver asks to move.
+import ./basin { Cell }
+import ./network { Link }
+
+// All that has passed along one link, in each direction.
+pub data Tally { from: Size, to: Size, forward: Int = 0, backward: Int = 0 }
+
+spec fn brought_to(cell: Int, tally: Tally) -> Int {
+  net = tally.forward - tally.backward
+  (if tally.to == cell { net } else { 0 }) - (if tally.from == cell { net } else { 0 })
+}
+
+// A sea cell never runs out, so what it holds is a balance that may go below zero.
+pub type Ledger {
+  pub readonly is_sea: List<Bool>,
+  pub readonly start: List<Int>,
+  pub readonly held: List<Int>,
+  pub readonly tallies: List<Tally>,
+}
+  claim @start.size == @held.size and @is_sea.size == @held.size
+  claim every cell, amount in @held {
+    amount == @start[cell] + @tallies.sum(tally => brought_to(cell, tally))
+  }
+  claim @held.sum() == @start.sum()
+  claim every cell, amount in @held { @is_sea[cell] or amount >= 0 }
+
+pub fn Ledger.new(cells: [Cell], links: [Link], start: [Int]) -> Ledger {
+  require start.size == cells.size, start.all(amount => amount >= 0)
+  claim result.start == start and result.held == start
+  claim result.tallies == links.map(link => Tally { from: link.from, to: link.to })
+
+  Ledger {
+    is_sea: cells.map(cell => cell is :sea),
+    start,
+    held: start,
+    tallies: links.map(link => Tally { from: link.from, to: link.to }),
+  }
+}
+
+fn Ledger.can_give(self, cell: Size, wanted: Int) -> Int {
+  if @is_sea[cell] { wanted } else { min(wanted, @held[cell]) }
+}
+
+// Moves an amount along a link, backward if it's negative. A cell gives at most what it holds.
+pub fn Ledger.move(edit self, link: Size, amount: Int) {
+  require link < @tallies.size
+  spec before = (old @tallies)[link]
+  claim @start == old @start and @is_sea == old @is_sea
+  claim @tallies == (old @tallies).with_item_at(link, @tallies[link])
+  claim @tallies[link].from == before.from and @tallies[link].to == before.to
+  claim @tallies[link].forward == before.forward + (old self).can_give(before.from, max(amount, 0))
+  claim @tallies[link].backward == before.backward + (old self).can_give(before.to, max(-amount, 0))
+
+  Tally { from, to, .. } = @tallies[link]
+  moved = if amount >= 0 { @can_give(from, amount) } else { -@can_give(to, -amount) }
+  @held[from] -= moved
+  @held[to] += moved
+  if moved >= 0 { @tallies[link].forward += moved } else { @tallies[link].backward -= moved }
+}
