@@ -1,0 +1,231 @@
+// The shallow water equations on a staggered grid: a level in each cell, and a speed in each link.
+//
+// The surface slope is taken at the end of each step (Casulli's semi-implicit method), so a step
+// can last a minute, though a wave crosses a cell in a second.
+import ./basin { Cell }
+import ./network { Link }
+import ./sparse
+
+const gravity = 9.81
+
+// A link carries nothing until this many metres of water cover its sill.
+pub const wet_depth = 0.02
+
+// Velocity heads that a culvert loses: a half at its entry, and one at its exit.
+const culvert_loss = 1.5
+
+// Manning's n for concrete.
+const culvert_roughness = 0.015
+
+// A drained cell stores nothing, but the solver needs a storage above zero.
+const drained_storage = 1e-9
+
+pub type Flow {
+  cells: List<Cell>,
+  links: List<Link>,
+  cell_area: F64,
+  bed_roughness: F64,
+  solver: sparse.Solver,
+  streams: List<Stream>,
+}
+
+// The water in one link.
+data Stream { speed: F64 = 0.0, depth: F64 = 0.0 }
+
+pub fn Flow.new(cells: [Cell], links: [Link], cell_size: F64, bed_roughness: F64) -> Flow {
+  Flow {
+    cells,
+    links,
+    cell_area: cell_size * cell_size,
+    bed_roughness,
+    solver: sparse.Solver(cells.size, links.map(link => (link.from, link.to))),
+    streams: links.map(_ => Stream {}),
+  }
+}
+
+// A stream slows as it spreads over the depth of a cell that's deeper than it is.
+fn Stream.speed_in(self, cell_depth: F64) -> F64 {
+  if cell_depth > @depth { @speed * @depth / cell_depth } else { @speed }
+}
+
+// The current in a dock cell, in m/s. To err on the high side, it takes the faster of each two
+// opposite sides, or the jet of a culvert that opens there.
+pub fn Flow.current(self, cell: Size, depth: F64) -> F64 {
+  var east = 0.0, south = 0.0, jet = 0.0
+  for index, link in @links {
+    if link.from != cell and link.to != cell { continue }
+    match link.kind {
+      :culvert(_) => jet = max(jet, @streams[index].speed.abs())
+      :side => {
+        speed = @streams[index].speed_in(depth).abs()
+        east = max(east, speed * link.east)
+        south = max(south, speed * link.south)
+      }
+    }
+  }
+
+  max(east.hypot(south), jet)
+}
+
+data Velocity { east: F64 = 0.0, south: F64 = 0.0 }
+
+// The velocity at the middle of each cell. The sea is at rest.
+fn Flow.velocities(self, depths: [F64]) -> List<Velocity> {
+  var velocities = List.filled(@cells.size, Velocity {})
+  for index, link in @links {
+    if link.kind is :culvert(_) { continue }
+    for cell in [link.from, link.to] {
+      if @cells[cell] is :sea { continue }
+      half = 0.5 * @streams[index].speed_in(depths[cell])
+      velocities[cell].east += half * link.east
+      velocities[cell].south += half * link.south
+    }
+  }
+
+  velocities
+}
+
+// The water that enters a cell in m³/s, and the momentum that it brings in m⁴/s².
+data Inflow { rate: F64 = 0.0, east: F64 = 0.0, south: F64 = 0.0 }
+
+fn Flow.inflows(self, depths: [F64]) -> List<Inflow> {
+  velocities = @velocities(depths)
+  var inflows = List.filled(@cells.size, Inflow {})
+  for index, link in @links {
+    Stream { speed, depth } = @streams[index]
+    (source, target) = if speed > 0.0 { (link.from, link.to) } else { (link.to, link.from) }
+    if @cells[target] is :sea { continue }
+    carried = match link.kind {
+      :side => velocities[source]
+      :culvert(_) => Velocity { east: speed * link.east, south: speed * link.south }
+    }
+
+    rate = speed.abs() * depth * link.width
+    edit inflow = inflows[target]
+    inflow.rate += rate
+    inflow.east += rate * carried.east
+    inflow.south += rate * carried.south
+  }
+
+  inflows
+}
+
+// Friction slows the water in a link by `drag * speed²`, in m/s².
+fn Flow.drag(self, link: Link, depth: F64) -> F64 {
+  match link.kind {
+    :side => manning_drag(@bed_roughness, depth)
+    :culvert(_) => {
+      roof = if depth >= link.height { link.width } else { 0.0 }
+      radius = link.width * depth / (link.width + 2.0 * depth + roof)
+      manning_drag(culvert_roughness, radius) + culvert_loss / (2.0 * link.length)
+    }
+  }
+}
+
+fn manning_drag(roughness: F64, hydraulic_radius: F64) -> F64 {
+  gravity * roughness * roughness / (hydraulic_radius * hydraulic_radius.cbrt())
+}
+
+// The sea's level as a step begins and ends.
+pub data Sea { before: F64, after: F64 }
+
+// A link's momentum equation for one step. Its new speed is
+// `speed + per_metre * (the rise of its dock cell at from - the rise at to)`.
+data Response { speed: F64 = 0.0, per_metre: F64 = 0.0, depth: F64 = 0.0 }
+
+fn Flow.responses(self, depths: [F64], sea: Sea, seconds: F64) -> List<Response> {
+  inflows = @inflows(depths)
+  levels = List.filled_by(@cells.size, cell => {
+    if @cells[cell] is :sea { sea.before } else { network.bed(@cells[cell]) + depths[cell] }
+  })
+
+  List.filled_by(@links.size, index => {
+    link = @links[index]
+
+    // Water that falls off a sill isn't drawn on by how far it falls.
+    (at_from, at_to) = (max(levels[link.from], link.sill), max(levels[link.to], link.sill))
+    cover = max(at_from, at_to) - link.sill
+    if cover < wet_depth { return Response {} }
+    depth = min(cover, link.height)
+
+    // Advection: the water that enters the two cells draws the link toward its own velocity.
+    var renewal = 0.0, pull = 0.0
+    if link.kind is :side {
+      (a, b) = (inflows[link.from], inflows[link.to])
+      volume = @cell_area * (max(depths[link.from], depth) + max(depths[link.to], depth))
+      scale = seconds / volume
+      renewal = scale * (a.rate + b.rate)
+      pull = scale * ((a.east + b.east) * link.east + (a.south + b.south) * link.south)
+    }
+
+    per_metre = gravity * seconds / link.length
+    unresisted = @streams[index].speed + pull + per_metre * (at_from - at_to)
+
+    // Friction is taken at the speed that the present slope would give, by solving
+    // u * (1 + renewal + drag * seconds * |u|) = unresisted. At the old speed, it would oscillate.
+    half = 0.5 * (1.0 + renewal)
+    resistance = half + (half * half + @drag(link, depth) * seconds * unresisted.abs()).sqrt()
+
+    sea_rise = max(sea.after, link.sill) - max(sea.before, link.sill)
+    sea_end = F64(Int(@cells[link.from] is :sea) - Int(@cells[link.to] is :sea))
+    Response {
+      speed: (unresisted + per_metre * sea_end * sea_rise) / resistance,
+      per_metre: per_metre / resistance,
+      depth,
+    }
+  })
+}
+
+// The depth over one cell that a link passes in this time, for each m/s of its speed.
+fn Flow.passed(self, link: Link, depth: F64, seconds: F64) -> F64 {
+  link.width * depth * seconds / @cell_area
+}
+
+// Solves the continuity equation for how far each dock cell rises. Other cells get 0.
+fn Flow.rises(self, depths: [F64], responses: [Response], seconds: F64) -> List<F64> {
+  var storage = List.filled(@cells.size, 1.0), sources = List.filled(@cells.size, 0.0)
+  var weights = List.filled(@links.size, 0.0)
+  for index, link in @links {
+    response = responses[index]
+    passed = @passed(link, response.depth, seconds)
+    (transfer, weight) = (passed * response.speed, passed * response.per_metre)
+    (is_from_sea, is_to_sea) = (@cells[link.from] is :sea, @cells[link.to] is :sea)
+    if is_from_sea { storage[link.to] += weight } else { sources[link.from] -= transfer }
+    if is_to_sea { storage[link.from] += weight } else { sources[link.to] += transfer }
+    if not is_from_sea and not is_to_sea { weights[index] = weight }
+  }
+
+  // A cell that would fall below its bed gives just what it has, and the rest is solved again.
+  // That only lowers other levels, so no drained cell has to be taken back.
+  var is_drained = List.filled(@cells.size, false)
+  loop {
+    rises = @solver.solve(storage, weights, sources)
+    var is_settled = true
+    for cell, rise in rises {
+      if not is_drained[cell] and depths[cell] + rise < 0.0 {
+        storage[cell] = storage[cell] - 1.0 + drained_storage
+        sources[cell] += depths[cell]
+        is_drained[cell] = true
+        is_settled = false
+      }
+    }
+
+    if is_settled { return rises }
+  }
+}
+
+// Advances the currents, given the depth of water in each dock cell and 0 for the others. Returns
+// the water that passes along each link, as metres of depth over one cell.
+pub fn Flow.step(edit self, depths: [F64], sea: Sea, seconds: F64) -> List<F64> {
+  responses = @responses(depths, sea, seconds)
+  rises = @rises(depths, responses, seconds)
+  var transfers = List.filled(@links.size, 0.0)
+  for index, link in @links {
+    response = responses[index]
+    speed = response.speed + response.per_metre * (rises[link.from] - rises[link.to])
+    @streams[index] = Stream { speed, depth: response.depth }
+    transfers[index] = speed * @passed(link, response.depth, seconds)
+  }
+
+  transfers
+}

@@ -1,0 +1,106 @@
+// These compare the solver with answers from textbook hydraulics.
+import math { tau }
+
+type Rig { flow: Flow, depths: List<F64>, time: F64 = 0.0 }
+
+// Starts at rest, with the water at level 0.
+fn Rig.new(row: Str, cell_size: F64, roughness: F64, culverts: [network.Culvert] = []) -> Rig {
+  drawn = basin.parse(["{row}"])
+  links = network.links(drawn, cell_size, culverts, 5.0)
+  Rig {
+    flow: Flow(drawn.cells, links, cell_size, roughness),
+    depths: drawn.cells.map(cell => if cell is :dock(depth) { max(depth, 0.0) } else { 0.0 }),
+  }
+}
+
+fn Rig.run(edit self, steps: Int, seconds: F64, sea_at: fn(F64) -> F64) {
+  for _ in 0..steps {
+    sea = Sea { before: sea_at(@time), after: sea_at(@time + seconds) }
+    transfers = @flow.step(@depths, sea, seconds)
+    for index, link in @flow.links {
+      if @flow.cells[link.from] is not :sea { @depths[link.from] -= transfers[index] }
+      if @flow.cells[link.to] is not :sea { @depths[link.to] += transfers[index] }
+    }
+
+    @time += seconds
+  }
+}
+
+test "still water stays still, over any bed" {
+  var rig = Rig("~ 8 0.5 3 -1 6", 10.0, 0.025)
+  rig.run(50, 60.0, _ => 0.0)
+  expect rig.depths == [0.0, 8.0, 0.5, 3.0, 0.0, 6.0]
+}
+
+test "the current at the mouth is what it takes to fill the dock" {
+  var rig = Rig("~ 4 4 4 4 4", 20.0, 0.025)
+  rig.run(100, 100.0, time => time * 1e-4)
+
+  // A dock 100 m long rises by 0.1 mm/s, through a mouth that's now 5 m deep.
+  expect rig.depths[5].is_near(5.0, 1e-4)
+  expect rig.flow.current(1, rig.depths[1]).is_near(100.0 * 1e-4 / 5.0, 1e-5)
+}
+
+test "a closed basin sloshes with Merian's period" {
+  var rig = Rig("10 ".repeat(20), 50.0, 0.0)
+  for cell in 0..20 {
+    rig.depths[cell] += 0.01 * (tau * (F64(cell) + 0.5) / 40.0).cos()
+  }
+
+  period = 2.0 * 1000.0 / (9.81 * 10.0).sqrt()
+
+  rig.run(100, period / 400.0, _ => 0.0)
+  expect rig.depths[0].is_near(10.0, 1e-4)
+  rig.run(100, period / 400.0, _ => 0.0)
+  expect rig.depths[0].is_near(9.99, 4e-4)
+}
+
+test "a long channel amplifies the tide as a standing wave does" {
+  var rig = Rig("~" + " 10".repeat(20), 2500.0, 0.0)
+  frequency = tau / 44712.0
+  wave_number = frequency / (9.81 * 10.0).sqrt()
+  heights = List.filled_by(21, cell => {
+    0.01 * (wave_number * (20.5 - F64(cell)) * 2500.0).cos() / (wave_number * 51_250.0).cos()
+  })
+
+  for cell in 1..=20 { rig.depths[cell] += heights[cell] }
+  rig.run(400, 44712.0 / 800.0, time => 0.01 * (frequency * time).cos())
+  expect heights[20] > 0.013
+  for cell in 1..=20 { expect rig.depths[cell].is_near(10.0 - heights[cell], 1e-4) }
+}
+
+test "flow down a slope settles at Manning's speed" {
+  // The channel is so long that its middle doesn't feel the ends in this time.
+  var rig = Rig(List.filled_by(40, cell => "{F64(cell) * 0.5}").join(" "), 5000.0, 0.03)
+  rig.depths = List.filled(40, 2.0)
+  rig.run(60, 60.0, _ => 0.0)
+  expect rig.flow.current(20, 2.0).is_near((2.0).pow(2.0 / 3.0) * (1e-4).sqrt() / 0.03, 1e-3)
+}
+
+test "a drowned culvert loses its head to its entry, its exit and its walls" {
+  pipe = network.Culvert {
+    from: 0,
+    to: 2,
+    width: 2.0,
+    height: 2.0,
+    length: 30.0,
+    floor_depth: none,
+  }
+
+  var rig = Rig("~ # 6", 100_000.0, 0.025, [pipe])
+  rig.run(20, each(10.0, 300.0), _ => 0.2)
+
+  wall_loss = 2.0 * 9.81 * 0.015 * 0.015 * 30.0 / (0.5).pow(4.0 / 3.0)
+  expect rig.flow.current(2, 6.0).is_near((2.0 * 9.81 * 0.2 / (1.5 + wall_loss)).sqrt(), 1e-3)
+}
+
+test "a sill holds the dock's water in as the sea drops, and no depth goes below zero" {
+  var rig = Rig("~ 3 0.5 4 4 0.2", 10.0, 0.025)
+  for _ in 0..300 {
+    rig.run(1, 60.0, time => -time * 2e-4)
+    expect rig.depths.all(depth => depth > -1e-8)
+  }
+
+  expect 3.5 <= rig.depths[3] <= 3.52
+  expect rig.depths[1] <= 0.02 and rig.depths[5] <= 0.02
+}
