@@ -135,10 +135,7 @@ data Response { speed: F64 = 0.0, per_metre: F64 = 0.0, depth: F64 = 0.0 }
 
 fn Flow.responses(self, depths: [F64], sea: Sea, seconds: F64) -> List<Response> {
   inflows = @inflows(depths)
-  levels = List.filled_by(@cells.size, cell => {
-    if @cells[cell] is :sea { sea.before } else { network.bed(@cells[cell]) + depths[cell] }
-  })
-
+  levels = network.levels(@cells, depths, sea.before)
   List.filled_by(@links.size, index => {
     link = @links[index]
 

@@ -37,6 +37,15 @@ pub fn bed(cell: Cell) -> F64 {
   }
 }
 
+// The level of the water in each cell, or of its bed if it's dry.
+pub fn levels(cells: [Cell], depths: [F64], sea_level: F64) -> List<F64> {
+  List.filled_by(cells.size, i => if cells[i] is :sea {
+    sea_level
+  } else {
+    bed(cells[i]) + depths[i]
+  })
+}
+
 fn side_link(basin: Basin, cell_size: F64, from: Size, to: Size) -> Link {
   is_southward = to == from + basin.columns
   Link {
