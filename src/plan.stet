@@ -1,0 +1,149 @@
+// Reads the planner's JSON file, and refuses what couldn't be built or simulated.
+import json { Json }
+import ./basin { Basin, Depth, Place }
+import ./network { Culvert }
+import ./tide { Tide }
+
+pub type Name = Text
+  where not it.is_blank() and not it.chars.any(c => c.is_unsafe_to_print()),
+    "must be printable and not blank"
+
+pub type Metres = F64 where 0.01 <= it <= 100_000.0, "must be 0.01 to 100000"
+pub type Cost = Int where it >= 1
+pub type Speed = F64 where it >= 0.0, "can't be negative"
+pub type Days = Int where 1 <= it <= 36_500
+pub type Share = F64 where 0.0 < it < 1.0, "must be above 0 and below 1"
+pub type Roughness = F64 where 0.0 <= it <= 1.0, "must be 0 to 1"
+pub type Dispersion = F64 where 0.0 <= it <= 1000.0, "must be 0 to 1000"
+pub type Step = Int where 1 <= it <= 300
+
+pub data Model {
+  days: Days = 15,
+  clear_below: Share = 0.37,
+  roughness: Roughness = 0.025,
+  dispersion_m2_s: Dispersion = 0.02,
+  step_s: Step = 60,
+}
+
+pub data Opening { name: Name, cost: Cost, culvert: Culvert }
+pub data Mooring { name: Name, cell: Size, limit: Speed }
+
+// The basin already has its islands.
+pub data Plan {
+  cell_size: Metres,
+  basin: Basin,
+  tide: Tide,
+  openings: List<Opening> = [],
+  moorings: List<Mooring> = [],
+  model: Model = Model {},
+}
+
+data File is Json {
+  cell_size_m: Metres,
+  basin: List<Text>,
+  tide: Tide,
+  culverts: List<CulvertEntry> = [],
+  islands: List<IslandEntry> = [],
+  moorings: List<MooringEntry> = [],
+  model: Model = Model {},
+}
+
+data CulvertEntry {
+  name: Name,
+  cost: Cost,
+  from: Place,
+  to: Place,
+  width_m: Metres,
+  height_m: Metres,
+  length_m: Metres?,
+  floor_depth_m: Depth?,
+}
+
+data IslandEntry { name: Name, from: Place, to: Place }
+data MooringEntry { name: Name, at: Place, limit_m_s: Speed }
+
+pub data Invalid { reason: Text }
+
+fn find(drawn: Basin, place: Place, subject: Str) -> Size {
+  drawn.find(place) else fail Invalid { reason: "{subject}: {place} is off the grid" }
+}
+
+fn read_basin(file: File) -> Basin {
+  var drawn = basin.parse(file.basin) catch e { fail Invalid { reason: "basin: {e}" } }
+  for island in file.islands {
+    subject = "island \"{island.name}\""
+    drawn.add_island(find(drawn, island.from, subject), find(drawn, island.to, subject))
+  }
+
+  if not drawn.cells.any(cell => cell is :dock(_)) {
+    fail Invalid { reason: "basin: there's no dock to flush" }
+  }
+
+  drawn
+}
+
+fn read_opening(drawn: Basin, entry: CulvertEntry) -> Opening {
+  subject = "culvert \"{entry.name}\""
+  (from, to) = (find(drawn, entry.from, subject), find(drawn, entry.to, subject))
+  for end in [from, to] {
+    if not drawn.cells[end].is_water() {
+      fail Invalid { reason: "{subject}: {drawn.place(end)} is a wall or an island" }
+    }
+  }
+
+  if from == to {
+    fail Invalid { reason: "{subject}: both ends are in the same cell" }
+  }
+
+  if drawn.cells[from] is :sea and drawn.cells[to] is :sea {
+    fail Invalid { reason: "{subject}: both ends are in the sea" }
+  }
+
+  culvert = Culvert {
+    from,
+    to,
+    width: entry.width_m,
+    height: entry.height_m,
+    length: entry.length_m,
+    floor_depth: entry.floor_depth_m,
+  }
+
+  Opening { name: entry.name, cost: entry.cost, culvert }
+}
+
+fn read_mooring(drawn: Basin, entry: MooringEntry) -> Mooring {
+  subject = "mooring \"{entry.name}\""
+  cell = find(drawn, entry.at, subject)
+  if drawn.cells[cell] is not :dock(_) {
+    fail Invalid { reason: "{subject}: {entry.at} isn't in the dock" }
+  }
+
+  Mooring { name: entry.name, cell, limit: entry.limit_m_s }
+}
+
+fn check_distinct(names: [Name], things: Str) {
+  var seen = Set<Text>()
+  for name in names {
+    if seen.has(name) { fail Invalid { reason: "two {things} are named \"{name}\"" } }
+    seen.add(name)
+  }
+}
+
+pub fn parse(source: [u8]) -> Plan {
+  // An unknown key is refused, or a misspelled "moorings" would switch off the current limits.
+  file = json.decode_strict<File>(source, accepts_non_finite: false) catch e {
+    fail Invalid { reason: "{e}" }
+  }
+
+  check_distinct(file.culverts.map(entry => entry.name), "culverts")
+  check_distinct(file.moorings.map(entry => entry.name), "moorings")
+  drawn = read_basin(file)
+  Plan {
+    cell_size: file.cell_size_m,
+    basin: drawn,
+    tide: file.tide,
+    openings: file.culverts.map(entry => read_opening(drawn, entry)),
+    moorings: file.moorings.map(entry => read_mooring(drawn, entry)),
+    model: file.model,
+  }
+}
