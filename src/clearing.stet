@@ -1,0 +1,64 @@
+// How long each cell takes to clear, and how much time one layout saves against another.
+
+// Seconds since the dye's release.
+pub type Time = Size
+
+pub type Clearing =
+  | dry  // It never holds any of the dock's water. Walls and the sea count as this too.
+  | cut_off
+  | stale
+  | cleared(Time)
+
+// What a run has seen of one cell.
+pub data Watch { was_wet: Bool = false, last_stale: Time = 0 }
+
+// Less water than this, in metres, is a film on the mud and not a stagnant pool.
+const pool_depth = 0.05
+
+pub fn Watch.observe(edit self, time: Time, depth: F64, is_dyed: Bool) {
+  if depth < pool_depth { return }
+  @was_wet = true
+  if is_dyed { @last_stale = time }
+}
+
+// A cell clears when it's last stale, and not when it's first clean, since the ebb can bring old
+// water back.
+pub fn Watch.verdict(self, is_reached: Bool, horizon: Time) -> Clearing {
+  claim (result is :cleared(_)) == (is_reached and @was_wet and @last_stale < horizon)
+  claim if result is :cleared(time) { time == @last_stale }
+
+  if not @was_wet { return :dry }
+  if not is_reached { return :cut_off }
+  if @last_stale < horizon { :cleared(@last_stale) } else { :stale }
+}
+
+// Water that doesn't clear counts as stale for the whole study.
+pub fn Clearing.time(self, horizon: Time) -> Time? {
+  match self {
+    :dry => none
+    :cut_off | :stale => horizon
+    :cleared(time) => min(time, horizon)
+  }
+}
+
+// A cell that's dry in either layout has no times to compare.
+pub fn saving(before: Clearing, after: Clearing, horizon: Time) -> Int {
+  // Only water that really clears earns credit, and only for clearing sooner.
+  claim if result > 0 { after is :cleared(time) and result <= horizon - time }
+  claim if before == after { result == 0 }
+  claim if before is :cleared(was) and after is :cleared(now) and max(was, now) <= horizon {
+    result == was - now
+  }
+
+  (some(was), some(now)) = (before.time(horizon), after.time(horizon)) else return 0
+  was - now
+}
+
+// The seconds saved, added up over all cells. It's negative if the dock got worse.
+pub fn total_saving(before: [Clearing], after: [Clearing], horizon: Time) -> Int {
+  require before.size == after.size
+
+  var total = 0
+  for cell in 0..before.size { total += saving(before[cell], after[cell], horizon) }
+  total
+}
