@@ -17,6 +17,11 @@ pub Place is Shown {
   fn text(self) -> Text { "row {@row}, column {@column}" }
 }
 
+// How many moves a chess king would need.
+pub fn Place.steps_to(self, other: Place) -> Int {
+  max((@row - other.row).abs(), (@column - other.column).abs())
+}
+
 // Inside the program, a cell is named by its index in `cells`, which runs row by row.
 pub type Basin { pub readonly columns: Size, pub readonly cells: List<Cell> } where columns > 0
 

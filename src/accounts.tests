@@ -1,0 +1,39 @@
+fn opening(name: plan.Name, from: Size, to: Size, floor_depth: basin.Depth? = none) -> Opening {
+  culvert = network.Culvert { from, to, width: 1.0, height: 1.0, length: none, floor_depth }
+  Opening { name, cost: 1, culvert }
+}
+
+// Each dock cell starts with 100 units.
+fn sample() -> (List<Gate>, Ledger) {
+  drawn = basin.parse(["~ 2 2 2 ~", "~ 2 # 2 #"])
+  openings = [opening("High", 0, 8, -5.0), opening("Outer", 8, 4), opening("Inner", 6, 8)]
+  links = network.links(drawn, 10.0, openings.map(each => each.culvert), 1.0)
+  start = drawn.cells.map(cell => if cell is :dock(_) { 100 } else { 0 })
+  (gates(drawn, links, openings), Ledger(drawn.cells, links, start))
+}
+
+test "each entrance and each culvert has a gate" {
+  (found, _) = sample()
+  expect found.map(gate => (gate.label, gate.is_to_sea, Int(gate.links.size))) == [
+    (:entrance(Place { row: 1, column: 2 }), true, 2),
+    (:entrance(Place { row: 1, column: 4 }), true, 1),
+    (:culvert("High"), true, 0),
+    (:culvert("Outer"), true, 1),
+    (:culvert("Inner"), false, 1),
+  ]
+}
+
+test "inward is away from the sea, whichever way a culvert was drawn" {
+  var (found, books) = sample()
+  books.move(found[3].links[0], 30)
+  books.move(found[3].links[0], -5)
+  account = Account(found, books)
+  expect account.passages[3] == Passage { inward: 5, outward: 30 }
+  expect (account.start, account.end) == (500, 475)
+}
+
+test "the gates account for all that the dock gains or loses" (moves: List<(u8, i8)>) {
+  var (found, books) = sample()
+  for (link, amount) in moves { books.move(Int(link) % books.tallies.size, amount) }
+  expect Account(found, books).unaccounted == 0
+}
