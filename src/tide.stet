@@ -49,3 +49,14 @@ pub fn Tide.strongest_time(self) -> Int {
 
   strongest
 }
+
+// When the sea was highest in the tidal day up to `time`, looking back in whole steps.
+pub fn Tide.high_water_before(self, time: Int, step: Int) -> Int {
+  var highest = time
+  for steps in 1..=tidal_day / step {
+    earlier = time - steps * step
+    if @level(F64(earlier)) > @level(F64(highest)) { highest = earlier }
+  }
+
+  highest
+}

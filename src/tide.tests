@@ -25,3 +25,8 @@ test "the strongest tide is at springs, halfway between high and low water" {
   expect from_neaps().level(time).abs() < 0.15
   expect from_neaps().level(time + 3.1 * 3600.0).abs() > 1.49
 }
+
+test "the last high water may be now" {
+  tide = Tide { constituents: [Constituent { amplitude_m: 1.0, period_h: 24.0 }] }
+  expect tide.high_water_before(each(0, 7 * hour), 60) == 0
+}

@@ -1,0 +1,138 @@
+// Runs the tides through one layout: the basin, with some of its possible culverts built.
+import ./accounts { Account, Gate }
+import ./clearing { Clearing, Time, Watch }
+import ./contents { Contents, Transfer }
+import ./flow { Flow }
+import ./network { Link }
+import ./plan { Opening, Plan }
+import ./reach
+import ./tide
+import ./basin
+
+type Run {
+  plan: read Plan,
+  links: [Link],
+  flow: Flow,
+  contents: Contents,
+  time: Int,
+  peaks: List<F64>,  // The fastest current so far at each mooring.
+}
+
+// A dock that started from rest in mid-tide would surge, so this starts at an earlier high water,
+// when it really is near rest and full, and runs on to `time`.
+fn Run.warmed_up(plan: Plan, links: [Link], time: Int) -> Run {
+  cells = plan.basin.cells
+  start = plan.tide.high_water_before(time, plan.model.step_s)
+  level = plan.tide.level(F64(start))
+  var run = Run {
+    plan,
+    links,
+    flow: Flow(cells, links, plan.cell_size, plan.model.roughness),
+    contents: Contents.dyed(cells, links, cells.map(cell => depth_at(cell, level))),
+    time: start,
+    peaks: plan.moorings.map(_ => 0.0),
+  }
+
+  run.run_until(time)
+  run
+}
+
+fn depth_at(cell: basin.Cell, level: F64) -> F64 {
+  if cell is :dock(depth) { max(level + depth, 0.0) } else { 0.0 }
+}
+
+fn Run.run_until(edit self, time: Int) {
+  while @time < time { @step() }
+}
+
+// The depth over one cell that eddies swap across a link in one step. A culvert has no eddies.
+fn Run.mixed(self, link: Link, levels: [F64]) -> F64 {
+  shared_depth = min(levels[link.from], levels[link.to]) - link.sill
+  if link.kind is :culvert(_) or shared_depth < flow.wet_depth { return 0.0 }
+  @plan.model.dispersion_m2_s * F64(@plan.model.step_s) * shared_depth / (link.length * link.length)
+}
+
+fn Run.step(edit self) {
+  step = @plan.model.step_s
+  sea = flow.Sea {
+    before: @plan.tide.level(F64(@time)),
+    after: @plan.tide.level(F64(@time + step)),
+  }
+
+  depths = @contents.depths()
+  levels = network.levels(@plan.basin.cells, depths, sea.before)
+  passing = @flow.step(depths, sea, F64(step))
+  transfers = List.filled_by(@links.size, index => {
+    Transfer { water: passing[index], mixed: @mixed(@links[index], levels) }
+  })
+
+  @contents.carry(@links, transfers)
+  @time += step
+  for index, mooring in @plan.moorings {
+    @peaks[index] = max(@peaks[index], @flow.current(mooring.cell, depths[mooring.cell]))
+  }
+}
+
+// Dyes all of the dock's water, and watches each cell. It goes on for a tidal day past the horizon,
+// so that a cell isn't called clear just because the study ends on a flood.
+fn Run.follow_dye(edit self) -> List<Watch> {
+  @contents = Contents.dyed(@plan.basin.cells, @links, @contents.depths())
+  var watches = @plan.basin.cells.map(_ => Watch {})
+  loop {
+    for cell, depth in @contents.depths() {
+      watches[cell].observe(@time, depth, @contents.concentration(cell) >= @plan.model.clear_below)
+    }
+
+    if @time >= horizon(@plan) + tide.tidal_day { return watches }
+    @step()
+  }
+}
+
+// The time by which a cell has to clear.
+pub fn horizon(plan: Plan) -> Time { plan.model.days * tide.day }
+
+// The study's own days may all be neaps, so the moorings also have to stand the year's strongest
+// tide.
+fn peaks_on_strongest_tide(plan: Plan, links: [Link]) -> List<F64> {
+  if plan.moorings.is_empty() { return [] }
+  time = plan.tide.strongest_time()
+  var run = Run.warmed_up(plan, links, time - tide.tidal_day / 2)
+  run.run_until(time + tide.tidal_day / 2)
+  run.peaks
+}
+
+pub data Outcome {
+  clearings: List<Clearing>,  // One for each cell.
+  cut_off: List<Size>,
+  peaks: List<F64>,  // One for each mooring, in m/s.
+  gates: List<Gate>,
+  water: Account,
+  dye: Account,
+}
+
+pub fn outcome(plan: Plan, built: [Opening]) -> Outcome {
+  // A cell that's listed as cut off never shows as cleared.
+  claim if succeeds {
+    every cell in result.cut_off { result.clearings.get(cell) is not some(:cleared(_)) }
+  }
+
+  cells = plan.basin.cells
+  culverts = built.map(opening => opening.culvert)
+  links = network.links(plan.basin, plan.cell_size, culverts, plan.tide.highest())
+  reached = reach.from_sea(cells, links)
+
+  var run = Run.warmed_up(plan, links, 0)
+  watches = run.follow_dye()
+  strongest = peaks_on_strongest_tide(plan, links)
+  gates = accounts.gates(plan.basin, links, built)
+  Outcome {
+    clearings: List.filled_by(cells.size, cell => {
+      watches[cell].verdict(reached.is_reached[cell], horizon(plan))
+    }),
+    cut_off: reached.cut_off(cells),
+    peaks: List.filled_by(strongest.size, index => max(run.peaks[index], strongest[index])),
+    water: Account(gates, run.contents.water),
+    dye: Account(gates, run.contents.dye),
+    gates,
+  }
+}

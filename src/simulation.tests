@@ -1,0 +1,116 @@
+import math
+import ./basin
+
+fn wave(
+  amplitude_m: tide.Amplitude,
+  period_h: tide.Period,
+  phase_deg: tide.Phase = 0.0,
+) -> tide.Constituent {
+  tide.Constituent { amplitude_m, period_h, phase_deg }
+}
+
+// Two days of a 12-hour tide that rises and falls by a metre, from high water.
+fn plan_of(rows: [Text]) -> Plan {
+  Plan {
+    cell_size: 20.0,
+    basin: basin.parse(rows),
+    tide: tide.Tide { constituents: [wave(1.0, 12.0)] },
+    model: plan.Model { days: 2, step_s: 300, dispersion_m2_s: 0.0 },
+  }
+}
+
+fn opening(from: Size, to: Size) -> Opening {
+  culvert = network.Culvert { from, to, width: 1.0, height: 1.0, length: none, floor_depth: none }
+  Opening { name: "Cut", cost: 1, culvert }
+}
+
+fn berth(cell: Size) -> plan.Mooring { plan.Mooring { name: "Berth", cell, limit: 1.0 } }
+
+test "one cell clears when the tidal prism says that it should" {
+  // Each tide leaves 3/5 of the dye. The second flood dilutes 0.6 in 3 m to 0.37 at a depth of
+  // 4.865 m, which it reaches an hour before high water.
+  :cleared(time) = outcome(plan_of(["~ 4"]), []).clearings[1] else panic("it clears")
+  expect (time - 23 * tide.hour).abs() <= 300
+}
+
+test "a pond keeps its dye until a culvert joins it to the sea" {
+  pond = plan_of(["~ 3 # 3"])
+  walled = outcome(pond, [])
+  expect walled.cut_off == [3] and walled.clearings[3] == :cut_off
+  expect walled.dye.end >= 4_000_000_000
+
+  opened = outcome(pond, [opening(0, 3)])
+  expect opened.cut_off.is_empty() and opened.clearings[3] is :cleared(_)
+}
+
+test "with no tide and no mixing, nothing moves" {
+  still = outcome(Plan { ..plan_of(["~ 3 5"]), tide: tide.Tide { constituents: [] } }, [])
+  expect still.clearings == [:dry, :stale, :stale]
+  expect still.water.passages == [accounts.Passage {}] and still.dye.end == 8_000_000_000
+}
+
+test "mixing alone clears a cell at the rate that dispersion gives" {
+  var still = Plan { ..plan_of(["~ 3"]), tide: tide.Tide { constituents: [] } }
+  still.model.dispersion_m2_s = 0.01
+  :cleared(time) = outcome(still, []).clearings[1] else panic("it clears")
+  expect F64(time).is_near((1.0 / 0.37).ln() * 20.0 * 20.0 / 0.01, 450.0)
+}
+
+test "dye that's released at low water finds a dock still full behind its sill" {
+  low = Plan { ..plan_of(["~ 0 4"]), tide: tide.Tide { constituents: [wave(1.0, 12.0, 180.0)] } }
+  expect 4_000_000_000 <= outcome(low, []).dye.start <= 4_040_000_000
+}
+
+test "a study of neaps still finds a mooring's current at springs" {
+  neaps = Plan {
+    ..plan_of(["~ # 6"]),
+    tide: tide.Tide { constituents: [wave(1.0, 12.42), wave(0.9, 12.0, 180.0)] },
+    moorings: [berth(2)],
+  }
+
+  // The culvert's 1 m² has to fill 400 m² at the fastest rise of both constituents together.
+  fastest_rise = math.tau / 3600.0 * (1.0 / 12.42 + 0.9 / 12.0)
+  expect outcome(neaps, [opening(0, 2)]).peaks[0].is_near(400.0 * fastest_rise, 1e-3)
+}
+
+test "a mirrored or transposed dock clears in the same times" {
+  times = outcome(plan_of(["~ 2 1.5", "# 3 2"]), []).clearings
+  mirrored = outcome(plan_of(["2 3 #", "1.5 2 ~"]), []).clearings
+  transposed = outcome(plan_of(["~ #", "2 3", "1.5 2"]), []).clearings
+  expect times[5] is :cleared(_)
+  expect mirrored.reversed() == times
+  expect [0, 2, 4, 1, 3, 5].map(cell => transposed[cell]) == times
+}
+
+table Tile | word: Str {
+  deep     | "9"
+  shoal    | "1.1"
+  ledge    | "0.3"
+  mud      | "-0.6"
+  bank     | "-2"
+  wall     | "#"
+  sea      | "~"
+}
+
+test "any dock's books balance, and its currents stay sane" (tiles: [Tile; 9], has_culvert: Bool) {
+  set_time_limit(120s)
+  rows = List.filled_by(3, row => {
+    (if row == 0 { "~ " } else { "# " })
+      + tiles[row * 3..row * 3 + 3].map(tile => tile.word).join(" ")
+  })
+
+  var dock = plan_of(rows)
+  dock.model = plan.Model { days: 1, step_s: 300 }
+  for index, cell in dock.basin.cells {
+    if cell is :dock(_) { dock.moorings.push(berth(index)) }
+  }
+
+  built: List<Opening> = if has_culvert { [opening(0, 11)] } else { [] }
+  found = outcome(dock, built)
+
+  expect found.water.unaccounted == 0 and found.dye.unaccounted == 0
+  expect found.dye.passages.all(passage => passage.inward == 0)
+
+  // No water moves faster than a fall of the tide's whole range would make it.
+  expect found.peaks.all(peak => peak < (2.0 * 9.81 * 2.0).sqrt())
+}
