@@ -1,0 +1,80 @@
+// Orders layouts by improvement for their cost, and chooses one to recommend.
+import ./plan { Mooring }
+
+// `saving` is in seconds, added up over the cells. `peaks` has a current for each mooring.
+pub data Score { cost: Int, saving: Int, peaks: List<F64> } where cost > 0
+
+// Compares saving over cost, exactly.
+pub fn Score.is_better_value(self, other: Score) -> Bool {
+  claim result == (@saving * other.cost > other.saving * @cost)
+
+  i128(@saving) * i128(other.cost) > i128(other.saving) * i128(@cost)
+}
+
+pub fn Score.ranks_before(self, other: Score) -> Bool {
+  @is_better_value(other) or (not other.is_better_value(self) and @cost < other.cost)
+}
+
+// A current that's missing, or isn't a number, doesn't keep its limit.
+pub fn Score.keeps_limit(self, index: Size, mooring: Mooring) -> Bool {
+  @peaks.get(index) is some(peak) and peak <= mooring.limit
+}
+
+pub spec fn is_safe(score: Score, moorings: [Mooring]) -> Bool {
+  every i, mooring in moorings { i < score.peaks.size and score.peaks[i] <= mooring.limit }
+}
+
+fn Score.keeps_limits(self, moorings: [Mooring]) -> Bool {
+  claim result == is_safe(self, moorings)
+
+  for index, mooring in moorings {
+    if not @keeps_limit(index, mooring) { return false }
+  }
+
+  true
+}
+
+// The position of the best value among the layouts that are safe and save at least `least`.
+pub fn recommend(scores: [Score], moorings: [Mooring], least: Int) -> Size? {
+  claim if result is some(best) {
+    best < scores.size and is_safe(scores[best], moorings) and scores[best].saving >= least
+  }
+
+  claim every other in scores {
+    if is_safe(other, moorings) and other.saving >= least {
+      result is some(best) and not other.is_better_value(scores[best])
+    }
+  }
+
+  var chosen: Size? = none
+  for index, score in scores {
+    invariant if chosen is some(best) {
+      best < index and is_safe(scores[best], moorings) and scores[best].saving >= least
+    }
+
+    invariant every other in scores[..index] {
+      if is_safe(other, moorings) and other.saving >= least {
+        chosen is some(best) and not other.is_better_value(scores[best])
+      }
+    }
+
+    if not score.keeps_limits(moorings) or score.saving < least { continue }
+    if chosen is some(best) {
+      if not score.ranks_before(scores[best]) { continue }
+      prove every other in scores {
+        if not other.is_better_value(scores[best]) { not other.is_better_value(score) }
+      } by {
+        value_is_transitive(other, scores[best], score)
+      }
+    }
+
+    chosen = index
+  }
+
+  chosen
+}
+
+proof fn value_is_transitive(a: Score, b: Score, c: Score) {
+  require not a.is_better_value(b), not b.is_better_value(c)
+  claim not a.is_better_value(c)
+}
