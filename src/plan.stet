@@ -9,7 +9,7 @@ pub type Name = Text
     "must be printable and not blank"
 
 pub type Metres = F64 where 0.01 <= it <= 100_000.0, "must be 0.01 to 100000"
-pub type Cost = Int where it >= 1
+pub type Cost = Int where 1 <= it <= 1_000_000_000_000_000  // So that a layout's total fits.
 pub type Speed = F64 where it >= 0.0, "can't be negative"
 pub type Days = Int where 1 <= it <= 36_500
 pub type Share = F64 where 0.0 < it < 1.0, "must be above 0 and below 1"

@@ -1,0 +1,87 @@
+// Tries each layout, and compares it with the dock as it would be with no new opening.
+import parallel
+import ./clearing
+import ./plan { Opening, Plan }
+import ./ranking { Score }
+import ./simulation { Outcome }
+
+// A smaller fall in the average clearing time, in seconds, is about one step, and may be noise.
+const least_average_saving = 360
+
+pub type Trial {
+  pub readonly built: List<Opening>,
+  pub readonly outcome: Outcome,
+  pub readonly score: Score,
+}
+  // A layout is judged by its own currents.
+  claim identical(@score.peaks, @outcome.peaks)
+
+pub fn Trial.name(self) -> Text { @built.map(opening => opening.name).join(" + ") }
+
+pub type Study {
+  pub readonly plan: Plan,
+  pub readonly baseline: Outcome,
+  pub readonly ranked: List<Trial>,  // Best value first, safe or not.
+  pub readonly recommended: Size?,   // A position in `ranked`.
+}
+  // A layout that exceeds the current limit at a mooring is never recommended.
+  claim if @recommended is some(best) {
+    best < @ranked.size and ranking.is_safe(@ranked[best].score, @plan.moorings)
+  }
+
+// Every choice of at most `most` items, starting with the empty one.
+fn choices<T: Copy + Owned>(items: [T], most: Int) -> List<List<T>> {
+  var found: List<List<T>> = [[]]
+  for item in items {
+    for earlier in 0..found.size {
+      if found[earlier].size < most { found.push(found[earlier] + [item]) }
+    }
+  }
+
+  found
+}
+
+// The cells that hold water, over which times are averaged.
+fn wet_cells(outcome: Outcome) -> Size { outcome.clearings.count(each => each is not :dry) }
+
+fn least_saving(baseline: Outcome) -> Int { max(wet_cells(baseline), 1) * least_average_saving }
+
+fn Trial.new(
+  plan: Plan,
+  take built: List<Opening>,
+  take outcome: Outcome,
+  baseline: Outcome,
+) -> Trial {
+  score = Score {
+    cost: built.sum(opening => opening.cost),
+    saving: clearing.total_saving(baseline.clearings, outcome.clearings, simulation.horizon(plan)),
+    peaks: outcome.peaks,
+  }
+
+  Trial { built, outcome, score }
+}
+
+// Tries each layout of up to `together` openings.
+pub fn Study.new(take plan: Plan, together: Int) -> Study {
+  layouts = choices(plan.openings, together)
+  outcomes = parallel.map(layouts, built => simulation.outcome(plan, built))
+  baseline = outcomes[0]
+
+  var ranked = List<Trial>()
+  for i in 1..layouts.size { ranked.push(Trial(plan, layouts[i], outcomes[i], baseline)) }
+  ranked.sort_with((a, b) => a.score.ranks_before(b.score))
+
+  scores = ranked.map(trial => trial.score)
+  recommended = ranking.recommend(scores, plan.moorings, least_saving(baseline))
+  Study { plan, baseline, ranked, recommended }
+}
+
+// How much sooner the average cell clears than with no new opening, in seconds.
+pub fn Study.average_saving(self, trial: Trial) -> F64 {
+  cells = wet_cells(@baseline)
+  if cells == 0 { 0.0 } else { F64(trial.score.saving) / F64(cells) }
+}
+
+pub fn Study.is_improved_by(self, trial: Trial) -> Bool {
+  trial.score.saving >= least_saving(@baseline)
+}
