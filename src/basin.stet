@@ -31,7 +31,8 @@ pub DrawingError is Shown {
   fn text(self) -> Text {
     match self {
       :empty => "the first row has no cells"
-      :uneven(row, size, expected) => "row {row} has {size} cells, but row 1 has {expected}"
+      :uneven(row, size, expected) =>
+        "row {row} has {size.with_noun("cell", "cells")}, but row 1 has {expected}"
       :bad_cell(place) => "{place} must be #, ~ or a depth from -1000 to 1000"
     }
   }

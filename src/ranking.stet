@@ -16,8 +16,8 @@ pub fn Score.ranks_before(self, other: Score) -> Bool {
 }
 
 // A current that's missing, or isn't a number, doesn't keep its limit.
-pub fn Score.keeps_limit(self, index: Size, mooring: Mooring) -> Bool {
-  @peaks.get(index) is some(peak) and peak <= mooring.limit
+pub fn keeps_limit(peaks: [F64], index: Size, mooring: Mooring) -> Bool {
+  peaks.get(index) is some(peak) and peak <= mooring.limit
 }
 
 pub spec fn is_safe(score: Score, moorings: [Mooring]) -> Bool {
@@ -28,7 +28,7 @@ fn Score.keeps_limits(self, moorings: [Mooring]) -> Bool {
   claim result == is_safe(self, moorings)
 
   for index, mooring in moorings {
-    if not @keeps_limit(index, mooring) { return false }
+    if not keeps_limit(@peaks, index, mooring) { return false }
   }
 
   true

@@ -85,3 +85,13 @@ pub fn Study.average_saving(self, trial: Trial) -> F64 {
 pub fn Study.is_improved_by(self, trial: Trial) -> Bool {
   trial.score.saving >= least_saving(@baseline)
 }
+
+// The names of the moorings where the current is too fast.
+pub fn Study.exceeded_moorings(self, outcome: Outcome) -> List<Text> {
+  var names = List<Text>()
+  for index, mooring in @plan.moorings {
+    if not ranking.keeps_limit(outcome.peaks, index, mooring) { names.push(mooring.name) }
+  }
+
+  names
+}

@@ -1,0 +1,105 @@
+// The study as text, for a terminal.
+import unicode
+import ./plan { Plan }
+import ./simulation { Outcome }
+import ./study { Study, Trial }
+import ./tide
+
+fn hours(seconds: F64) -> Text { "{(seconds / F64(tide.hour)).to_fixed(1)} h" }
+
+// Rounds up, so that a current over its limit never looks equal to it.
+fn speed(peak: F64) -> Text { ((peak * 1000.0).ceil() / 1000.0).to_fixed(3) }
+
+fn headline(study: Study) -> Text {
+  if study.ranked.is_empty() { return "Nothing is recommended: the plan has no culverts.\n" }
+  best = study.recommended
+    else return "Nothing is recommended: no layout both clears the dock sooner and keeps the current limits.\n"
+
+  trial = study.ranked[best]
+  "Recommended: {trial.name()}, at a cost of {trial.score.cost.with_commas()}. "
+    + "The average cell clears {hours(study.average_saving(trial))} sooner.\n"
+}
+
+fn verdict(study: Study, rank: Size, trial: Trial) -> Text {
+  exceeded = study.exceeded_moorings(trial.outcome)
+  if not exceeded.is_empty() { return "too fast at {exceeded.join(", ")}" }
+  if not study.is_improved_by(trial) { return "no improvement" }
+  if study.recommended == rank { "recommended" } else { "within limits" }
+}
+
+fn ranking_table(study: Study) -> Text {
+  var rows: List<List<Text>> = [["Rank", "Layout", "Cost", "Sooner by", "Cost per hour", "Verdict"]]
+  for rank, trial in study.ranked {
+    saving = study.average_saving(trial)
+    price = F64(trial.score.cost) * F64(tide.hour) / saving
+    rows.push([
+      "{rank + 1}",
+      trial.name(),
+      trial.score.cost.with_commas(),
+      hours(saving),
+      if study.is_improved_by(trial) { price.to_fixed(2).with_commas() } else { "-" },
+      verdict(study, rank, trial),
+    ])
+  }
+
+  unicode.format_table(rows, [:right, :left, :right, :right, :right])
+}
+
+// Names every cell, with each unbroken run in a row on one line.
+fn cut_off_list(plan: Plan, cells: [Size]) -> Text {
+  if cells.is_empty() { return "Cut off from the sea: none\n" }
+  var text = "Cut off from the sea: {cells.size.with_noun("cell", "cells")}\n"
+  for run in row_runs(plan, cells) { text.add("  {run}\n") }
+  text
+}
+
+fn row_runs(plan: Plan, cells: [Size]) -> List<Text> {
+  var runs = List<Text>(), start = 0
+  for index, cell in cells {
+    last = plan.basin.place(cell)
+    if cells.get(index + 1) == cell + 1 and last.column < plan.basin.columns { continue }
+    first = plan.basin.place(cells[start])
+    runs.push(
+      if first == last {
+        "{last}"
+      } else {
+        "row {last.row}, columns {first.column} to {last.column}"
+      }
+    )
+    start = index + 1
+  }
+
+  runs
+}
+
+fn mooring_table(study: Study, outcome: Outcome) -> Text {
+  exceeded = study.exceeded_moorings(outcome)
+  var rows: List<List<Text>> = [["Mooring", "Peak m/s", "Limit"]]
+  for index, mooring in study.plan.moorings {
+    var row: List<Text> = [mooring.name, speed(outcome.peaks[index]), "{mooring.limit}"]
+    if exceeded.has(mooring.name) { row.push("too fast") }
+    rows.push(row)
+  }
+
+  unicode.format_table(rows, [:left, :right, :right])
+}
+
+fn layout_section(study: Study, name: Str, outcome: Outcome) -> Text {
+  var parts: List<Text> = ["== With {name} ==\n", cut_off_list(study.plan, outcome.cut_off)]
+  if not study.plan.moorings.is_empty() { parts.push(mooring_table(study, outcome)) }
+  parts.join("\n")
+}
+
+// Details the dock with no new opening, and then the recommended layout, or else all of them.
+pub fn text(study: Study, shows_all: Bool) -> Text {
+  var parts: List<Text> = [headline(study)]
+  if not study.ranked.is_empty() { parts.push(ranking_table(study)) }
+  parts.push(layout_section(study, "no new opening", study.baseline))
+  for rank, trial in study.ranked {
+    if shows_all or study.recommended == rank {
+      parts.push(layout_section(study, trial.name(), trial.outcome))
+    }
+  }
+
+  parts.join("\n")
+}
