@@ -25,7 +25,7 @@
   "tide": {
     "constituents": [
       {"amplitude_m": 1.3, "period_h": 12.42},
-      {"amplitude_m": 0.4, "period_h": 12}
+      {"amplitude_m": 0.4, "period_h": 12, "phase_deg": 180}
     ]
   },
   "culverts": [

@@ -1,5 +1,6 @@
 // The study as text, for a terminal.
 import unicode
+import ./chart
 import ./plan { Plan }
 import ./simulation { Outcome }
 import ./study { Study, Trial }
@@ -28,6 +29,7 @@ fn verdict(study: Study, rank: Size, trial: Trial) -> Text {
 }
 
 fn ranking_table(study: Study) -> Text {
+  if study.ranked.is_empty() { return "" }
   var rows: List<List<Text>> = [["Rank", "Layout", "Cost", "Sooner by", "Cost per hour", "Verdict"]]
   for rank, trial in study.ranked {
     saving = study.average_saving(trial)
@@ -73,6 +75,7 @@ fn row_runs(plan: Plan, cells: [Size]) -> List<Text> {
 }
 
 fn mooring_table(study: Study, outcome: Outcome) -> Text {
+  if study.plan.moorings.is_empty() { return "" }
   exceeded = study.exceeded_moorings(outcome)
   var rows: List<List<Text>> = [["Mooring", "Peak m/s", "Limit"]]
   for index, mooring in study.plan.moorings {
@@ -84,22 +87,43 @@ fn mooring_table(study: Study, outcome: Outcome) -> Text {
   unicode.format_table(rows, [:left, :right, :right])
 }
 
-fn layout_section(study: Study, name: Str, outcome: Outcome) -> Text {
-  var parts: List<Text> = ["== With {name} ==\n", cut_off_list(study.plan, outcome.cut_off)]
-  if not study.plan.moorings.is_empty() { parts.push(mooring_table(study, outcome)) }
-  parts.join("\n")
+fn corner_table(plan: Plan, outcome: Outcome) -> Text {
+  corners = chart.slowest_corners(plan.basin, outcome.clearings, simulation.horizon(plan))
+  if corners.is_empty() { return "" }
+  var rows: List<List<Text>> = [["Slowest corners", "Clear after"]]
+  for cell in corners {
+    time = if outcome.clearings[cell] is :cleared(at) { hours(F64(at)) } else { "not clear" }
+    rows.push(["{plan.basin.place(cell)}", time])
+  }
+
+  unicode.format_table(rows, [:left, :right])
+}
+
+fn paragraphs(parts: [Text]) -> Text { parts.filter(part => not part.is_empty()).join("\n") }
+
+fn layout_section(study: Study, name: Str, outcome: Outcome, band: Int) -> Text {
+  paragraphs([
+    "== With {name} ==\n",
+    chart.draw(study.plan.basin, outcome.clearings, band),
+    corner_table(study.plan, outcome),
+    cut_off_list(study.plan, outcome.cut_off),
+    mooring_table(study, outcome),
+  ])
 }
 
 // Details the dock with no new opening, and then the recommended layout, or else all of them.
 pub fn text(study: Study, shows_all: Bool) -> Text {
-  var parts: List<Text> = [headline(study)]
-  if not study.ranked.is_empty() { parts.push(ranking_table(study)) }
-  parts.push(layout_section(study, "no new opening", study.baseline))
+  var shown: List<(Text, Outcome)> = [("no new opening", study.baseline)]
   for rank, trial in study.ranked {
-    if shows_all or study.recommended == rank {
-      parts.push(layout_section(study, trial.name(), trial.outcome))
-    }
+    if shows_all or study.recommended == rank { shown.push((trial.name(), trial.outcome)) }
   }
 
-  parts.join("\n")
+  band = chart.band_hours(shown.map(((_, outcome)) => outcome.clearings))
+  var parts: List<Text> = [
+    headline(study),
+    ranking_table(study),
+    chart.legend(band, study.plan.model.days),
+  ]
+  for (name, outcome) in shown { parts.push(layout_section(study, name, outcome, band)) }
+  paragraphs(parts)
 }
