@@ -67,6 +67,17 @@ pub fn Flow.current(self, cell: Size, depth: F64) -> F64 {
   max(east.hypot(south), jet)
 }
 
+// The seconds in which the fastest current crosses a cell. A longer step is stable, but a jet then
+// spreads too slowly, and understates the current at a mooring in its path.
+pub fn Flow.crossing_time(self) -> F64 {
+  var rate = 0.0
+  for index, link in @links {
+    if link.kind is :side { rate = max(rate, @streams[index].speed.abs() / link.length) }
+  }
+
+  1.0 / rate
+}
+
 data Velocity { east: F64 = 0.0, south: F64 = 0.0 }
 
 // The velocity at the middle of each cell. The sea is at rest.
@@ -155,8 +166,13 @@ fn Flow.responses(self, depths: [F64], sea: Sea, seconds: F64) -> List<Response>
       pull = scale * ((a.east + b.east) * link.east + (a.south + b.south) * link.south)
     }
 
+    // Renewal that's taken at the new speed is always stable but makes the water sluggish, so as
+    // much as is safe is taken at the old speed.
+    replaced = min(renewal, 0.5)
+    renewal -= replaced
+
     per_metre = gravity * seconds / link.length
-    unresisted = @streams[index].speed + pull + per_metre * (at_from - at_to)
+    unresisted = @streams[index].speed * (1.0 - replaced) + pull + per_metre * (at_from - at_to)
 
     // Friction is taken at the speed that the present slope would give, by solving
     // u * (1 + renewal + drag * seconds * |u|) = unresisted. At the old speed, it would oscillate.

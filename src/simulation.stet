@@ -42,32 +42,38 @@ fn depth_at(cell: basin.Cell, level: F64) -> F64 {
 }
 
 fn Run.run_until(edit self, time: Int) {
-  while @time < time { @step() }
+  while @time < time { @step(min(@longest_step(), time - @time)) }
 }
 
-// The depth over one cell that eddies swap across a link in one step. A culvert has no eddies.
-fn Run.mixed(self, link: Link, levels: [F64]) -> F64 {
+// Fast currents shorten the step. So does a fast tide, which would otherwise be far over a dry sill
+// before any water was let across.
+fn Run.longest_step(self) -> Int {
+  rise = @plan.tide.level(F64(@time + 1)) - @plan.tide.level(F64(@time))
+  min(@flow.crossing_time(), flow.wet_depth / rise.abs()).to_int_clamped(1, @plan.model.step_s)
+}
+
+// The depth over one cell that eddies swap across a link each second. A culvert has no eddies.
+fn Run.mixing(self, link: Link, levels: [F64]) -> F64 {
   shared_depth = min(levels[link.from], levels[link.to]) - link.sill
   if link.kind is :culvert(_) or shared_depth < flow.wet_depth { return 0.0 }
-  @plan.model.dispersion_m2_s * F64(@plan.model.step_s) * shared_depth / (link.length * link.length)
+  @plan.model.dispersion_m2_s * shared_depth / (link.length * link.length)
 }
 
-fn Run.step(edit self) {
-  step = @plan.model.step_s
+fn Run.step(edit self, seconds: Int) {
   sea = flow.Sea {
     before: @plan.tide.level(F64(@time)),
-    after: @plan.tide.level(F64(@time + step)),
+    after: @plan.tide.level(F64(@time + seconds)),
   }
 
   depths = @contents.depths()
   levels = network.levels(@plan.basin.cells, depths, sea.before)
-  passing = @flow.step(depths, sea, F64(step))
+  passing = @flow.step(depths, sea, F64(seconds))
   transfers = List.filled_by(@links.size, index => {
-    Transfer { water: passing[index], mixed: @mixed(@links[index], levels) }
+    Transfer { water: passing[index], mixed: @mixing(@links[index], levels) * F64(seconds) }
   })
 
   @contents.carry(@links, transfers)
-  @time += step
+  @time += seconds
   for index, mooring in @plan.moorings {
     @peaks[index] = max(@peaks[index], @flow.current(mooring.cell, depths[mooring.cell]))
   }
@@ -84,7 +90,7 @@ fn Run.follow_dye(edit self) -> List<Watch> {
     }
 
     if @time >= horizon(@plan) + tide.tidal_day { return watches }
-    @step()
+    @step(@longest_step())
   }
 }
 

@@ -82,6 +82,25 @@ test "a mirrored or transposed dock clears in the same times" {
   expect [0, 2, 4, 1, 3, 5].map(cell => transposed[cell]) == times
 }
 
+test "a long step doesn't hide the jet from a sill at a distant mooring" {
+  var dock = plan_of(List.filled_by(7, row => {
+    (if row == 3 { "~ 6 0.5 6" } else { "~ # # #" }) + " 7".repeat(12)
+  }))
+
+  dock.tide = tide.Tide { constituents: [wave(4.0, 6.0)] }
+  dock.moorings = [berth(3 * 16 + 12)]
+  links = network.links(dock.basin, dock.cell_size, [], 4.0)
+  var peaks = List<F64>()
+  for step in [300, 8] {
+    dock.model.step_s = step
+    var run = Run.warmed_up(dock, links, 0)
+    run.run_until(6 * tide.hour)
+    peaks.push(run.peaks[0])
+  }
+
+  expect peaks[1] > 0.2 and peaks[0].is_near(peaks[1], 0.05 * peaks[1])
+}
+
 table Tile | word: Str {
   deep     | "9"
   shoal    | "1.1"
