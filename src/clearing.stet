@@ -12,8 +12,9 @@ pub type Clearing =
 // What a run has seen of one cell.
 pub data Watch { was_wet: Bool = false, last_stale: Time = 0 }
 
-// Less water than this, in metres, is a film on the mud and not a stagnant pool.
-const pool_depth = 0.05
+// Less water than this, in metres, is a film on the mud and not a stagnant pool. It's well above
+// the 2 cm that the solver leaves behind, or a cell would look stale as it floods again.
+const pool_depth = 0.1
 
 pub fn Watch.observe(edit self, time: Time, depth: F64, is_dyed: Bool) {
   if depth < pool_depth { return }
