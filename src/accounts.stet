@@ -8,6 +8,15 @@ import ./plan { Opening }
 // An entrance is named by the first dock cell that touches it.
 pub type Label = entrance(Place) | culvert(Text)
 
+pub Label is Shown {
+  fn text(self) -> Text {
+    match self {
+      :entrance(place) => "entrance at {place}"
+      :culvert(name) => name
+    }
+  }
+}
+
 // A culvert between two parts of the dock isn't to the sea, so it leaves the dock's total alone.
 pub data Gate { label: Label, is_to_sea: Bool, links: List<Size> }
 

@@ -7,6 +7,10 @@ import ./network { Link }
 // came from, in the same unit, so a cell's dye over its water is the share that's still old.
 pub const units_per_metre = 1e9
 
+pub fn cubic_metres(amount: Int, cell_size: F64) -> F64 {
+  F64(amount) * cell_size * cell_size / units_per_metre
+}
+
 // A film thinner than this, in metres, doesn't shorten the step. It just gives no more than it has.
 const film_depth = 0.05
 

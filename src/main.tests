@@ -2,6 +2,7 @@
 import server/scenarios { CommandResult, run_command }
 
 const small_dock: [u8] = embed "../test/small-dock.json"
+const small_report: [u8] = embed "../test/small-dock.txt"
 
 // Runs the command on the small dock, with each of these parts of its plan replaced.
 fn run_with(options: Str, changes: [(Str, Str)] = []) -> CommandResult {
@@ -12,6 +13,12 @@ fn run_with(options: Str, changes: [(Str, Str)] = []) -> CommandResult {
 }
 
 fn with_tool(scene: fn()) { scenarios.run(main, autostart: false, scene) }
+
+test "the whole report on a small dock" with scenarios {
+  with_tool(() => {
+    expect run_with("") == CommandResult { stdout: small_report.utf8_lossy() }
+  })
+}
 
 test "a layout that's too fast is ranked, but not recommended" with scenarios {
   with_tool(() => {

@@ -1,6 +1,7 @@
 // The study as text, for a terminal.
 import unicode
 import ./chart
+import ./contents
 import ./plan { Plan }
 import ./simulation { Outcome }
 import ./study { Study, Trial }
@@ -99,6 +100,38 @@ fn corner_table(plan: Plan, outcome: Outcome) -> Text {
   unicode.format_table(rows, [:left, :right])
 }
 
+fn volume_row(plan: Plan, label: Str, amounts: [Int]) -> List<Text> {
+  var row: List<Text> = [label]
+  for amount in amounts {
+    row.push(contents.cubic_metres(amount, plan.cell_size).to_fixed(1).with_commas())
+  }
+
+  row
+}
+
+fn gate_table(plan: Plan, outcome: Outcome) -> Text {
+  if outcome.gates.is_empty() { return "" }
+  var rows: List<List<Text>> = [["Opening (m³)", "Water in", "Water out", "Dye in", "Dye out"]]
+  for index, gate in outcome.gates {
+    (water, dye) = (outcome.water.passages[index], outcome.dye.passages[index])
+    label = if gate.is_to_sea { "{gate.label}" } else { "{gate.label} (within the dock)" }
+    rows.push(volume_row(plan, label, [water.inward, water.outward, dye.inward, dye.outward]))
+  }
+
+  unicode.format_table(rows, [:left, :right, :right, :right, :right])
+}
+
+fn balance_table(plan: Plan, outcome: Outcome) -> Text {
+  (water, dye) = (outcome.water, outcome.dye)
+  rows: List<List<Text>> = [
+    ["In the dock (m³)", "At release", "At the end", "Unaccounted"],
+    volume_row(plan, "water", [water.start, water.end, water.unaccounted]),
+    volume_row(plan, "dye", [dye.start, dye.end, dye.unaccounted]),
+  ]
+
+  unicode.format_table(rows, [:left, :right, :right, :right])
+}
+
 fn paragraphs(parts: [Text]) -> Text { parts.filter(part => not part.is_empty()).join("\n") }
 
 fn layout_section(study: Study, name: Str, outcome: Outcome, band: Int) -> Text {
@@ -108,6 +141,8 @@ fn layout_section(study: Study, name: Str, outcome: Outcome, band: Int) -> Text 
     corner_table(study.plan, outcome),
     cut_off_list(study.plan, outcome.cut_off),
     mooring_table(study, outcome),
+    gate_table(study.plan, outcome),
+    balance_table(study.plan, outcome),
   ])
 }
 
