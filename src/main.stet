@@ -1,6 +1,7 @@
 import cli
 import io
 import system
+import ./export
 import ./plan
 import ./report
 import ./study { Study }
@@ -12,6 +13,7 @@ data Options {
   plan: cli.File,       // the basin, tides, culverts, islands and moorings, as JSON
   together: Count = 2,  // try up to N culverts in one layout
   all: Bool,            // detail every layout, and not just the recommended one
+  json: Bool,           // print every layout's results as JSON
 }
 
 Options is cli.Cli { plan as "PLAN" }
@@ -28,7 +30,7 @@ fn main() -> u8 {
     return report_error(1, "the solver diverged; try a smaller model.step_s")
   }
 
-  output = report.text(findings, options.all)
+  output = if options.json { export.text(findings) } else { report.text(findings, options.all) }
   io.with_stdout(print => print(output)) catch e {
     return report_error(3, "the output is incomplete: {e}")
   }

@@ -1,4 +1,5 @@
 // These tests run the real main on a simulated machine.
+import json
 import server/scenarios { CommandResult, run_command }
 
 const small_dock: [u8] = embed "../test/small-dock.json"
@@ -33,6 +34,39 @@ test "the options choose which layouts are tried and detailed" with scenarios {
     expect run_with("").stdout.count("== With") == 2
     expect run_with("--all").stdout.count("== With") == 4
     expect run_with("--all --together 1").stdout.count("== With") == 3
+  })
+}
+
+test "the JSON gives no time to a cut-off cell, and its volumes match the tidal prism"
+    with scenarios {
+  with_tool(() => {
+    document = json.parse(run_with("--json").stdout)
+    expect document.at("recommended").json() == `["Tunnel"]`
+    expect document.at("layouts")
+      .item(0)
+      .at("flushing")
+      .at("moorings")
+      .item(0)
+      .at("too_fast")
+      .bool()
+
+    baseline = document.at("baseline")
+    expect baseline.at("cut_off").item(2).json() == `{"row":2,"column":7}`
+    expect baseline.at("states").item(1).item(6).text() == "cut_off"
+    expect baseline.at("clearing_h").item(1).item(6).json() == "null"
+
+    // Eight floods each raise five cells of 400 m² by 2 m.
+    flood = baseline.at("openings").item(0).at("water_m3").at("inward").float()
+    expect flood.is_near(8.0 * 5.0 * 400.0 * 2.0, 5.0)
+  })
+}
+
+test "a dock with no sea is all cut off" with scenarios {
+  with_tool(() => {
+    output = run_with("", [("~", "2")]).stdout
+    expect output.starts_with("Nothing is recommended")
+    expect output.contains("Cut off from the sea: 11 cells")
+    expect output.count("no improvement") == 3
   })
 }
 
