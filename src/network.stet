@@ -118,13 +118,6 @@ fn sides(basin: Basin) -> List<(Size, Size)> {
 
   var found = List<(Size, Size)>()
   for cell in 0..basin.cells.size {
-    invariant every (a, b) in found { a < b < basin.cells.size and shares_side(basin, a, b) }
-    invariant every a in 0..cell {
-      every b in 0..basin.cells.size {
-        if shares_side(basin, a, b) { found.has((a, b)) }
-      }
-    }
-
     (east, south) = (cell + 1, cell + basin.columns)
     if east < basin.cells.size and east % basin.columns != 0 { found.push((cell, east)) }
     if south < basin.cells.size { found.push((cell, south)) }

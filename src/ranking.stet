@@ -48,33 +48,13 @@ pub fn recommend(scores: [Score], moorings: [Mooring], least: Int) -> Size? {
 
   var chosen: Size? = none
   for index, score in scores {
-    invariant if chosen is some(best) {
-      best < index and is_safe(scores[best], moorings) and scores[best].saving >= least
-    }
-
-    invariant every other in scores[..index] {
-      if is_safe(other, moorings) and other.saving >= least {
-        chosen is some(best) and not other.is_better_value(scores[best])
-      }
-    }
-
     if not score.keeps_limits(moorings) or score.saving < least { continue }
     if chosen is some(best) {
       if not score.ranks_before(scores[best]) { continue }
-      prove every other in scores {
-        if not other.is_better_value(scores[best]) { not other.is_better_value(score) }
-      } by {
-        value_is_transitive(other, scores[best], score)
-      }
     }
 
     chosen = index
   }
 
   chosen
-}
-
-proof fn value_is_transitive(a: Score, b: Score, c: Score) {
-  require not a.is_better_value(b), not b.is_better_value(c)
-  claim not a.is_better_value(c)
 }

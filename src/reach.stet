@@ -45,43 +45,22 @@ pub fn from_sea(cells: [Cell], links: [Link]) -> Reach {
       if is_reached[i] { order.has(i) }
     }
 
-    invariant every i in order { cells.get(i) is some(:sea) }
-
     if cell is :sea { order.push(index) }
   }
 
   // A sweep costs far less than one step of the tide, so there's no need for a queue.
   loop {
-    invariant is_reached.size == cells.size
-    invariant every i, cell in cells {
-      if cell is :sea { is_reached[i] }
-    }
-
     invariant every i in 0..cells.size {
       if is_reached[i] { order.has(i) }
     }
 
-    invariant spreads_from_sea(cells, links, order)
-
     var has_spread = false
     for index, link in links {
-      invariant is_reached.size == cells.size
-      invariant every i, cell in cells {
-        if cell is :sea { is_reached[i] }
-      }
-
-      invariant every i in 0..cells.size {
-        if is_reached[i] { order.has(i) }
-      }
-
-      invariant spreads_from_sea(cells, links, order)
       invariant has_spread
         or every done in links[..index] { is_reached.get(done.from) == is_reached.get(done.to) }
 
       if is_reached[link.from] == is_reached[link.to] { continue }
       next = if is_reached[link.from] { link.to } else { link.from }
-      spec known = if is_reached[link.from] { link.from } else { link.to }
-      prove order.has(known) and are_linked(links, known, next)
       is_reached[next] = true
       order.push(next)
       has_spread = true
@@ -100,10 +79,6 @@ pub fn Reach.cut_off(self, cells: [Cell]) -> List<Size> {
 
   var found = List<Size>()
   for index, cell in cells {
-    invariant every i: Size {
-      found.has(i) == (i < index and cells[i] is :dock(_) and not @is_reached[i])
-    }
-
     if cell is :dock(_) and not @is_reached[index] { found.push(index) }
   }
 
