@@ -19,6 +19,7 @@ expect_text() {
 }
 
 expect_exit 0 "$PROGRAM" "$(dirname "$0")/../example/old-dock.json" --together 1
+expect_text out 'Recommended: Graving Dock,'
 expect_text out 'too fast at Houseboats'
 expect_text out 'Cut off from the sea: 15 cells'
 
