@@ -39,6 +39,12 @@ pub fn Ledger.new(cells: [Cell], links: [Link], start: [Int]) -> Ledger {
 }
 
 fn Ledger.can_give(self, cell: Size, wanted: Int) -> Int {
+  claim if @is_sea[cell] or wanted <= @held[cell] {
+    result == wanted
+  } else {
+    result == @held[cell]
+  }
+
   if @is_sea[cell] { wanted } else { min(wanted, @held[cell]) }
 }
 

@@ -129,6 +129,21 @@ fn sides(basin: Basin) -> List<(Size, Size)> {
 pub fn links(basin: Basin, cell_size: F64, culverts: [Culvert], highest_tide: F64) -> List<Link> {
   claim every link in result { crosses_no_wall(link, basin, culverts) }
 
+  // No open way is left out.
+  claim every (from, to) in sides(basin) {
+    link = side_link(basin, cell_size, from, to)
+    if is_open(link, basin, highest_tide) {
+      any kept in result { identical(kept, link) }
+    }
+  }
+
+  claim every index, culvert in culverts {
+    link = culvert_link(basin, cell_size, index, culvert)
+    if is_open(link, basin, highest_tide) {
+      any kept in result { identical(kept, link) }
+    }
+  }
+
   var found = sides(basin).map(((from, to)) => side_link(basin, cell_size, from, to))
   for index, culvert in culverts { found.push(culvert_link(basin, cell_size, index, culvert)) }
   found.filter(link => is_open(link, basin, highest_tide))

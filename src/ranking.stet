@@ -49,10 +49,7 @@ pub fn recommend(scores: [Score], moorings: [Mooring], least: Int) -> Size? {
   var chosen: Size? = none
   for index, score in scores {
     if not score.keeps_limits(moorings) or score.saving < least { continue }
-    if chosen is some(best) {
-      if not score.ranks_before(scores[best]) { continue }
-    }
-
+    if chosen is some(best) and not score.ranks_before(scores[best]) { continue }
     chosen = index
   }
 
