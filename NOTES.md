@@ -12,3 +12,18 @@
 4. A cell that's cut off is never credited with flushing.
 5. A layout that exceeds the current limit at a mooring is never recommended.
 6. No safe layout improves the dock more for its cost than the one that's recommended.
+
+## Other rules
+- The grid's edge is a wall, and cells that touch only at a corner aren't joined.
+- A bed or a culvert's floor at or above the highest tide (the mean plus every amplitude) passes nothing, so such a cell is itself listed as cut off.
+- An island covers only dock cells. A mooring or a culvert's end on an island or a wall is refused.
+- Any part of a culvert that's below the bed at either end carries nothing.
+- A run starts at rest, at the highest water of the 25 hours before the release, with every cell filled to that level.
+- A cell clears at the last time that it's stale. The run goes on for 25 hours past the study's days to see that the dye stays away, and the accounts cover those hours too.
+- Water under 10 cm deep is never stale. A cell that's never deeper is mapped as dry, even if it's cut off, and isn't compared.
+- A cell that's cut off or never clears counts as taking the whole study, so the credit for opening a pond grows with `days`.
+- A layout improves the dock only if the average cell clears at least 0.1 h sooner. A tie in value goes to the cheaper layout.
+- A mooring's peak covers the whole run, and also the day around the fastest tide of the year after the release. It may equal the limit.
+- A mooring in the cell where a culvert opens feels the culvert's full speed.
+- Dye is reported as the volume of the dock's original water. For a culvert within the dock, "in" runs from `from` to `to`.
+- Up to eight corners are listed, slowest first, leaving out any that's cut off or within two cells of a listed one.
