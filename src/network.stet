@@ -2,6 +2,8 @@
 // the lack of one.
 import ./basin { Basin, Cell, Depth }
 
+part proofs/network
+
 // A box culvert between two cells, with its sizes in metres.
 pub data Culvert {
   from: Size,
@@ -93,31 +95,82 @@ fn is_open(link: Link, basin: Basin, highest_tide: F64) -> Bool {
     and link.height > 0.0
 }
 
-// Whether `b` is the next cell east or south of `a`.
+// The rules about ways, as NOTES.md words them. They call none of the code above, so that a slip
+// there can't change them too.
+
+// Whether two cells are next to each other in a row or in a column.
 spec fn shares_side(basin: Basin, a: Int, b: Int) -> Bool {
-  (b == a + 1 and b % basin.columns != 0) or b == a + basin.columns
+  (a / basin.columns - b / basin.columns).abs() + (a % basin.columns - b % basin.columns).abs() == 1
 }
 
-spec fn crosses_no_wall(link: Link, basin: Basin, culverts: [Culvert]) -> Bool {
-  basin.cells.get(link.from) is some(:sea | :dock(_))
-    and basin.cells.get(link.to) is some(:sea | :dock(_))
-    and match link.kind {
-      :side => shares_side(basin, link.from, link.to)
-      :culvert(index) =>
-        culverts.get(index) is some(built) and built.from == link.from and built.to == link.to
-    }
+spec fn can_flood(cell: Cell, highest_tide: F64) -> Bool {
+  match cell {
+    :sea => true
+    :dock(depth) => -depth < highest_tide
+    :wall | :island => false
+  }
+}
+
+// The tide can cover both cells, and at least one of them is in the dock.
+spec fn can_exchange(basin: Basin, highest_tide: F64, a: Int, b: Int) -> Bool {
+  basin.cells.get(a) is some(one)
+    and basin.cells.get(b) is some(other)
+    and can_flood(one, highest_tide)
+    and can_flood(other, highest_tide)
+    and not (one is :sea and other is :sea)
+}
+
+spec fn is_open_side(basin: Basin, highest_tide: F64, a: Int, b: Int) -> Bool {
+  can_exchange(basin, highest_tide, a, b) and shares_side(basin, a, b)
+}
+
+// Whether this cell's bed is at or above the culvert's roof.
+spec fn buries(cell: Cell, culvert: Culvert) -> Bool {
+  cell is :dock(depth) and culvert.floor_depth is some(floor) and floor - depth >= culvert.height
+}
+
+spec fn is_open_culvert(basin: Basin, highest_tide: F64, culvert: Culvert) -> Bool {
+  can_exchange(basin, highest_tide, culvert.from, culvert.to)
+    and culvert.height > 0.0
+    and (if culvert.floor_depth is some(floor) { -floor < highest_tide } else { true })
+    and not buries(basin.cells[culvert.from], culvert)
+    and not buries(basin.cells[culvert.to], culvert)
+}
+
+spec fn crosses_no_wall(link: Link, basin: Basin, culverts: [Culvert], highest_tide: F64) -> Bool {
+  match link.kind {
+    :side => link.from < link.to and is_open_side(basin, highest_tide, link.from, link.to)
+    :culvert(index) => culverts.get(index) is some(built)
+      and built.from == link.from
+      and built.to == link.to
+      and is_open_culvert(basin, highest_tide, built)
+  }
+}
+
+spec fn is_same_way(a: Link, b: Link) -> Bool {
+  a.kind == b.kind and a.from == b.from and a.to == b.to
 }
 
 fn sides(basin: Basin) -> List<(Size, Size)> {
   claim every (a, b) in result { a < b < basin.cells.size and shares_side(basin, a, b) }
-  claim every a in 0..basin.cells.size {
-    every b in 0..basin.cells.size {
+  claim every b in 0..basin.cells.size {
+    every a in 0..b {
       if shares_side(basin, a, b) { result.has((a, b)) }
     }
   }
 
+  claim every j in 0..result.size {
+    every i in 0..j { result[i] != result[j] }
+  }
+
   var found = List<(Size, Size)>()
   for cell in 0..basin.cells.size {
+    invariant every (a, _) in found { a < cell }
+    invariant every a in 0..cell {
+      (if a + 1 < basin.cells.size and (a + 1) % basin.columns != 0 { found.has((a, a + 1)) })
+        and (if a + basin.columns < basin.cells.size { found.has((a, a + basin.columns)) })
+    }
+
     (east, south) = (cell + 1, cell + basin.columns)
     if east < basin.cells.size and east % basin.columns != 0 { found.push((cell, east)) }
     if south < basin.cells.size { found.push((cell, south)) }
@@ -127,24 +180,41 @@ fn sides(basin: Basin) -> List<(Size, Size)> {
 }
 
 pub fn links(basin: Basin, cell_size: F64, culverts: [Culvert], highest_tide: F64) -> List<Link> {
-  claim every link in result { crosses_no_wall(link, basin, culverts) }
+  claim every link in result { crosses_no_wall(link, basin, culverts, highest_tide) }
 
   // No open way is left out.
-  claim every (from, to) in sides(basin) {
-    link = side_link(basin, cell_size, from, to)
-    if is_open(link, basin, highest_tide) {
-      any kept in result { identical(kept, link) }
+  claim every to in 0..basin.cells.size {
+    every from in 0..to {
+      if is_open_side(basin, highest_tide, from, to) {
+        any kept in result { identical(kept, side_link(basin, cell_size, from, to)) }
+      }
     }
   }
 
   claim every index, culvert in culverts {
-    link = culvert_link(basin, cell_size, index, culvert)
-    if is_open(link, basin, highest_tide) {
-      any kept in result { identical(kept, link) }
+    if is_open_culvert(basin, highest_tide, culvert) {
+      any kept in result {
+        identical(kept, culvert_link(basin, cell_size, index, culvert))
+      }
     }
+  }
+
+  // None is there twice.
+  claim every j in 0..result.size {
+    every i in 0..j { not is_same_way(result[i], result[j]) }
   }
 
   var found = sides(basin).map(((from, to)) => side_link(basin, cell_size, from, to))
   for index, culvert in culverts { found.push(culvert_link(basin, cell_size, index, culvert)) }
+  prove every link in found {
+    is_open(link, basin, highest_tide) == crosses_no_wall(link, basin, culverts, highest_tide)
+  } by {
+    if link.kind is :culvert(index) {
+      culvert_opens(basin, cell_size, highest_tide, index, culverts[index])
+    } else {
+      side_opens(basin, cell_size, highest_tide, link.from, link.to)
+    }
+  }
+
   found.filter(link => is_open(link, basin, highest_tide))
 }
