@@ -137,6 +137,34 @@ spec fn is_open_culvert(basin: Basin, highest_tide: F64, culvert: Culvert) -> Bo
     and not buries(basin.cells[culvert.to], culvert)
 }
 
+// Whether water can pass straight between two cells, in a layout that has these culverts.
+pub spec fn is_way(basin: Basin, culverts: [Culvert], highest_tide: F64, a: Int, b: Int) -> Bool {
+  is_open_side(basin, highest_tide, a, b) or any culvert in culverts {
+    is_open_culvert(basin, highest_tide, culvert)
+      and ((culvert.from == a and culvert.to == b) or (culvert.from == b and culvert.to == a))
+  }
+}
+
+pub spec fn are_linked(links: [Link], a: Int, b: Int) -> Bool {
+  any link in links {
+    (link.from == a and link.to == b) or (link.from == b and link.to == a)
+  }
+}
+
+// Two cells are linked exactly when there's a way between them.
+pub spec fn are_the_ways(
+  links: [Link],
+  basin: Basin,
+  culverts: [Culvert],
+  highest_tide: F64,
+) -> Bool {
+  every a: Size {
+    every b: Size {
+      are_linked(links, a, b) == is_way(basin, culverts, highest_tide, a, b)
+    }
+  }
+}
+
 spec fn crosses_no_wall(link: Link, basin: Basin, culverts: [Culvert], highest_tide: F64) -> Bool {
   match link.kind {
     :side => link.from < link.to and is_open_side(basin, highest_tide, link.from, link.to)
@@ -203,6 +231,8 @@ pub fn links(basin: Basin, cell_size: F64, culverts: [Culvert], highest_tide: F6
   claim every j in 0..result.size {
     every i in 0..j { not is_same_way(result[i], result[j]) }
   }
+
+  claim are_the_ways(result, basin, culverts, highest_tide)
 
   var found = sides(basin).map(((from, to)) => side_link(basin, cell_size, from, to))
   for index, culvert in culverts { found.push(culvert_link(basin, cell_size, index, culvert)) }

@@ -1,13 +1,32 @@
 // Which cells have a way to the sea.
-import ./basin { Cell }
-import ./network { Link }
+import ./basin { Basin, Cell }
+import ./network { Culvert, Link, are_linked, are_the_ways, is_way }
 
-spec fn joins(link: Link, a: Int, b: Int) -> Bool {
-  (link.from == a and link.to == b) or (link.from == b and link.to == a)
+part proofs/reach
+
+// Whether the sea can get to this cell by so many moves or fewer, each along an open way.
+spec fn is_within(
+  basin: Basin,
+  culverts: [Culvert],
+  highest_tide: F64,
+  cell: Int,
+  moves: Int,
+) -> Bool {
+  basin.cells.get(cell) is some(:sea)
+    or (moves > 0 and any other in 0..basin.cells.size {
+      is_way(basin, culverts, highest_tide, other, cell)
+        and is_within(basin, culverts, highest_tide, other, moves - 1)
+    })
 }
 
-spec fn are_linked(links: [Link], a: Int, b: Int) -> Bool {
-  any link in links { joins(link, a, b) }
+// What "connected to the sea" means. It's about the drawing and the culverts, and not the links.
+pub spec fn has_way_to_sea(
+  basin: Basin,
+  culverts: [Culvert],
+  highest_tide: F64,
+  cell: Int,
+) -> Bool {
+  any moves: Size { is_within(basin, culverts, highest_tide, cell, moves) }
 }
 
 // Each of these cells is the sea, or is linked to an earlier one. So each has a way to the sea.
@@ -70,12 +89,46 @@ pub fn from_sea(cells: [Cell], links: [Link]) -> Reach {
   }
 }
 
+// A search along a layout's links marks exactly the cells that have a way to the sea.
+pub proof fn is_exact(basin: Basin, culverts: [Culvert], highest_tide: F64, links: [Link]) {
+  require are_the_ways(links, basin, culverts, highest_tide)
+  claim if from_sea(basin.cells, links) returns found {
+    every cell, is_reached in found.is_reached {
+      is_reached == has_way_to_sea(basin, culverts, highest_tide, cell)
+    }
+  }
+
+  if from_sea(basin.cells, links) returns found {
+    prove every at, cell in found.order { is_within(basin, culverts, highest_tide, cell, at) } by {
+      found_is_within(basin, culverts, highest_tide, links, found.order, at, at)
+    }
+
+    prove every a in 0..basin.cells.size {
+      every b in 0..basin.cells.size {
+        if is_way(basin, culverts, highest_tide, a, b) {
+          are_linked(links, a, b) and found.is_reached[a] == found.is_reached[b]
+        }
+      }
+    }
+
+    prove every cell, is_reached in found.is_reached {
+      every moves: Size {
+        if is_within(basin, culverts, highest_tide, cell, moves) { is_reached }
+      }
+    } by {
+      within_is_found(basin, culverts, highest_tide, found.is_reached, cell, moves)
+    }
+  }
+}
+
 // The dock cells that have no way to the sea, in reading order.
 pub fn Reach.cut_off(self, cells: [Cell]) -> List<Size> {
   require cells.size == @is_reached.size
   claim every i: Size {
     result.has(i) == (cells.get(i) is some(:dock(_)) and not @is_reached[i])
   }
+
+  claim every i in 1..result.size { result[i - 1] < result[i] }
 
   var found = List<Size>()
   for index, cell in cells {

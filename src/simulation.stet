@@ -116,7 +116,18 @@ pub data Outcome {
   dye: Account,
 }
 
+pub spec fn is_cut_off(plan: Plan, built: [Opening], cell: Int) -> Bool {
+  culverts = built.map(opening => opening.culvert)
+  plan.basin.cells.get(cell) is some(:dock(_))
+    and not reach.has_way_to_sea(plan.basin, culverts, plan.tide.highest(), cell)
+}
+
 pub fn outcome(plan: Plan, built: [Opening]) -> Outcome {
+  // The list has exactly the dock cells that this basin and these culverts don't join to the sea.
+  claim if succeeds {
+    every cell: Size { result.cut_off.has(cell) == is_cut_off(plan, built, cell) }
+  }
+
   // A cell that's listed as cut off never shows as cleared.
   claim if succeeds {
     every cell in result.cut_off { result.clearings.get(cell) is not some(:cleared(_)) }
@@ -126,6 +137,7 @@ pub fn outcome(plan: Plan, built: [Opening]) -> Outcome {
   culverts = built.map(opening => opening.culvert)
   links = network.links(plan.basin, plan.cell_size, culverts, plan.tide.highest())
   reached = reach.from_sea(cells, links)
+  proof reach.is_exact(plan.basin, culverts, plan.tide.highest(), links)
 
   var run = Run.warmed_up(plan, links, 0)
   watches = run.follow_dye()
