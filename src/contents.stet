@@ -1,6 +1,6 @@
 // The water and dye in each cell, and how the currents carry them.
 import ./basin { Cell }
-import ./ledger { Ledger }
+import ./ledger { Ledger, Tally }
 import ./network { Link }
 
 // Water is counted in nanometres of depth over one cell. Dye is counted as the dyed water that it
@@ -15,12 +15,23 @@ pub fn cubic_metres(amount: Int, cell_size: F64) -> F64 {
 const film_depth = 0.05
 
 pub type Contents { pub readonly water: Ledger, pub readonly dye: Ledger }
+  claim @dye.is_sea == @water.is_sea and @dye.start == @water.start
+  claim @dye.tallies.size == @water.tallies.size
+  claim every link, tally in @water.tallies {
+    @dye.tallies[link].from == tally.from and @dye.tallies[link].to == tally.to
+  }
+  // No dock cell holds more dye than water.
+  claim every cell, is_sea in @water.is_sea { is_sea or @dye.held[cell] <= @water.held[cell] }
 
 // The solver asked for a flow that isn't a number, or is too large to count.
 pub data Diverged {}
 
 // Starts new books, with all of the dock's water dyed.
 pub fn Contents.dyed(cells: [Cell], links: [Link], depths: [F64]) -> Contents {
+  claim if succeeds {
+    result.water.is_for(cells, links) and result.dye.held == result.water.held
+  }
+
   amounts = depths.map(depth => whole_units(depth * units_per_metre))
   Contents { water: Ledger(cells, links, amounts), dye: Ledger(cells, links, amounts) }
 }
@@ -36,11 +47,11 @@ pub fn Contents.depths(self) -> List<F64> {
 
 // From 0 for clean to 1 for the dock's old water. The sea takes away all the dye that reaches it.
 pub fn Contents.concentration(self, cell: Size) -> F64 {
+  claim 0.0 <= result <= 1.0
+
   (water, dye) = (@water.held[cell], @dye.held[cell])
   if @water.is_sea[cell] or water == 0 { return 0.0 }
-
-  // Rounding can leave a cell with a unit or two more dye than water.
-  F64(min(dye, water)) / F64(water)
+  F64(dye) / F64(water)
 }
 
 // What happens along one link in a step, in metres of depth over one cell. `water` flows from the
@@ -76,8 +87,25 @@ fn Contents.parts_needed(self, given: [F64], received: [F64]) -> Int {
   parts.ceil().to_int() else fail Diverged {}
 }
 
+// Moves water and dye along one link. They're rounded apart, which could leave either end with a
+// unit or two more dye than water, so that much dye goes to the other end.
+fn Contents.pass(edit self, link: Size, water: Int, dye: Int) {
+  Tally { from, to, .. } = @water.tallies[link]
+  @water.move(link, water)
+
+  var moved = dye
+  if not @water.is_sea[from] { moved = max(moved, @dye.held[from] - @water.held[from]) }
+  if not @water.is_sea[to] { moved = min(moved, @water.held[to] - @dye.held[to]) }
+  @dye.move(link, moved)
+}
+
 // Moves the water, and with it the dye of the cell that it leaves (first-order upwind).
 pub fn Contents.carry(edit self, links: [Link], transfers: [Transfer]) {
+  // It only adds to the books that it was given, so nothing moves except along their links.
+  proved require @water.follows(links)
+  claim @water.follows(links) and @water.is_sea == old @water.is_sea
+  claim @water.start == old @water.start
+
   cells = @water.held.size
   (given, received) = turnover(cells, links, transfers)
   parts = @parts_needed(given, received)
@@ -99,8 +127,7 @@ pub fn Contents.carry(edit self, links: [Link], transfers: [Transfer]) {
       water = whole_units(transfer.water * allowances[source])
       mixed = transfer.mixed * min(allowances[link.from], allowances[link.to])
       contrast = concentrations[link.from] - concentrations[link.to]
-      @water.move(index, water)
-      @dye.move(index, whole_units(F64(water) * concentrations[source] + mixed * contrast))
+      @pass(index, water, whole_units(F64(water) * concentrations[source] + mixed * contrast))
     }
   }
 }

@@ -25,6 +25,16 @@ pub type Ledger {
   claim @held.sum() == @start.sum()
   claim every cell, amount in @held { @is_sea[cell] or amount >= 0 }
 
+// Whether these are the books of these cells, with a tally for each of these links and no others.
+pub spec fn Ledger.is_for(self, cells: [Cell], links: [Link]) -> Bool {
+  @is_sea == cells.map(cell => cell is :sea) and @follows(links)
+}
+
+pub spec fn Ledger.follows(self, links: [Link]) -> Bool {
+  @tallies.size == links.size
+    and every i, link in links { @tallies[i].from == link.from and @tallies[i].to == link.to }
+}
+
 pub fn Ledger.new(cells: [Cell], links: [Link], start: [Int]) -> Ledger {
   require start.size == cells.size, start.all(amount => amount >= 0)
   claim result.start == start and result.held == start

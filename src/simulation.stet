@@ -17,6 +17,7 @@ type Run {
   time: Int,
   peaks: List<F64>,  // The fastest current so far at each mooring.
 }
+  claim @contents.water.is_for(@plan.basin.cells, @links)
 
 // A dock that started from rest in mid-tide would surge, so this starts at an earlier high water,
 // when it really is near rest and full, and runs on to `time`.
