@@ -3,6 +3,8 @@
 import ./basin { Cell }
 import ./network { Link }
 
+part proofs/ledger
+
 // All that has passed along one link, in each direction.
 pub data Tally { from: Size, to: Size, forward: Int = 0, backward: Int = 0 }
 
@@ -73,4 +75,44 @@ pub fn Ledger.move(edit self, link: Size, amount: Int) {
   @held[from] -= moved
   @held[to] += moved
   if moved >= 0 { @tallies[link].forward += moved } else { @tallies[link].backward -= moved }
+}
+
+// The sum of these amounts over every cell but the sea's.
+pub spec fn Ledger.in_dock(self, amounts: [Int]) -> Int {
+  range_list(0, amounts.size)
+    .sum(cell => if @is_sea.get(cell) == false { amounts[cell] } else { 0 })
+}
+
+// What the dock has gained along one link. A move within the dock cancels out.
+pub spec fn Ledger.gain(self, tally: Tally) -> Int {
+  net = tally.forward - tally.backward
+  (if @is_sea.get(tally.to) == false { net } else { 0 })
+    - (if @is_sea.get(tally.from) == false { net } else { 0 })
+}
+
+// The dock as a whole changes only by what passes between it and the sea.
+pub proof fn dock_balances(books: Ledger) {
+  claim books.in_dock(books.held)
+    == books.in_dock(books.start) + books.tallies.sum(tally => books.gain(tally))
+
+  spec cells = range_list(0, books.held.size)
+  prove every tally in books.tallies {
+    books.gain(tally) == cells.sum(cell => brought_to_dock(books, cell, tally))
+  } by {
+    gain_by_cells(books, tally, books.held.size)
+  }
+
+  prove every cell in cells {
+    change_in_dock(books, cell) == books.tallies.sum(tally => brought_to_dock(books, cell, tally))
+  }
+
+  sum_by_rows_or_columns(
+    cells,
+    books.tallies,
+    (cell, tally) => brought_to_dock(books, cell, tally),
+    cell => change_in_dock(books, cell),
+    tally => books.gain(tally),
+  )
+  prove cells.sum(cell => change_in_dock(books, cell))
+    == books.in_dock(books.held) - books.in_dock(books.start)
 }

@@ -179,6 +179,27 @@ spec fn is_same_way(a: Link, b: Link) -> Bool {
   a.kind == b.kind and a.from == b.from and a.to == b.to
 }
 
+// Each link joins a dock cell to another, or to the sea.
+pub spec fn all_enter_dock(links: [Link], basin: Basin) -> Bool {
+  every link in links {
+    link.from < basin.cells.size
+      and link.to < basin.cells.size
+      and (basin.cells[link.from] is :dock(_) or basin.cells[link.to] is :dock(_))
+  }
+}
+
+// Each culvert's link has the ends of one of these culverts, and none of them has two links.
+pub spec fn has_each_once(links: [Link], culverts: [Culvert]) -> Bool {
+  every i, link in links {
+    if link.kind is :culvert(index) {
+      culverts.get(index) is some(built)
+        and built.from == link.from
+        and built.to == link.to
+        and every j, other in links { j == i or other.kind != link.kind }
+    }
+  }
+}
+
 fn sides(basin: Basin) -> List<(Size, Size)> {
   claim every (a, b) in result { a < b < basin.cells.size and shares_side(basin, a, b) }
   claim every b in 0..basin.cells.size {
@@ -233,6 +254,7 @@ pub fn links(basin: Basin, cell_size: F64, culverts: [Culvert], highest_tide: F6
   }
 
   claim are_the_ways(result, basin, culverts, highest_tide)
+  claim all_enter_dock(result, basin) and has_each_once(result, culverts)
 
   var found = sides(basin).map(((from, to)) => side_link(basin, cell_size, from, to))
   for index, culvert in culverts { found.push(culvert_link(basin, cell_size, index, culvert)) }
