@@ -19,9 +19,15 @@ type Run {
 }
   claim @contents.water.is_for(@plan.basin.cells, @links)
 
+spec fn Run.is_of(self, plan: Plan, links: [Link]) -> Bool {
+  identical(@plan, plan) and identical(@links, links)
+}
+
 // A dock that started from rest in mid-tide would surge, so this starts at an earlier high water,
 // when it really is near rest and full, and runs on to `time`.
 fn Run.warmed_up(plan: Plan, links: [Link], time: Int) -> Run {
+  claim if succeeds { result.is_of(plan, links) }
+
   cells = plan.basin.cells
   start = plan.tide.high_water_before(time, plan.model.step_s)
   level = plan.tide.level(F64(start))
@@ -95,6 +101,15 @@ fn Run.follow_dye(edit self) -> List<Watch> {
   }
 }
 
+// The study's own days, from the dye's release, with what was seen of each cell.
+fn study_run(plan: Plan, links: [Link]) -> (Run, List<Watch>) {
+  claim if succeeds { result.0.is_of(plan, links) }
+
+  var run = Run.warmed_up(plan, links, 0)
+  watches = run.follow_dye()
+  (run, watches)
+}
+
 // The time by which a cell has to clear.
 pub fn horizon(plan: Plan) -> Time { plan.model.days * tide.day }
 
@@ -123,6 +138,18 @@ pub spec fn is_cut_off(plan: Plan, built: [Opening], cell: Int) -> Bool {
     and not reach.has_way_to_sea(plan.basin, culverts, plan.tide.highest(), cell)
 }
 
+fn links_of(plan: Plan, built: [Opening]) -> List<Link> {
+  claim network.are_the_ways(
+    result,
+    plan.basin,
+    built.map(opening => opening.culvert),
+    plan.tide.highest(),
+  )
+
+  culverts = built.map(opening => opening.culvert)
+  network.links(plan.basin, plan.cell_size, culverts, plan.tide.highest())
+}
+
 pub fn outcome(plan: Plan, built: [Opening]) -> Outcome {
   // The list has exactly the dock cells that this basin and these culverts don't join to the sea.
   claim if succeeds {
@@ -134,24 +161,44 @@ pub fn outcome(plan: Plan, built: [Opening]) -> Outcome {
     every cell in result.cut_off { result.clearings.get(cell) is not some(:cleared(_)) }
   }
 
-  cells = plan.basin.cells
-  culverts = built.map(opening => opening.culvert)
-  links = network.links(plan.basin, plan.cell_size, culverts, plan.tide.highest())
-  reached = reach.from_sea(cells, links)
-  proof reach.is_exact(plan.basin, culverts, plan.tide.highest(), links)
+  // The accounts are those of a run along this layout's links, and its gates cover those links.
+  claim if succeeds {
+    ways = links_of(plan, built)
+    (dyed, _) = study_run(plan, ways)
+    accounts.cover(result.gates, plan.basin, ways)
+      and result.water.is_of(result.gates, dyed.contents.water)
+      and result.dye.is_of(result.gates, dyed.contents.dye)
+  }
 
-  var run = Run.warmed_up(plan, links, 0)
-  watches = run.follow_dye()
+  // No water or dye is unaccounted for.
+  claim if succeeds {
+    result.water.balances(result.gates) and result.dye.balances(result.gates)
+  }
+
+  cells = plan.basin.cells
+  links = links_of(plan, built)
+  reached = reach.from_sea(cells, links)
+  proof reach.is_exact(
+    plan.basin,
+    built.map(opening => opening.culvert),
+    plan.tide.highest(),
+    links,
+  )
+
+  (run, watches) = study_run(plan, links)
   strongest = peaks_on_strongest_tide(plan, links)
   gates = accounts.gates(plan.basin, links, built)
+  (water, dye) = (Account(gates, run.contents.water), Account(gates, run.contents.dye))
+  proof accounts.nothing_is_missed(water, gates, run.contents.water, plan.basin, links)
+  proof accounts.nothing_is_missed(dye, gates, run.contents.dye, plan.basin, links)
   Outcome {
     clearings: List.filled_by(cells.size, cell => {
       watches[cell].verdict(reached.is_reached[cell], horizon(plan))
     }),
     cut_off: reached.cut_off(cells),
     peaks: List.filled_by(strongest.size, index => max(run.peaks[index], strongest[index])),
-    water: Account(gates, run.contents.water),
-    dye: Account(gates, run.contents.dye),
     gates,
+    water,
+    dye,
   }
 }
