@@ -22,17 +22,26 @@ const drained_storage = 1e-9
 
 pub type Flow {
   cells: List<Cell>,
-  links: List<Link>,
+  pub readonly links: List<Link>,
   cell_area: F64,
   bed_roughness: F64,
   solver: sparse.Solver,
   streams: List<Stream>,
+  pub readonly history: ProofOnly<List<Snapshot>>,  // One for every step so far.
 }
+  claim @streams.size == @links.size
+  claim every past in @history { past.streams.size == @links.size }
+  claim if @history.last() is some(latest) { identical(latest.streams, @streams) }
+
+// The streams that one step worked out, and the depths from which it began.
+pub spec type Snapshot { streams: List<Stream>, depths: List<F64> }
 
 // The water in one link.
 data Stream { speed: F64 = 0.0, depth: F64 = 0.0 }
 
 pub fn Flow.new(cells: [Cell], links: [Link], cell_size: F64, bed_roughness: F64) -> Flow {
+  claim identical(result.links, links) and result.history.is_empty()
+
   Flow {
     cells,
     links,
@@ -40,6 +49,7 @@ pub fn Flow.new(cells: [Cell], links: [Link], cell_size: F64, bed_roughness: F64
     bed_roughness,
     solver: sparse.Solver(cells.size, links.map(link => (link.from, link.to))),
     streams: links.map(_ => Stream {}),
+    history: proof_only([]),
   }
 }
 
@@ -50,14 +60,30 @@ fn Stream.speed_in(self, cell_depth: F64) -> F64 {
 
 // The current in a dock cell, in m/s. To err on the high side, it takes the faster of each two
 // opposite sides, or the jet of a culvert that opens there.
-pub fn Flow.current(self, cell: Size, depth: F64) -> F64 {
+fn current(links: [Link], streams: [Stream], cell: Size, depth: F64) -> F64 {
+  require streams.size == links.size
+  claim never panics
+
+  // A mooring where a culvert opens feels its full speed.
+  claim every index, link in links {
+    if link.kind is :culvert(_) and (link.from == cell or link.to == cell) {
+      not streams[index].speed.abs() > result
+    }
+  }
+
   var east = 0.0, south = 0.0, jet = 0.0
-  for index, link in @links {
+  for index, link in links {
+    invariant every i, done in links[..index] {
+      if done.kind is :culvert(_) and (done.from == cell or done.to == cell) {
+        jet.is_nan() or not streams[i].speed.abs() > jet
+      }
+    }
+
     if link.from != cell and link.to != cell { continue }
     match link.kind {
-      :culvert(_) => jet = max(jet, @streams[index].speed.abs())
+      :culvert(_) => jet = max(jet, streams[index].speed.abs())
       :side => {
-        speed = @streams[index].speed_in(depth).abs()
+        speed = streams[index].speed_in(depth).abs()
         east = max(east, speed * link.east)
         south = max(south, speed * link.south)
       }
@@ -65,6 +91,15 @@ pub fn Flow.current(self, cell: Size, depth: F64) -> F64 {
   }
 
   max(east.hypot(south), jet)
+}
+
+pub fn Flow.current(self, cell: Size, depth: F64) -> F64 { current(@links, @streams, cell, depth) }
+
+// Whether no step so far has had a current above `speed` in this cell.
+pub spec fn Flow.has_kept_to(self, cell: Size, speed: F64) -> Bool {
+  every past in @history {
+    past.depths.get(cell) is some(depth) and current(@links, past.streams, cell, depth) <= speed
+  }
 }
 
 // The seconds in which the fastest current crosses a cell. A longer step is stable, but a jet then
@@ -230,15 +265,18 @@ fn Flow.rises(self, depths: [F64], responses: [Response], seconds: F64) -> List<
 // Advances the currents, given the depth of water in each dock cell and 0 for the others. Returns
 // the water that passes along each link, as metres of depth over one cell.
 pub fn Flow.step(edit self, depths: [F64], sea: Sea, seconds: F64) -> List<F64> {
+  claim identical(@history, old @history + [Snapshot { streams: @streams, depths }])
+
   responses = @responses(depths, sea, seconds)
   rises = @rises(depths, responses, seconds)
-  var transfers = List.filled(@links.size, 0.0)
-  for index, link in @links {
-    response = responses[index]
+  @streams = List.filled_by(@links.size, index => {
+    (link, response) = (@links[index], responses[index])
     speed = response.speed + response.per_metre * (rises[link.from] - rises[link.to])
-    @streams[index] = Stream { speed, depth: response.depth }
-    transfers[index] = speed * @passed(link, response.depth, seconds)
-  }
+    Stream { speed, depth: response.depth }
+  })
 
-  transfers
+  @history = proof_only(@history + [Snapshot { streams: @streams, depths }])
+  List.filled_by(@links.size, index => {
+    @streams[index].speed * @passed(@links[index], @streams[index].depth, seconds)
+  })
 }

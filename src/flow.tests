@@ -104,3 +104,29 @@ test "a sill holds the dock's water in as the sea drops, and no depth goes below
   expect 3.5 <= rig.depths[3] <= 3.52
   expect rig.depths[1] <= 0.02 and rig.depths[5] <= 0.02
 }
+
+test "a cell's current comes from its own four sides, whatever flows elsewhere" (
+  speeds: [i8; 12],
+  is_deeper: Bool,
+) {
+  drawn = basin.parse(["2 2 2", "2 2 2", "2 2 2"])
+  links = network.links(drawn, 10.0, [], 1.0)
+  streams = speeds[..].map(speed => Stream { speed: F64(speed), depth: 2.0 })
+  for cell in 0..9 {
+    var along_row = 0.0, along_column = 0.0
+    for i, link in links {
+      if link.from != cell and link.to != cell { continue }
+      speed = F64(speeds[i]).abs()
+      if link.to == link.from + 1 {
+        along_row = max(along_row, speed)
+      } else {
+        along_column = max(along_column, speed)
+      }
+    }
+
+    // A stream halves its speed in a cell that's twice as deep, and keeps it in a shallower one.
+    (depth, share) = if is_deeper { (4.0, 0.5) } else { (1.0, 1.0) }
+    expected = share * (along_row * along_row + along_column * along_column).sqrt()
+    expect current(links, streams, cell, depth).is_near(expected, 1e-9)
+  }
+}

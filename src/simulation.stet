@@ -4,7 +4,7 @@ import ./clearing { Clearing, Time, Watch }
 import ./contents { Contents, Transfer }
 import ./flow { Flow }
 import ./network { Link }
-import ./plan { Opening, Plan }
+import ./plan { Mooring, Opening, Plan }
 import ./reach
 import ./tide
 import ./basin
@@ -14,19 +14,34 @@ type Run {
   links: [Link],
   flow: Flow,
   contents: Contents,
+  start: Int,
   time: Int,
   peaks: List<F64>,  // The fastest current so far at each mooring.
 }
   claim @contents.water.is_for(@plan.basin.cells, @links)
+  claim identical(@flow.links, @links)
+  claim are_peaks(@peaks, @plan.moorings, @flow)
+  // No time is skipped.
+  claim @time - @start <= @flow.history.size * @plan.model.step_s
+
+// Each mooring has a peak, and no step has had a faster current in that mooring's cell. A peak that
+// isn't a number says nothing here, and never keeps a limit.
+spec fn are_peaks(peaks: [F64], moorings: [Mooring], flow: Flow) -> Bool {
+  peaks.size == moorings.size and every i, mooring in moorings {
+    peaks[i].is_nan() or flow.has_kept_to(mooring.cell, peaks[i])
+  }
+}
 
 spec fn Run.is_of(self, plan: Plan, links: [Link]) -> Bool {
   identical(@plan, plan) and identical(@links, links)
 }
 
+spec fn Run.spans(self, from: Int, to: Int) -> Bool { @start <= from and to <= @time }
+
 // A dock that started from rest in mid-tide would surge, so this starts at an earlier high water,
 // when it really is near rest and full, and runs on to `time`.
 fn Run.warmed_up(plan: Plan, links: [Link], time: Int) -> Run {
-  claim if succeeds { result.is_of(plan, links) }
+  claim if succeeds { result.is_of(plan, links) and result.spans(time, time) }
 
   cells = plan.basin.cells
   start = plan.tide.high_water_before(time, plan.model.step_s)
@@ -36,6 +51,7 @@ fn Run.warmed_up(plan: Plan, links: [Link], time: Int) -> Run {
     links,
     flow: Flow(cells, links, plan.cell_size, plan.model.roughness),
     contents: Contents.dyed(cells, links, cells.map(cell => depth_at(cell, level))),
+    start,
     time: start,
     peaks: plan.moorings.map(_ => 0.0),
   }
@@ -49,6 +65,8 @@ fn depth_at(cell: basin.Cell, level: F64) -> F64 {
 }
 
 fn Run.run_until(edit self, time: Int) {
+  claim if succeeds { @time == max(old @time, time) }
+
   while @time < time { @step(min(@longest_step(), time - @time)) }
 }
 
@@ -67,6 +85,8 @@ fn Run.mixing(self, link: Link, levels: [F64]) -> F64 {
 }
 
 fn Run.step(edit self, seconds: Int) {
+  proved require 1 <= seconds <= @plan.model.step_s
+
   sea = flow.Sea {
     before: @plan.tide.level(F64(@time)),
     after: @plan.tide.level(F64(@time + seconds)),
@@ -75,15 +95,16 @@ fn Run.step(edit self, seconds: Int) {
   depths = @contents.depths()
   levels = network.levels(@plan.basin.cells, depths, sea.before)
   passing = @flow.step(depths, sea, F64(seconds))
+  @time += seconds
+  for index, mooring in @plan.moorings {
+    @peaks[index] = max(@peaks[index], @flow.current(mooring.cell, depths[mooring.cell]))
+  }
+
   transfers = List.filled_by(@links.size, index => {
     Transfer { water: passing[index], mixed: @mixing(@links[index], levels) * F64(seconds) }
   })
 
   @contents.carry(@links, transfers)
-  @time += seconds
-  for index, mooring in @plan.moorings {
-    @peaks[index] = max(@peaks[index], @flow.current(mooring.cell, depths[mooring.cell]))
-  }
 }
 
 // Dyes all of the dock's water, and watches each cell. It goes on for a tidal day past the horizon,
@@ -103,7 +124,9 @@ fn Run.follow_dye(edit self) -> List<Watch> {
 
 // The study's own days, from the dye's release, with what was seen of each cell.
 fn study_run(plan: Plan, links: [Link]) -> (Run, List<Watch>) {
-  claim if succeeds { result.0.is_of(plan, links) }
+  claim if succeeds {
+    result.0.is_of(plan, links) and result.0.spans(0, horizon(plan) + tide.tidal_day)
+  }
 
   var run = Run.warmed_up(plan, links, 0)
   watches = run.follow_dye()
@@ -115,12 +138,17 @@ pub fn horizon(plan: Plan) -> Time { plan.model.days * tide.day }
 
 // The study's own days may all be neaps, so the moorings also have to stand the year's strongest
 // tide.
-fn peaks_on_strongest_tide(plan: Plan, links: [Link]) -> List<F64> {
-  if plan.moorings.is_empty() { return [] }
+fn strongest_run(plan: Plan, links: [Link]) -> Run {
+  spec fastest = plan.tide.strongest_time()
+  claim if succeeds {
+    result.is_of(plan, links)
+      and result.spans(fastest - tide.tidal_day / 2, fastest + tide.tidal_day / 2)
+  }
+
   time = plan.tide.strongest_time()
   var run = Run.warmed_up(plan, links, time - tide.tidal_day / 2)
   run.run_until(time + tide.tidal_day / 2)
-  run.peaks
+  run
 }
 
 pub data Outcome {
@@ -175,6 +203,17 @@ pub fn outcome(plan: Plan, built: [Opening]) -> Outcome {
     result.water.balances(result.gates) and result.dye.balances(result.gates)
   }
 
+  // A limit that a mooring's peak keeps was kept in its cell at every step of both runs.
+  claim if succeeds {
+    result.peaks.size == plan.moorings.size and every i, mooring in plan.moorings {
+      if result.peaks[i] <= mooring.limit {
+        ways = links_of(plan, built)
+        study_run(plan, ways).0.flow.has_kept_to(mooring.cell, mooring.limit)
+          and strongest_run(plan, ways).flow.has_kept_to(mooring.cell, mooring.limit)
+      }
+    }
+  }
+
   cells = plan.basin.cells
   links = links_of(plan, built)
   reached = reach.from_sea(cells, links)
@@ -186,7 +225,7 @@ pub fn outcome(plan: Plan, built: [Opening]) -> Outcome {
   )
 
   (run, watches) = study_run(plan, links)
-  strongest = peaks_on_strongest_tide(plan, links)
+  strongest = if plan.moorings.is_empty() { [] } else { strongest_run(plan, links).peaks }
   gates = accounts.gates(plan.basin, links, built)
   (water, dye) = (Account(gates, run.contents.water), Account(gates, run.contents.dye))
   proof accounts.nothing_is_missed(water, gates, run.contents.water, plan.basin, links)
