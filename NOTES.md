@@ -4,6 +4,7 @@
 - Are the proposed islands choices to rank, or part of the scheme? They're taken as part of the scheme, so every layout has them, and only culverts are ranked.
 - What is "improvement"? It's taken as the fall in the dock's average clearing time, with every cell weighed alike.
 - Is the best value always the one to recommend? It is here, even where a costlier layout would clear more water.
+- On which tides must a mooring's limit hold? It's taken as those of the study and the harshest three of the year, since running the whole year would take 20 times as long. Another tide can be worse: with a culvert that only the very highest tides reach, a trial's peak was 18% too low. Setting `days` to 365 tries them all.
 
 ## Rules that must always hold
 1. No water or dye appears or vanishes: what a cell holds is what it began with, plus what came in, less what went out.
@@ -23,7 +24,7 @@
 - Water under 10 cm deep is never stale. A cell that's never deeper is mapped as dry, even if it's cut off, and isn't compared.
 - A cell that's cut off or never clears counts as taking the whole study, so the credit for opening a pond grows with `days`.
 - A layout improves the dock only if the average cell clears at least 0.1 h sooner. A tie in value goes to the cheaper layout.
-- A mooring's peak covers the whole run, and also the day around the fastest tide of the year after the release. It may equal the limit.
+- A mooring's peak covers the whole run, and also the days around the fastest, the highest and the lowest tide of the year after the release. The highest or the lowest is left out if the study's own days come within 2 cm of it. The peak may equal the limit.
 - A mooring in the cell where a culvert opens feels the culvert's full speed.
 - Dye is reported as the volume of the dock's original water. For a culvert within the dock, "in" runs from `from` to `to`.
 - Up to eight corners are listed, slowest first, leaving out any that's cut off or within two cells of a listed one.

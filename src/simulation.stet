@@ -136,19 +136,53 @@ fn study_run(plan: Plan, links: [Link]) -> (Run, List<Watch>) {
 // The time by which a cell has to clear.
 pub fn horizon(plan: Plan) -> Time { plan.model.days * tide.day }
 
-// The study's own days may all be neaps, so the moorings also have to stand the year's strongest
-// tide.
-fn strongest_run(plan: Plan, links: [Link]) -> Run {
-  spec fastest = plan.tide.strongest_time()
+// The tidal day that has `time` in its middle.
+fn run_around(plan: Plan, links: [Link], time: Int) -> Run {
   claim if succeeds {
-    result.is_of(plan, links)
-      and result.spans(fastest - tide.tidal_day / 2, fastest + tide.tidal_day / 2)
+    result.is_of(plan, links) and result.spans(time - tide.tidal_day / 2, time + tide.tidal_day / 2)
   }
 
-  time = plan.tide.strongest_time()
   var run = Run.warmed_up(plan, links, time - tide.tidal_day / 2)
   run.run_until(time + tide.tidal_day / 2)
   run
+}
+
+// Whether the current in a mooring's cell keeps its limit at every step of the day around `time`.
+spec fn keeps_limit_around(plan: Plan, links: [Link], time: Int, mooring: Mooring) -> Bool {
+  run_around(plan, links, time) returns run and run.flow.has_kept_to(mooring.cell, mooring.limit)
+}
+
+// The study's own days may all be neaps, so the moorings also have to stand the year's harshest
+// tides.
+fn peaks_of_year(plan: Plan, links: [Link], studied: [F64]) -> List<F64> {
+  require studied.size == plan.moorings.size
+  spec times = plan.tide.harshest_times(horizon(plan))
+  claim if succeeds { result.size == plan.moorings.size }
+  claim if succeeds {
+    every i, mooring in plan.moorings {
+      if result[i] <= mooring.limit {
+        studied[i] <= mooring.limit
+          and every time in times { keeps_limit_around(plan, links, time, mooring) }
+      }
+    }
+  }
+
+  if plan.moorings.is_empty() { return [] }
+  var peaks = copy studied
+  for done, time in plan.tide.harshest_times(horizon(plan)) {
+    invariant peaks.size == plan.moorings.size
+    invariant every i, mooring in plan.moorings {
+      if peaks[i] <= mooring.limit {
+        studied[i] <= mooring.limit
+          and every earlier in times[..done] { keeps_limit_around(plan, links, earlier, mooring) }
+      }
+    }
+
+    run = run_around(plan, links, time)
+    peaks = List.filled_by(peaks.size, i => max(peaks[i], run.peaks[i]))
+  }
+
+  peaks
 }
 
 pub data Outcome {
@@ -203,13 +237,16 @@ pub fn outcome(plan: Plan, built: [Opening]) -> Outcome {
     result.water.balances(result.gates) and result.dye.balances(result.gates)
   }
 
-  // A limit that a mooring's peak keeps was kept in its cell at every step of both runs.
+  // A limit that a mooring's peak keeps was kept in its cell at every step of the study, and of
+  // each harsh tide.
   claim if succeeds {
     result.peaks.size == plan.moorings.size and every i, mooring in plan.moorings {
       if result.peaks[i] <= mooring.limit {
         ways = links_of(plan, built)
         study_run(plan, ways).0.flow.has_kept_to(mooring.cell, mooring.limit)
-          and strongest_run(plan, ways).flow.has_kept_to(mooring.cell, mooring.limit)
+          and every time in plan.tide.harshest_times(horizon(plan)) {
+            keeps_limit_around(plan, ways, time, mooring)
+          }
       }
     }
   }
@@ -225,7 +262,6 @@ pub fn outcome(plan: Plan, built: [Opening]) -> Outcome {
   )
 
   (run, watches) = study_run(plan, links)
-  strongest = if plan.moorings.is_empty() { [] } else { strongest_run(plan, links).peaks }
   gates = accounts.gates(plan.basin, links, built)
   (water, dye) = (Account(gates, run.contents.water), Account(gates, run.contents.dye))
   proof accounts.nothing_is_missed(water, gates, run.contents.water, plan.basin, links)
@@ -235,7 +271,7 @@ pub fn outcome(plan: Plan, built: [Opening]) -> Outcome {
       watches[cell].verdict(reached.is_reached[cell], horizon(plan))
     }),
     cut_off: reached.cut_off(cells),
-    peaks: List.filled_by(strongest.size, index => max(run.peaks[index], strongest[index])),
+    peaks: peaks_of_year(plan, links, run.peaks),
     gates,
     water,
     dye,

@@ -73,6 +73,34 @@ test "a study of neaps still finds a mooring's current at springs" {
   expect outcome(neaps, [opening(0, 2)]).peaks[0].is_near(400.0 * fastest_rise, 1e-3)
 }
 
+// The sea's level also swings over 20 days, and the fastest tides come when it's near its middle.
+fn with_seasons(rows: [Text], mooring: Size) -> Plan {
+  waves = [wave(1.0, 12.0), wave(0.5, 480.0, 90.0)]
+  Plan { ..plan_of(rows), tide: tide.Tide { constituents: waves }, moorings: [berth(mooring)] }
+}
+
+// The peak that a study of one day finds, and the one in a run through the whole cycle. That starts
+// at the highest tide, or a pond would begin lower than it can ever drain.
+fn short_and_full_peaks(take dock: Plan, built: [Opening]) -> (F64, F64) {
+  dock.model.days = 1
+  links = links_of(dock, built)
+  var full = Run.warmed_up(dock, links, 5 * tide.day)
+  full.run_until(26 * tide.day)
+  (outcome(dock, built).peaks[0], full.peaks[0])
+}
+
+test "a culvert that only the highest tides reach is tried on them" {
+  var high = opening(0, 2)
+  high.culvert.floor_depth = -1.3
+  (short, full) = short_and_full_peaks(with_seasons(["~ # 5"], 2), [high])
+  expect full > 0.05 and short.is_near(full, 0.02 * full)
+}
+
+test "an entrance that only the lowest tides make shallow is tried on them" {
+  (short, full) = short_and_full_peaks(with_seasons(["~ 1.6 1.6 5 5 5"], 1), [])
+  expect full > 0.02 and short.is_near(full, 0.02 * full)
+}
+
 test "a mirrored or transposed dock clears in the same times" {
   times = outcome(plan_of(["~ 2 1.5", "# 3 2"]), []).clearings
   mirrored = outcome(plan_of(["2 3 #", "1.5 2 ~"]), []).clearings

@@ -9,6 +9,14 @@ pub const day = 24 * hour
 // A little over a lunar day, so any span this long has a whole daily tide, or two half-daily ones.
 pub const tidal_day = 25 * hour
 
+const year = 365 * day
+
+// The seconds between the levels that a search of the year looks at.
+const interval = 600
+
+// Two tides whose heights differ by no more than this, in metres, test a mooring alike.
+const same_height = 0.02
+
 pub type Level = F64 where -1000.0 <= it <= 1000.0, "must be -1000 to 1000"
 pub type Amplitude = F64 where 0.0 <= it <= 100.0, "must be 0 to 100"
 pub type Period = F64 where it >= 1.0, "must be at least 1"
@@ -37,10 +45,9 @@ pub fn Tide.highest(self) -> F64 {
 }
 
 // When the sea rises or falls fastest in the year after the release.
-pub fn Tide.strongest_time(self) -> Int {
-  interval = 600
+fn Tide.strongest_time(self) -> Int {
   var strongest = 0, greatest = 0.0, before = @level(0.0)
-  for time in 0..365 * day by interval {
+  for time in 0..year by interval {
     after = @level(F64(time + interval))
     change = (after - before).abs()
     if change > greatest { (strongest, greatest) = (time, change) }
@@ -48,6 +55,34 @@ pub fn Tide.strongest_time(self) -> Int {
   }
 
   strongest
+}
+
+// When the sea is highest between these times, or lowest if `sign` is -1.
+fn Tide.extreme_time(self, sign: F64, from: Int, to: Int) -> Int {
+  var extreme = from, greatest = sign * @level(F64(from))
+  for time in from..to by interval {
+    height = sign * @level(F64(time))
+    if height > greatest { (extreme, greatest) = (time, height) }
+  }
+
+  extreme
+}
+
+// The tides of the year that moorings have to stand, besides those of a study that ends at
+// `horizon`. The fastest isn't enough. A high culvert runs hardest on the highest tide, and a
+// shallow entrance on the lowest.
+pub fn Tide.harshest_times(self, horizon: Int) -> List<Int> {
+  claim result.has(@strongest_time())
+
+  var times: List<Int> = [@strongest_time()]
+  for sign in [1.0, -1.0] {
+    // A study may begin at high water, and then it never sees that tide's flood.
+    studied = @extreme_time(sign, tidal_day / 2, horizon)
+    time = @extreme_time(sign, 0, year)
+    if sign * (@level(F64(time)) - @level(F64(studied))) > same_height { times.push(time) }
+  }
+
+  times
 }
 
 // When the sea was highest in the tidal day up to `time`, looking back in whole steps.

@@ -30,3 +30,33 @@ test "the last high water may be now" {
   tide = Tide { constituents: [Constituent { amplitude_m: 1.0, period_h: 24.0 }] }
   expect tide.high_water_before(each(0, 7 * hour), 60) == 0
 }
+
+test "the year's highest and lowest tides are tried only if the study misses them" {
+  tide = from_neaps()
+  expect tide.harshest_times(15 * day) == [tide.strongest_time()]
+
+  [_, high, low] = tide.harshest_times(2 * day) else panic("neaps miss both")
+  expect tide.level(F64(high)) > 1.499 and tide.level(F64(low)) < -1.499
+}
+
+test "the high water at which a study begins doesn't count as studied" {
+  waves = [
+    Constituent { amplitude_m: 1.0, period_h: 12.0 },
+    Constituent { amplitude_m: 1.0, period_h: 96.0 },
+  ]
+  expect Tide { constituents: waves }.harshest_times(3 * day).has(0)
+}
+
+type Waves = List<Constituent> where it.size <= 5
+
+test "no tide passes its highest level, and one whose waves peak together reaches it" (
+  mean_level_m: Level,
+  waves: Waves,
+  time: i32,
+) {
+  tide = Tide { mean_level_m, constituents: waves }
+  expect tide.level(F64(time)) <= tide.highest()
+
+  in_step = Tide { ..tide, constituents: waves.map(wave => Constituent { ..wave, phase_deg: 0.0 }) }
+  expect in_step.level(0.0) == tide.highest()
+}
