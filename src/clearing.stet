@@ -27,6 +27,7 @@ pub fn Watch.observe(edit self, time: Time, depth: F64, is_dyed: Bool) {
 pub fn Watch.verdict(self, is_reached: Bool, horizon: Time) -> Clearing {
   claim (result is :cleared(_)) == (is_reached and @was_wet and @last_stale < horizon)
   claim if result is :cleared(time) { time == @last_stale }
+  claim (result is :cut_off) == (@was_wet and not is_reached)
 
   if not @was_wet { return :dry }
   if not is_reached { return :cut_off }
@@ -40,6 +41,21 @@ pub fn Clearing.time(self, horizon: Time) -> Time? {
     :cut_off | :stale => horizon
     :cleared(time) => min(time, horizon)
   }
+}
+
+// The seconds by which a cell is clear before the study ends.
+pub spec fn time_clear(clearing: Clearing, horizon: Int) -> Int {
+  if clearing is :cleared(time) { max(horizon - time, 0) } else { 0 }
+}
+
+// What one cell adds to a layout's score: how much longer it's clear than it was.
+pub spec fn credit(before: [Clearing], after: [Clearing], cell: Int, horizon: Int) -> Int {
+  (some(was), some(now)) = (before.get(cell), after.get(cell)) else return 0
+  if was is :dry or now is :dry { 0 } else { time_clear(now, horizon) - time_clear(was, horizon) }
+}
+
+pub spec fn total_credit(before: [Clearing], after: [Clearing], horizon: Int) -> Int {
+  range_list(0, after.size).sum(cell => credit(before, after, cell, horizon))
 }
 
 // A cell that's dry in either layout has no times to compare.
@@ -58,8 +74,18 @@ pub fn saving(before: Clearing, after: Clearing, horizon: Time) -> Int {
 // The seconds saved, added up over all cells. It's negative if the dock got worse.
 pub fn total_saving(before: [Clearing], after: [Clearing], horizon: Time) -> Int {
   require before.size == after.size
+  claim result == total_credit(before, after, horizon)
+
+  // No layout is credited with more than the time for which its cells are really clear.
+  claim result <= after.sum(each => time_clear(each, horizon))
 
   var total = 0
-  for cell in 0..before.size { total += saving(before[cell], after[cell], horizon) }
+  for cell in 0..before.size {
+    invariant total == range_list(0, cell).sum(done => credit(before, after, done, horizon))
+    invariant total <= after[..cell].sum(each => time_clear(each, horizon))
+
+    total += saving(before[cell], after[cell], horizon)
+  }
+
   total
 }

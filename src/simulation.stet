@@ -200,6 +200,10 @@ pub spec fn is_cut_off(plan: Plan, built: [Opening], cell: Int) -> Bool {
     and not reach.has_way_to_sea(plan.basin, culverts, plan.tide.highest(), cell)
 }
 
+pub spec fn is_outcome(found: Outcome, plan: Plan, built: [Opening]) -> Bool {
+  outcome(plan, built) returns expected and identical(found, expected)
+}
+
 fn links_of(plan: Plan, built: [Opening]) -> List<Link> {
   claim network.are_the_ways(
     result,

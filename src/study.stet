@@ -15,6 +15,14 @@ pub type Trial {
 }
   // A layout is judged by its own currents.
   claim identical(@score.peaks, @outcome.peaks)
+  claim @score.cost == @built.sum(opening => opening.cost)
+
+// Whether these are the results of simulating the culverts that this trial names, in this plan.
+spec fn Trial.is_of(self, plan: Plan, baseline: Outcome) -> Bool {
+  simulation.is_outcome(@outcome, plan, @built)
+    and @score.saving
+      == clearing.total_credit(baseline.clearings, @outcome.clearings, simulation.horizon(plan))
+}
 
 pub fn Trial.name(self) -> Text { @built.map(opening => opening.name).join(" + ") }
 
@@ -28,9 +36,26 @@ pub type Study {
   claim if @recommended is some(best) {
     best < @ranked.size and ranking.is_safe(@ranked[best].score, @plan.moorings)
   }
+  claim simulation.is_outcome(@baseline, @plan, [])
+  claim every trial in @ranked { trial.is_of(@plan, @baseline) }
+  // A cell that a layout leaves cut off earns it nothing.
+  claim every trial in @ranked {
+    every cell: Size {
+      if simulation.is_cut_off(@plan, trial.built, cell) {
+        clearing.credit(
+          @baseline.clearings,
+          trial.outcome.clearings,
+          cell,
+          simulation.horizon(@plan),
+        ) <= 0
+      }
+    }
+  }
 
 // Every choice of at most `most` items, starting with the empty one.
 fn choices<T: Copy + Owned>(items: [T], most: Int) -> List<List<T>> {
+  claim result.size > 0 and result[0].is_empty()
+
   var found: List<List<T>> = [[]]
   for item in items {
     for earlier in 0..found.size {
@@ -52,6 +77,10 @@ fn Trial.new(
   take outcome: Outcome,
   baseline: Outcome,
 ) -> Trial {
+  claim identical(result.built, built) and identical(result.outcome, outcome)
+  claim result.score.saving
+    == clearing.total_credit(baseline.clearings, outcome.clearings, simulation.horizon(plan))
+
   score = Score {
     cost: built.sum(opening => opening.cost),
     saving: clearing.total_saving(baseline.clearings, outcome.clearings, simulation.horizon(plan)),
@@ -63,9 +92,14 @@ fn Trial.new(
 
 // Tries each layout of up to `together` openings.
 pub fn Study.new(take plan: Plan, together: Int) -> Study {
+  claim if succeeds { identical(result.plan, plan) }
+
   layouts = choices(plan.openings, together)
   outcomes = parallel.map(layouts, built => simulation.outcome(plan, built))
+  prove every i, built in layouts { simulation.is_outcome(outcomes[i], plan, built) }
   baseline = outcomes[0]
+  prove identical(layouts[0], [])
+  prove simulation.is_outcome(baseline, plan, [])
 
   var ranked = List<Trial>()
   for i in 1..layouts.size { ranked.push(Trial(plan, layouts[i], outcomes[i], baseline)) }
