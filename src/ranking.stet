@@ -11,7 +11,21 @@ pub fn Score.is_better_value(self, other: Score) -> Bool {
   i128(@saving) * i128(other.cost) > i128(other.saving) * i128(@cost)
 }
 
+// More saving for its cost, or as much for less.
+pub spec fn beats(a: Score, b: Score) -> Bool {
+  (mine, theirs) = (a.saving * b.cost, b.saving * a.cost)
+  mine > theirs or (mine == theirs and a.cost < b.cost)
+}
+
+// No three scores beat each other in a ring, so they can be sorted.
+pub proof fn beats_is_an_order(a: Score, b: Score, c: Score) {
+  claim not (beats(a, b) and beats(b, a))
+  claim if beats(a, c) { beats(a, b) or beats(b, c) }
+}
+
 pub fn Score.ranks_before(self, other: Score) -> Bool {
+  claim result == beats(self, other)
+
   @is_better_value(other) or (not other.is_better_value(self) and @cost < other.cost)
 }
 
@@ -43,6 +57,13 @@ pub fn recommend(scores: [Score], moorings: [Mooring], least: Int) -> Size? {
   claim every other in scores {
     if is_safe(other, moorings) and other.saving >= least {
       result is some(best) and not other.is_better_value(scores[best])
+    }
+  }
+
+  // A tie goes to the cheaper layout.
+  claim every other in scores {
+    if is_safe(other, moorings) and other.saving >= least {
+      result is some(best) and not beats(other, scores[best])
     }
   }
 

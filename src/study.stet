@@ -36,6 +36,16 @@ pub type Study {
   claim if @recommended is some(best) {
     best < @ranked.size and ranking.is_safe(@ranked[best].score, @plan.moorings)
   }
+  // The recommended layout improves the dock, and no safe layout that does so is better value.
+  claim if @recommended is some(best) { improves(@ranked[best], @baseline) }
+  claim every other in @ranked {
+    if ranking.is_safe(other.score, @plan.moorings) and improves(other, @baseline) {
+      @recommended is some(best) and not ranking.beats(other.score, @ranked[best].score)
+    }
+  }
+  claim every j in 0..@ranked.size {
+    every i in 0..j { not ranking.beats(@ranked[j].score, @ranked[i].score) }
+  }
   claim simulation.is_outcome(@baseline, @plan, [])
   claim every trial in @ranked { trial.is_of(@plan, @baseline) }
   // A cell that a layout leaves cut off earns it nothing.
@@ -52,13 +62,56 @@ pub type Study {
     }
   }
 
+// The average cell that holds water clears at least a tenth of an hour sooner.
+spec fn improves(trial: Trial, baseline: Outcome) -> Bool {
+  trial.score.saving * 10 >= 3600 * max(baseline.clearings.count(each => each is not :dry), 1)
+}
+
+// Whether `picked` is some of these items, in their order.
+spec fn is_choice<T: Exact>(picked: [T], items: [T]) -> Bool {
+  if picked.is_empty() { return true }
+  if items.is_empty() { return false }
+  (last, earlier) = (items[items.size - 1], items[..items.size - 1])
+  is_choice(picked, earlier)
+    or (identical(picked[picked.size - 1], last) and is_choice(picked[..picked.size - 1], earlier))
+}
+
 // Every choice of at most `most` items, starting with the empty one.
 fn choices<T: Copy + Owned>(items: [T], most: Int) -> List<List<T>> {
   claim result.size > 0 and result[0].is_empty()
+  claim every i in 1..result.size { 1 <= result[i].size <= most and is_choice(result[i], items) }
+  claim every picked: List<T> {
+    if picked.size <= most and is_choice(picked, items) {
+      any each in result { identical(each, picked) }
+    }
+  }
 
   var found: List<List<T>> = [[]]
-  for item in items {
+  for done, item in items {
+    invariant found.size > 0 and found[0].is_empty()
+    invariant every i in 1..found.size {
+      1 <= found[i].size <= most and is_choice(found[i], items[..done])
+    }
+
+    invariant every picked: List<T> {
+      if picked.size <= most and is_choice(picked, items[..done]) {
+        any each in found { identical(each, picked) }
+      }
+    }
+
+    spec before = found
     for earlier in 0..found.size {
+      invariant found.size >= before.size and identical(found[..before.size], before)
+      invariant every i in 1..found.size {
+        1 <= found[i].size <= most and is_choice(found[i], items[..done + 1])
+      }
+
+      invariant every i in 0..earlier {
+        if before[i].size < most {
+          any each in found { identical(each, before[i] + [item]) }
+        }
+      }
+
       if found[earlier].size < most { found.push(found[earlier] + [item]) }
     }
   }
@@ -94,6 +147,21 @@ fn Trial.new(
 pub fn Study.new(take plan: Plan, together: Int) -> Study {
   claim if succeeds { identical(result.plan, plan) }
 
+  // The layouts that are ranked are exactly the choices of 1 to `together` of the plan's openings.
+  claim if succeeds {
+    every trial in result.ranked {
+      1 <= trial.built.size <= together and is_choice(trial.built, plan.openings)
+    }
+  }
+
+  claim if succeeds {
+    every layout: List<Opening> {
+      if 1 <= layout.size <= together and is_choice(layout, plan.openings) {
+        any trial in result.ranked { identical(trial.built, layout) }
+      }
+    }
+  }
+
   layouts = choices(plan.openings, together)
   outcomes = parallel.map(layouts, built => simulation.outcome(plan, built))
   prove every i, built in layouts { simulation.is_outcome(outcomes[i], plan, built) }
@@ -103,7 +171,25 @@ pub fn Study.new(take plan: Plan, together: Int) -> Study {
 
   var ranked = List<Trial>()
   for i in 1..layouts.size { ranked.push(Trial(plan, layouts[i], outcomes[i], baseline)) }
+  prove every a in ranked {
+    every b in ranked {
+      every c in ranked {
+        if ranking.beats(a.score, c.score) {
+          ranking.beats(a.score, b.score) or ranking.beats(b.score, c.score)
+        }
+      }
+    }
+  } by {
+    ranking.beats_is_an_order(a.score, b.score, c.score)
+  }
+
+  // No layout is lost in the sort. Without these two steps, the proof of that takes a long search.
+  prove ranked.size == layouts.size - 1
+    and every i in 1..layouts.size { identical(ranked[i - 1].built, layouts[i]) }
   ranked.sort_with((a, b) => a.score.ranks_before(b.score))
+  prove every i in 1..layouts.size {
+    any trial in ranked { identical(trial.built, layouts[i]) }
+  }
 
   scores = ranked.map(trial => trial.score)
   recommended = ranking.recommend(scores, plan.moorings, least_saving(baseline))
@@ -117,11 +203,17 @@ pub fn Study.average_saving(self, trial: Trial) -> F64 {
 }
 
 pub fn Study.is_improved_by(self, trial: Trial) -> Bool {
+  claim result == improves(trial, @baseline)
+
   trial.score.saving >= least_saving(@baseline)
 }
 
 // The names of the moorings where the current is too fast.
 pub fn Study.exceeded_moorings(self, outcome: Outcome) -> List<Text> {
+  claim result.is_empty() == every i, mooring in @plan.moorings {
+    i < outcome.peaks.size and outcome.peaks[i] <= mooring.limit
+  }
+
   var names = List<Text>()
   for index, mooring in @plan.moorings {
     if not ranking.keeps_limit(outcome.peaks, index, mooring) { names.push(mooring.name) }
