@@ -72,15 +72,51 @@ pub fn Basin.place(self, cell: Size) -> Place {
 
 // Returns none if the place is off the grid.
 pub fn Basin.find(self, place: Place) -> Size? {
+  claim (result is not none) == (1 <= place.row <= @rows() and 1 <= place.column <= @columns)
+  claim if result is some(cell) { cell < @cells.size and @place(cell) == place }
+
   if not (1 <= place.row <= @rows() and 1 <= place.column <= @columns) { return none }
   (place.row - 1) * @columns + place.column - 1
 }
 
+spec fn is_between(n: Int, a: Int, b: Int) -> Bool { a <= n <= b or b <= n <= a }
+
+pub spec fn is_in_rectangle(place: Place, corner: Place, opposite: Place) -> Bool {
+  is_between(place.row, corner.row, opposite.row)
+    and is_between(place.column, corner.column, opposite.column)
+}
+
 // Fills in the dock cells of the rectangle that has these two cells at opposite corners.
 pub fn Basin.add_island(edit self, corner: Size, opposite: Size) {
+  claim @columns == old @columns and @cells.size == old @cells.size
+  claim every cell, was in old @cells {
+    is_covered = was is :dock(_) and is_in_rectangle(@place(cell), @place(corner), @place(opposite))
+    identical(@cells[cell], if is_covered { Cell.island } else { was })
+  }
+
   (a, b) = (@place(corner), @place(opposite))
   for row in min(a.row, b.row)..=max(a.row, b.row) {
+    invariant every cell, was in old @cells {
+      identical(
+        @cells[cell],
+        if was is :dock(_) and is_in_rectangle(@place(cell), a, b) and @place(cell).row < row {
+          Cell.island
+        } else {
+          was
+        },
+      )
+    }
+
     for column in min(a.column, b.column)..=max(a.column, b.column) {
+      invariant every cell, was in old @cells {
+        at = @place(cell)
+        is_done = at.row < row or (at.row == row and at.column < column)
+        identical(
+          @cells[cell],
+          if was is :dock(_) and is_in_rectangle(at, a, b) and is_done { Cell.island } else { was },
+        )
+      }
+
       cell = @find(Place { row, column }) else panic("both corners are on the grid")
       if @cells[cell] is :dock(_) { @cells[cell] = :island }
     }

@@ -69,6 +69,17 @@ fn find(drawn: Basin, place: Place, subject: Str) -> Size {
 }
 
 fn read_basin(file: File) -> Basin {
+  // No part of any island is left as dock.
+  claim if succeeds {
+    every island in file.islands {
+      every cell, each in result.cells {
+        if basin.is_in_rectangle(result.place(cell), island.from, island.to) {
+          each is not :dock(_)
+        }
+      }
+    }
+  }
+
   var drawn = basin.parse(file.basin) catch e { fail Invalid { reason: "basin: {e}" } }
   for island in file.islands {
     subject = "island \"{island.name}\""
@@ -83,6 +94,8 @@ fn read_basin(file: File) -> Basin {
 }
 
 fn read_opening(drawn: Basin, entry: CulvertEntry) -> Opening {
+  claim if succeeds { result.is_as_entered(entry, drawn) }
+
   subject = "culvert \"{entry.name}\""
   (from, to) = (find(drawn, entry.from, subject), find(drawn, entry.to, subject))
   for end in [from, to] {
@@ -112,6 +125,8 @@ fn read_opening(drawn: Basin, entry: CulvertEntry) -> Opening {
 }
 
 fn read_mooring(drawn: Basin, entry: MooringEntry) -> Mooring {
+  claim if succeeds { result.is_as_entered(entry, drawn) }
+
   subject = "mooring \"{entry.name}\""
   cell = find(drawn, entry.at, subject)
   if drawn.cells[cell] is not :dock(_) {
@@ -129,10 +144,33 @@ fn check_distinct(names: [Name], things: Str) {
   }
 }
 
-pub fn parse(source: [u8]) -> Plan {
-  // An unknown key is refused, or a misspelled "moorings" would switch off the current limits.
-  file = json.decode_strict<File>(source, accepts_non_finite: false) catch e {
-    fail Invalid { reason: "{e}" }
+spec fn Opening.is_as_entered(self, entry: CulvertEntry, drawn: Basin) -> Bool {
+  @name == entry.name
+    and @cost == entry.cost
+    and drawn.place(@culvert.from) == entry.from
+    and drawn.place(@culvert.to) == entry.to
+    and identical((@culvert.width, @culvert.height), (F64(entry.width_m), F64(entry.height_m)))
+    and identical(@culvert.length, entry.length_m)
+    and identical(@culvert.floor_depth, entry.floor_depth_m)
+}
+
+spec fn Mooring.is_as_entered(self, entry: MooringEntry, drawn: Basin) -> Bool {
+  @name == entry.name
+    and identical(@limit, entry.limit_m_s)
+    and drawn.place(@cell) == entry.at
+    and drawn.cells.get(@cell) is some(:dock(_))
+}
+
+fn Plan.of(file: File) -> Plan {
+  // No culvert or mooring is dropped or moved, and each keeps its own cost or limit.
+  claim if succeeds {
+    result.openings.size == file.culverts.size
+      and every i, entry in file.culverts { result.openings[i].is_as_entered(entry, result.basin) }
+  }
+
+  claim if succeeds {
+    result.moorings.size == file.moorings.size
+      and every i, entry in file.moorings { result.moorings[i].is_as_entered(entry, result.basin) }
   }
 
   check_distinct(file.culverts.map(entry => entry.name), "culverts")
@@ -146,4 +184,13 @@ pub fn parse(source: [u8]) -> Plan {
     moorings: file.moorings.map(entry => read_mooring(drawn, entry)),
     model: file.model,
   }
+}
+
+pub fn parse(source: [u8]) -> Plan {
+  // An unknown key is refused, or a misspelled "moorings" would switch off the current limits.
+  file = json.decode_strict<File>(source, accepts_non_finite: false) catch e {
+    fail Invalid { reason: "{e}" }
+  }
+
+  Plan.of(file)
 }
