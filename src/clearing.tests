@@ -22,3 +22,8 @@ test "a cell that gets worse counts against a layout" {
   after: List<Clearing> = [:cleared(20), :stale, :cleared(99), :stale, :dry]
   expect total_saving(before, after, 100) == 30 - 90 + 1
 }
+
+test "a pool of 10 cm can be stale" {
+  expect verdict_of([(0.099, true)]) == :dry
+  expect verdict_of([(1.0, true), (0.1, true), (0.099, true)]) == :cleared(1)
+}

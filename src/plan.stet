@@ -162,6 +162,13 @@ spec fn Mooring.is_as_entered(self, entry: MooringEntry, drawn: Basin) -> Bool {
 }
 
 fn Plan.of(file: File) -> Plan {
+  claim if succeeds {
+    identical(
+      (result.cell_size, result.tide, result.model),
+      (file.cell_size_m, file.tide, file.model),
+    )
+  }
+
   // No culvert or mooring is dropped or moved, and each keeps its own cost or limit.
   claim if succeeds {
     result.openings.size == file.culverts.size

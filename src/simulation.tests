@@ -33,6 +33,26 @@ test "one cell clears when the tidal prism says that it should" {
   expect (time - 23 * tide.hour).abs() <= 300
 }
 
+test "the plan's threshold decides when a cell is clear, and it has to be within the plan's days" {
+  // The dye falls to 0.6, 0.36 and 0.216 in the floods that end at 12, 24 and 36 hours.
+  var dock = plan_of(["~ 4"])
+  dock.model.clear_below = 0.27
+  :cleared(time) = outcome(dock, []).clearings[1] else panic("it clears")
+
+  // The third flood dilutes 0.36 in 3 m to 0.27 at a depth of 4 m, which is half tide.
+  expect (time - 33 * tide.hour).abs() <= 300
+
+  dock.model.days = 1
+  expect outcome(dock, []).clearings[1] == :stale
+}
+
+test "a rougher bed lets less of the tide up a long, shallow channel" {
+  var creek = Plan { ..plan_of(["~ 1.5 1.5 1.5"]), cell_size: 2000.0 }
+  smooth = outcome(creek, []).water.passages[0].inward
+  creek.model.roughness = 0.2
+  expect outcome(creek, []).water.passages[0].inward < smooth / 2
+}
+
 test "a pond keeps its dye until a culvert joins it to the sea" {
   pond = plan_of(["~ 3 # 3"])
   walled = outcome(pond, [])

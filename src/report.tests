@@ -1,0 +1,42 @@
+import ./basin
+import ./samples
+
+test "each mooring is shown with its own peak, and only those over their limits are named" {
+  found = samples.varied_study()
+  outcome = Outcome { ..found.baseline, peaks: [0.3, 0.0030001] }
+  expect found.exceeded_moorings(outcome) == ["Skiff"]
+  expect mooring_table(found, outcome).lines() == [
+    "Mooring  Peak m/s  Limit",
+    "Barge       0.300    0.3",
+    "Skiff       0.004  0.003  too fast",
+  ]
+
+  expect found.exceeded_moorings(Outcome { ..outcome, peaks: [F64.nan(), 1.0] })
+    == ["Barge", "Skiff"]
+}
+
+// Reads "row 2, column 3" or "row 2, columns 3 to 5" as cells of a grid with four columns.
+fn cells_named(line: Str) -> List<Size> {
+  numbers = line.replace(",", "").words().filter_map(word => word.to_int())
+  (row, first, last) = (numbers[0], numbers[1], numbers[numbers.size - 1])
+  expect 1 <= first <= last <= 4
+  List.filled_by(last - first + 1, i => Size((row - 1) * 4 + first - 1 + i))
+}
+
+test "the printed list names exactly the cells that are cut off" (is_cut_off: [Bool; 12]) {
+  dock = Plan {
+    cell_size: 10.0,
+    basin: basin.parse(List.filled(3, "1 1 1 1")),
+    tide: tide.Tide { constituents: [] },
+  }
+
+  var cells = List<Size>()
+  for cell, is_listed in is_cut_off {
+    if is_listed { cells.push(cell) }
+  }
+
+  printed = cut_off_list(dock, cells)
+  lines = printed.lines()
+  expect lines[0].contains(if cells.is_empty() { ": none" } else { ": {cells.size} cell" })
+  expect lines[1..].flat_map(line => cells_named(line)) == cells
+}
