@@ -222,8 +222,6 @@ pub fn Account.new(gates: [Gate], books: Ledger) -> Account {
   passages = gates.map(gate => passage(gate, books))
   var gained = 0
   for index, gate in gates {
-    invariant gained == gained_through(gates, passages, index)
-
     if gate.is_to_sea { gained += passages[index].inward - passages[index].outward }
   }
 

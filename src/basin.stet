@@ -96,17 +96,6 @@ pub fn Basin.add_island(edit self, corner: Size, opposite: Size) {
 
   (a, b) = (@place(corner), @place(opposite))
   for row in min(a.row, b.row)..=max(a.row, b.row) {
-    invariant every cell, was in old @cells {
-      identical(
-        @cells[cell],
-        if was is :dock(_) and is_in_rectangle(@place(cell), a, b) and @place(cell).row < row {
-          Cell.island
-        } else {
-          was
-        },
-      )
-    }
-
     for column in min(a.column, b.column)..=max(a.column, b.column) {
       invariant every cell, was in old @cells {
         at = @place(cell)

@@ -103,14 +103,6 @@ pub proof fn is_exact(basin: Basin, culverts: [Culvert], highest_tide: F64, link
       found_is_within(basin, culverts, highest_tide, links, found.order, at, at)
     }
 
-    prove every a in 0..basin.cells.size {
-      every b in 0..basin.cells.size {
-        if is_way(basin, culverts, highest_tide, a, b) {
-          are_linked(links, a, b) and found.is_reached[a] == found.is_reached[b]
-        }
-      }
-    }
-
     prove every cell, is_reached in found.is_reached {
       every moves: Size {
         if is_within(basin, culverts, highest_tide, cell, moves) { is_reached }

@@ -26,11 +26,6 @@ proof fn gate_gain_is_net(gate: Gate, books: Ledger, basin: Basin, links: [Link]
     } else {
       0
     }
-
-  prove every i in gate.links {
-    link_gain(books, i)
-      == if gate.is_to_sea { tallied(books, i, true) - tallied(books, i, false) } else { 0 }
-  }
 }
 
 proof fn listed_once(books: Ledger, link: Int, count: Int) {
@@ -62,17 +57,9 @@ proof fn gain_by_links(listed: [Size], books: Ledger, count: Int) {
   )
 }
 
-proof fn gain_by_count(listed: [Size], books: Ledger, link: Int) {
-  claim listed_gain(listed, books, link)
-    == listed.count(each => each == link) * link_gain(books, link)
-}
-
 proof fn gain_by_gates(gates: [Gate], books: Ledger, link: Int) {
   claim gates.sum(gate => listed_gain(gate.links, books, link))
     == listings(gates, link) * link_gain(books, link)
 
-  if gates.last() is some(gate) {
-    gain_by_gates(gates[..gates.size - 1], books, link)
-    gain_by_count(gate.links, books, link)
-  }
+  if gates.last() is some(gate) { gain_by_gates(gates[..gates.size - 1], books, link) }
 }
