@@ -162,6 +162,7 @@ spec fn Mooring.is_as_entered(self, entry: MooringEntry, drawn: Basin) -> Bool {
 }
 
 fn Plan.of(file: File) -> Plan {
+  claim if succeeds { identical(result.basin, read_basin(file)) }
   claim if succeeds {
     identical(
       (result.cell_size, result.tide, result.model),

@@ -231,7 +231,8 @@ pub fn outcome(plan: Plan, built: [Opening]) -> Outcome {
   claim if succeeds {
     ways = links_of(plan, built)
     (dyed, _) = study_run(plan, ways)
-    accounts.cover(result.gates, plan.basin, ways)
+    identical(result.gates, accounts.gates(plan.basin, ways, built))
+      and accounts.cover(result.gates, plan.basin, ways)
       and result.water.is_of(result.gates, dyed.contents.water)
       and result.dye.is_of(result.gates, dyed.contents.dye)
   }
