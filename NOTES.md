@@ -7,12 +7,12 @@
 - On which tides must a mooring's limit hold? It's taken as those of the study and the harshest three of the year, since running the whole year would take 20 times as long. Another tide can be worse: with a culvert that only the very highest tides reach, a trial's peak was 18% too low. Setting `days` to 365 tries them all.
 
 ## Rules that must always hold
-1. No water or dye appears or vanishes: what a cell holds is what it began with, plus what came in, less what went out.
+1. No water or dye appears or vanishes: what a cell holds is what it began with, plus what came in, less what went out. The openings account for all that the dock gains or loses, and no cell holds more dye than water.
 2. Neither water nor dye crosses a wall or an island, except through a culvert that the layout has.
 3. The cells listed as cut off are exactly those with no way to the sea.
 4. A cell that's cut off is never credited with flushing.
 5. A layout that exceeds the current limit at a mooring is never recommended.
-6. No safe layout improves the dock more for its cost than the one that's recommended.
+6. Of the layouts with up to `--together` culverts, no safe one improves the dock more for its cost than the one that's recommended.
 
 ## Other rules
 - The grid's edge is a wall, and cells that touch only at a corner aren't joined.

@@ -44,20 +44,36 @@ It solves the shallow water equations semi-implicitly on a staggered grid, with 
 
 It's for comparing options, and hasn't been calibrated against a real dock. It has no wind, salinity layers or Coriolis force, and dye that reaches the sea never returns. Coarse cells smear both the dye and narrow jets, so leave a margin in the current limits, and rerun a close call with smaller cells.
 
+Moorings are tried on the study's own days, and on the fastest, highest and lowest tides of the year. Another tide can still be worse, above all for a culvert that only the very highest ones reach. Set `days` to 365 to try them all.
+
 ## What's proved
 
-- Each cell holds exactly the water and dye that it began with, plus what came in, less what went out. No dock cell holds less than nothing.
-- The ways that water may take join only water cells that share a side, or the two ends of a chosen culvert.
-- The cut-off list has exactly the dock cells that those ways don't join to the sea. Which sills the tide can top is only tested.
-- A listed cell never shows as cleared, and only a cell that clears can count as time saved.
-- The recommended layout's computed peak current is within the limit at every mooring. Finding the peaks is only tested.
-- Of the layouts that were scored, none that's safe and improves the dock is better value than the one chosen, and one is chosen if any qualifies.
+These hold for every plan whose study finishes. They're about the figures that the program works out, and not about how well those match a real dock.
 
-## What's only tested
+**The plan.** Each culvert and mooring is kept, in the cell where the plan puts it and with its own cost or limit. An island turns exactly the dock cells in its rectangle into land. Decoding the JSON, reading the drawing and refusing bad plans are only tested.
 
+**Walls.** A layout's water and dye move only along its open ways, and none of those is left out. A way joins two water cells that share a side, or the ends of one of that layout's culverts. It's open if both beds are below the highest tide, and a culvert also needs its floor below that tide and its roof above both beds. Working out the highest tide is only tested.
+
+**The accounts.**
+- Each cell holds exactly the water and dye that it began with, plus what came in, less what went out. No dock cell holds less than nothing, or more dye than water.
+- Each culvert, and each side between the sea and the dock, is counted under exactly one opening. An opening's totals are what passed there in that layout's own run, and they leave nothing unaccounted.
+- How much moves in each step, and which sides are grouped as one entrance, are only tested.
+
+**Cut-off cells.** A layout's list has exactly the dock cells that no chain of its open ways joins to the sea. A listed cell never counts as cleared, and adds nothing to the time that the layout saves.
+
+**Moorings.** In the recommended layout, the computed current in each mooring's own cell is within its limit at every step of the study, and of the day around each tide that's picked as harsh. Picking those tides, and the formula for a cell's current, are only tested.
+
+**The ranking.**
+- The layouts are exactly the choices of 1 to N culverts. Each has the cost and the simulated results of the culverts that it names, and its saving is the sum of its cells' savings against the dock with no new opening.
+- They're in order of saving for their cost, and the cheaper comes first in a tie.
+- The recommended layout improves the dock, and no safe layout that does so is better value. One is recommended if any qualifies.
+- When each cell clears, from which the savings come, is only tested.
+
+## What else is only tested
+
+- That a study finishes, and doesn't diverge.
 - The hydraulics, against still water, the tidal prism, a seiche, a standing tide, Manning's formula and a culvert's head loss.
-- That the simulation hands the right ways and layouts to the proved parts, and adds up the savings.
-- The totals for each opening. Every report also prints what they leave unaccounted, which should be 0.
-- Reading the plan, and the report's order, maps and wording.
+- Carrying the dye, against a plain model.
+- The command line, and all that's printed: the text, the maps and the JSON. The proofs stop at the study that these are printed from.
 
-Indexes and overflow are checked at run time.
+Indexes, overflow and the ranges of a plan's numbers are checked at run time.
