@@ -81,6 +81,22 @@ test "dye that's released at low water finds a dock still full behind its sill" 
   expect 4_000_000_000 <= outcome(low, []).dye.start <= 4_040_000_000
 }
 
+// The sea has stayed below 0.7 m for a day at the release. It reaches 2 m at 60 hours either side.
+fn from_small_tides(rows: [Text]) -> Plan {
+  waves = [wave(1.0, 12.0), wave(1.0, 120.0, 180.0)]
+  var dock = Plan { ..plan_of(rows), tide: tide.Tide { constituents: waves } }
+  dock.model.days = 4
+  dock
+}
+
+test "a pond that only the highest tides top up isn't flushed by them" {
+  expect outcome(from_small_tides(["~ -1.9 -1"]), []).clearings[2] == :stale
+
+  var high = opening(0, 2)
+  high.culvert.floor_depth = -1.9
+  expect outcome(from_small_tides(["~ # -0.55"]), [high]).clearings[2] == :stale
+}
+
 test "a study of neaps still finds a mooring's current at springs" {
   neaps = Plan {
     ..plan_of(["~ # 6"]),
