@@ -1,3 +1,4 @@
+import arrays
 import math
 import ./basin
 
@@ -196,4 +197,32 @@ test "any dock's books balance, and its currents stay sane" (tiles: [Tile; 9], h
 
   // No water moves faster than a fall of the tide's whole range would make it.
   expect found.peaks.all(peak => peak < (2.0 * 9.81 * 2.0).sqrt())
+}
+
+// In tenths of a metre above the datum. A run's last tide is below some, and the highest tops all.
+type Height = Int where -10 <= it <= 16
+
+fn depth_of(height: Height) -> F64 { F64(-height) / 10.0 }
+
+test "the dye is released into the water that earlier, higher tides would have left" (
+  beds: [Height; 4],
+  floor: Height?,
+) {
+  set_time_limit(120s)
+  [a, b, c, d] = arrays.map(beds, depth_of)
+  dock = from_small_tides(["{a} {b} ~", "{c} {d} #"])
+  var pipe = opening(2, 3)
+  pipe.culvert.floor_depth = floor.map(height => basin.Depth(depth_of(height)))
+  pipe.culvert.width = 10.0
+  pipe.culvert.height = 5.0
+  links = links_of(dock, if floor is none { [] } else { [pipe] })
+
+  var lived = Run.warmed_up(dock, links, -60 * tide.hour)
+  lived.run_until(0)
+  expected = lived.contents.depths()
+
+  // Each of the sills on the way to the sea holds back a film of its own.
+  for cell, depth in Run.warmed_up(dock, links, 0).contents.depths() {
+    expect depth.is_near(expected[cell], 2.0 * flow.wet_depth)
+  }
 }
