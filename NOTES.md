@@ -19,7 +19,7 @@
 - A bed or a culvert's floor at or above the highest tide (the mean plus every amplitude) passes nothing, so such a cell is itself listed as cut off.
 - An island covers only dock cells. A mooring or a culvert's end on an island or a wall is refused.
 - Any part of a culvert that's below the bed at either end carries nothing.
-- A run starts at rest, at the highest water of the 25 hours before the release, with every cell filled to that level.
+- A run starts at rest, at the highest water of the 25 hours before the release, with every cell filled to that level. A pond that only higher tides reach starts full to its sill.
 - A cell clears at the last time that it's stale. The run goes on for 25 hours past the study's days to see that the dye stays away, and the accounts cover those hours too.
 - Water under 10 cm deep is never stale. A cell that's never deeper is mapped as dry, even if it's cut off, and isn't compared.
 - A cell that's cut off or never clears counts as taking the whole study, so the credit for opening a pond grows with `days`.

@@ -129,3 +129,23 @@ pub fn Reach.cut_off(self, cells: [Cell]) -> List<Size> {
 
   found
 }
+
+// The lowest level to which each cell can drain, which is the highest sill on its lowest way to the
+// sea. It's none for a cell that has no way there.
+pub fn spill_levels(cells: [Cell], links: [Link]) -> List<F64?> {
+  var levels: List<F64?> = cells.map(cell => if cell is :sea { -F64.infinity() } else { none })
+  loop {
+    var has_fallen = false
+    for link in links {
+      for (outer, inner) in [(link.from, link.to), (link.to, link.from)] {
+        beyond = levels[outer] else continue
+        level = max(beyond, link.sill)
+        if levels[inner] is some(known) and known <= level { continue }
+        levels[inner] = level
+        has_fallen = true
+      }
+    }
+
+    if not has_fallen { return levels }
+  }
+}

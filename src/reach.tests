@@ -17,6 +17,12 @@ test "a chain of culverts reaches a pond only if it starts at the sea" {
   expect cut_off_in(rows, [culvert(4, 2), culvert(0, 2)]) == []
 }
 
+test "a pond spills over the highest sill on its lowest way to the sea" {
+  drawn = basin.parse(["5 -0.9 ~ # 3", "5 -0.4 2 # #"])
+  levels = spill_levels(drawn.cells, network.links(drawn, 10.0, [], 1.0))
+  expect [0, 1, 4, 7].map(cell => levels[cell]) == [0.4, 0.9, none, -2.0]
+}
+
 table Tile | word: Str {
   deep     | "3"
   mud      | "-0.5"

@@ -45,12 +45,12 @@ fn Run.warmed_up(plan: Plan, links: [Link], time: Int) -> Run {
 
   cells = plan.basin.cells
   start = plan.tide.high_water_before(time, plan.model.step_s)
-  level = plan.tide.level(F64(start))
+  depths = depths_at_rest(cells, links, plan.tide.level(F64(start)))
   var run = Run {
     plan,
     links,
     flow: Flow(cells, links, plan.cell_size, plan.model.roughness),
-    contents: Contents.dyed(cells, links, cells.map(cell => depth_at(cell, level))),
+    contents: Contents.dyed(cells, links, depths),
     start,
     time: start,
     peaks: plan.moorings.map(_ => 0.0),
@@ -60,8 +60,15 @@ fn Run.warmed_up(plan: Plan, links: [Link], time: Int) -> Run {
   run
 }
 
-fn depth_at(cell: basin.Cell, level: F64) -> F64 {
-  if cell is :dock(depth) { max(level + depth, 0.0) } else { 0.0 }
+// A pond whose sill is above this high water is still full from higher tides. If it began any
+// lower, the next of those would top it up, and seem to have flushed it.
+fn depths_at_rest(cells: [basin.Cell], links: [Link], high_water: F64) -> List<F64> {
+  spill_levels = reach.spill_levels(cells, links)
+  List.filled_by(cells.size, cell => {
+    :dock(depth) = cells[cell] else return 0.0
+    level = if spill_levels[cell] is some(sill) { max(high_water, sill) } else { high_water }
+    max(level + depth, 0.0)
+  })
 }
 
 fn Run.run_until(edit self, time: Int) {
