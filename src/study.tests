@@ -37,3 +37,12 @@ test "a culvert between two ponds earns nothing until one of them is opened" {
   expect found.ranked[0].score.cost == 101 and found.ranked[2].score.saving == 0
   expect found.recommended == 0
 }
+
+test "a pipe that only lowers a stale pond earns nothing for the margin that it leaves dry" {
+  var pond = ponds([opening("Straw", 1, 0, 2, 0.01), opening("Wide", 1000, 0, 2, 2.0)], 9.0)
+  pond.basin = basin.parse(["~ # 3 3 -0.85 -0.85"])
+  pond.cell_size = 40.0
+  found = Study(pond, 1)
+  expect found.ranked.map(trial => trial.name()) == ["Wide", "Straw"]
+  expect found.ranked[1].score.saving == 0
+}
