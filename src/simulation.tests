@@ -226,3 +226,17 @@ test "the dye is released into the water that earlier, higher tides would have l
     expect depth.is_near(expected[cell], 2.0 * flow.wet_depth)
   }
 }
+
+test "no ground clears if only stale water ever covers it" (beds: [Height; 4], is_falling: Bool) {
+  set_time_limit(120s)
+
+  // All the water comes by way of a pit that's too deep for the tide to renew.
+  [a, b, c, d] = arrays.map(beds, depth_of)
+  var dock = from_small_tides(["~ 900 {a} {b}", "# # {c} {d}"])
+  if is_falling {
+    dock.tide.constituents[1].phase_deg = 0.0
+    dock.model.days = 2
+  }
+
+  expect outcome(dock, []).clearings.all(each => each is :dry | :stale)
+}
