@@ -22,6 +22,7 @@
 - A run starts at rest, at the highest water of the 25 hours before the release, with every cell filled to that level. A pond that only higher tides reach starts full to its sill.
 - A cell clears at the last time that it's stale. The run goes on for 25 hours past the study's days to see that the dye stays away, and the accounts cover those hours too.
 - Water under 10 cm deep is never stale. A cell that's never deeper is mapped as dry, even if it's cut off, and isn't compared.
+- A cell that dries out while it's stale, and isn't covered again in the run, clears only when the water beside it does.
 - A cell that's cut off or never clears counts as taking the whole study, so the credit for opening a pond grows with `days`.
 - A layout improves the dock only if the average cell clears at least 0.1 h sooner. A tie in value goes to the cheaper layout.
 - A mooring's peak covers the whole run, and also the days around the fastest, the highest and the lowest tide of the year after the release. The highest or the lowest is left out if the study's own days come within 2 cm of it. The peak may equal the limit.

@@ -1,4 +1,5 @@
 // How long each cell takes to clear, and how much time one layout saves against another.
+import ./network { Link }
 
 // Seconds since the dye's release.
 pub type Time = Size
@@ -10,7 +11,11 @@ pub type Clearing =
   | cleared(Time)
 
 // What a run has seen of one cell.
-pub data Watch { was_wet: Bool = false, last_stale: Time = 0 }
+pub data Watch {
+  was_wet: Bool = false,
+  is_rinsed: Bool = false,  // The last water that it held was clean.
+  last_stale: Time = 0,
+}
 
 // Less water than this, in metres, is a film on the mud and not a stagnant pool. It's well above
 // the 2 cm that the solver leaves behind, or a cell would look stale as it floods again.
@@ -19,7 +24,26 @@ const pool_depth = 0.1
 pub fn Watch.observe(edit self, time: Time, depth: F64, is_dyed: Bool) {
   if depth < pool_depth { return }
   @was_wet = true
+  @is_rinsed = not is_dyed
   if is_dyed { @last_stale = time }
+}
+
+// Drying out isn't flushing. Ground that hasn't been rinsed is stale for as long as the water
+// beside it, which is what the next high tide would cover it with.
+pub fn extend_to_dry_ground(edit watches: [Watch], links: [Link]) {
+  loop {
+    var has_spread = false
+    for link in links {
+      for (ground, beside) in [(link.from, link.to), (link.to, link.from)] {
+        time = watches[beside].last_stale
+        if watches[ground].is_rinsed or watches[ground].last_stale >= time { continue }
+        watches[ground].last_stale = time
+        has_spread = true
+      }
+    }
+
+    if not has_spread { return }
+  }
 }
 
 // A cell clears when it's last stale, and not when it's first clean, since the ebb can bring old

@@ -124,9 +124,12 @@ fn Run.follow_dye(edit self) -> List<Watch> {
       watches[cell].observe(@time, depth, @contents.concentration(cell) >= @plan.model.clear_below)
     }
 
-    if @time >= horizon(@plan) + tide.tidal_day { return watches }
+    if @time >= horizon(@plan) + tide.tidal_day { break }
     @step(@longest_step())
   }
+
+  clearing.extend_to_dry_ground(edit watches, @links)
+  watches
 }
 
 // The study's own days, from the dye's release, with what was seen of each cell.
