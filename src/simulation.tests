@@ -133,6 +133,19 @@ test "a culvert that only the highest tides reach is tried on them" {
   expect full > 0.05 and short.is_near(full, 0.02 * full)
 }
 
+test "a culvert that the study's tides only just miss is tried on the year's highest" {
+  var high = opening(0, 2)
+  high.culvert.floor_depth = -0.99
+  dock = Plan {
+    ..plan_of(["~ # 5"]),
+    cell_size: 100.0,
+    tide: tide.Tide { constituents: [wave(1.0, 12.0), wave(0.019, 8760.0, 90.0)] },
+    moorings: [berth(2)],
+  }
+
+  expect outcome(dock, [high]).peaks[0] > 0.05
+}
+
 test "an entrance that only the lowest tides make shallow is tried on them" {
   (short, full) = short_and_full_peaks(with_seasons(["~ 1.6 1.6 5 5 5"], 1), [])
   expect full > 0.02 and short.is_near(full, 0.02 * full)
