@@ -60,3 +60,21 @@ test "no tide passes its highest level, and one whose waves peak together reache
   in_step = Tide { ..tide, constituents: waves.map(wave => Constituent { ..wave, phase_deg: 0.0 }) }
   expect in_step.level(0.0) == tide.highest()
 }
+
+test "the sea is never higher or lower in the year than on a tide that moorings are tried on" (
+  season_mm: u8,
+  phase_deg: u8,
+) {
+  var tide = from_neaps()
+  tide.constituents.push(Constituent {
+    amplitude_m: F64(season_mm) / 1000.0,
+    period_h: 8760.0,
+    phase_deg: F64(phase_deg),
+  })
+
+  tried = tide.harshest_times(15 * day).map(time => tide.level(F64(time)))
+  for time in 0..365 * day by hour {
+    level = tide.level(F64(time))
+    expect tried.any(high => high >= level) and tried.any(low => low <= level)
+  }
+}
