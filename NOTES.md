@@ -25,7 +25,7 @@
 - A cell that dries out while it's stale, and isn't covered again in the run, clears only when the water beside it does.
 - A cell that's cut off or never clears counts as taking the whole study, so the credit for opening a pond grows with `days`.
 - A layout improves the dock only if the average cell clears at least 0.1 h sooner. A tie in value goes to the cheaper layout.
-- A mooring's peak covers the whole run, and also the days around the fastest, the highest and the lowest tide of the year after the release. The highest or the lowest is left out if the study's own days come within 2 cm of it. The peak may equal the limit.
+- A mooring's peak covers the whole run, and also the days around the fastest, the highest and the lowest tide of the year after the release. The peak may equal the limit.
 - A mooring in the cell where a culvert opens feels the culvert's full speed.
 - Dye is reported as the volume of the dock's original water. For a culvert within the dock, "in" runs from `from` to `to`.
 - Up to eight corners are listed, slowest first, leaving out any that's cut off or within two cells of a listed one.

@@ -166,7 +166,7 @@ spec fn keeps_limit_around(plan: Plan, links: [Link], time: Int, mooring: Moorin
 // tides.
 fn peaks_of_year(plan: Plan, links: [Link], studied: [F64]) -> List<F64> {
   require studied.size == plan.moorings.size
-  spec times = plan.tide.harshest_times(horizon(plan))
+  spec times = plan.tide.harshest_times()
   claim if succeeds { result.size == plan.moorings.size }
   claim if succeeds {
     every i, mooring in plan.moorings {
@@ -179,7 +179,7 @@ fn peaks_of_year(plan: Plan, links: [Link], studied: [F64]) -> List<F64> {
 
   if plan.moorings.is_empty() { return [] }
   var peaks = copy studied
-  for done, time in plan.tide.harshest_times(horizon(plan)) {
+  for done, time in plan.tide.harshest_times() {
     invariant peaks.size == plan.moorings.size
     invariant every i, mooring in plan.moorings {
       if peaks[i] <= mooring.limit {
@@ -259,7 +259,7 @@ pub fn outcome(plan: Plan, built: [Opening]) -> Outcome {
       if result.peaks[i] <= mooring.limit {
         ways = links_of(plan, built)
         study_run(plan, ways).0.flow.has_kept_to(mooring.cell, mooring.limit)
-          and every time in plan.tide.harshest_times(horizon(plan)) {
+          and every time in plan.tide.harshest_times() {
             keeps_limit_around(plan, ways, time, mooring)
           }
       }

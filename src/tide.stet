@@ -14,9 +14,6 @@ const year = 365 * day
 // The seconds between the levels that a search of the year looks at.
 const interval = 600
 
-// Two tides whose heights differ by no more than this, in metres, test a mooring alike.
-const same_height = 0.02
-
 pub type Level = F64 where -1000.0 <= it <= 1000.0, "must be -1000 to 1000"
 pub type Amplitude = F64 where 0.0 <= it <= 100.0, "must be 0 to 100"
 pub type Period = F64 where it >= 1.0, "must be at least 1"
@@ -57,10 +54,10 @@ fn Tide.strongest_time(self) -> Int {
   strongest
 }
 
-// When the sea is highest between these times, or lowest if `sign` is -1.
-fn Tide.extreme_time(self, sign: F64, from: Int, to: Int) -> Int {
-  var extreme = from, greatest = sign * @level(F64(from))
-  for time in from..to by interval {
+// When the sea is highest in the year after the release, or lowest if `sign` is -1.
+fn Tide.extreme_time(self, sign: F64) -> Int {
+  var extreme = 0, greatest = sign * @level(0.0)
+  for time in 0..year by interval {
     height = sign * @level(F64(time))
     if height > greatest { (extreme, greatest) = (time, height) }
   }
@@ -68,21 +65,12 @@ fn Tide.extreme_time(self, sign: F64, from: Int, to: Int) -> Int {
   extreme
 }
 
-// The tides of the year that moorings have to stand, besides those of a study that ends at
-// `horizon`. The fastest isn't enough. A high culvert runs hardest on the highest tide, and a
-// shallow entrance on the lowest.
-pub fn Tide.harshest_times(self, horizon: Int) -> List<Int> {
+// The tides of the year that moorings have to stand. The fastest isn't enough. A high culvert runs
+// hardest on the highest tide, and a shallow entrance on the lowest.
+pub fn Tide.harshest_times(self) -> List<Int> {
   claim result.has(@strongest_time())
 
-  var times: List<Int> = [@strongest_time()]
-  for sign in [1.0, -1.0] {
-    // A study may begin at high water, and then it never sees that tide's flood.
-    studied = @extreme_time(sign, tidal_day / 2, horizon)
-    time = @extreme_time(sign, 0, year)
-    if sign * (@level(F64(time)) - @level(F64(studied))) > same_height { times.push(time) }
-  }
-
-  times
+  [@strongest_time(), @extreme_time(1.0), @extreme_time(-1.0)]
 }
 
 // When the sea was highest in the tidal day up to `time`, looking back in whole steps.

@@ -31,20 +31,19 @@ test "the last high water may be now" {
   expect tide.high_water_before(each(0, 7 * hour), 60) == 0
 }
 
-test "the year's highest and lowest tides are tried only if the study misses them" {
+test "the year's highest and lowest tides are tried, as well as its fastest" {
   tide = from_neaps()
-  expect tide.harshest_times(15 * day) == [tide.strongest_time()]
-
-  [_, high, low] = tide.harshest_times(2 * day) else panic("neaps miss both")
+  [fast, high, low] = tide.harshest_times() else panic("there are three")
+  expect fast == tide.strongest_time()
   expect tide.level(F64(high)) > 1.499 and tide.level(F64(low)) < -1.499
 }
 
-test "the high water at which a study begins doesn't count as studied" {
+test "the year's highest tide may be the one at the release" {
   waves = [
     Constituent { amplitude_m: 1.0, period_h: 12.0 },
     Constituent { amplitude_m: 1.0, period_h: 96.0 },
   ]
-  expect Tide { constituents: waves }.harshest_times(3 * day).has(0)
+  expect Tide { constituents: waves }.harshest_times().has(0)
 }
 
 type Waves = List<Constituent> where it.size <= 5
@@ -72,7 +71,7 @@ test "the sea is never higher or lower in the year than on a tide that moorings 
     phase_deg: F64(phase_deg),
   })
 
-  tried = tide.harshest_times(15 * day).map(time => tide.level(F64(time)))
+  tried = tide.harshest_times().map(time => tide.level(F64(time)))
   for time in 0..365 * day by hour {
     level = tide.level(F64(time))
     expect tried.any(high => high >= level) and tried.any(low => low <= level)
