@@ -49,6 +49,12 @@ test "names aren't repeated" {
     == `two moorings are named "Berth"`
 }
 
+test "an island that's drawn in the sea is land too" {
+  eyot = `"from":{"row":1,"column":4},"to":{"row":2,"column":4}`
+  offshore = `"from":{"row":1,"column":1},"to":{"row":2,"column":1}`
+  expect refusal(eyot, offshore) == `culvert "Cut": row 2, column 1 is a wall or an island`
+}
+
 test "islands can't take up the whole dock" {
   expect refusal(`"row":1,"column":4`, `"row":1,"column":1`) == "basin: there's no dock to flush"
 }
