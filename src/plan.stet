@@ -69,12 +69,12 @@ fn find(drawn: Basin, place: Place, subject: Str) -> Size {
 }
 
 fn read_basin(file: File) -> Basin {
-  // No part of any island is left as dock.
+  // No part of any island is left as water.
   claim if succeeds {
     every island in file.islands {
       every cell, each in result.cells {
         if basin.is_in_rectangle(result.place(cell), island.from, island.to) {
-          each is not :dock(_)
+          each is :island | :wall
         }
       }
     }
