@@ -17,7 +17,7 @@
 ## Other rules
 - The grid's edge is a wall, and cells that touch only at a corner aren't joined.
 - A bed or a culvert's floor at or above the highest tide (the mean plus every amplitude) passes nothing, so such a cell is itself listed as cut off.
-- An island covers only dock cells. A mooring or a culvert's end on an island or a wall is refused.
+- An island covers both the dock and the sea in its rectangle. A mooring or a culvert's end on an island or a wall is refused.
 - Any part of a culvert that's below the bed at either end carries nothing.
 - A run starts at rest, at the highest water of the 25 hours before the release, with every cell filled to that level. A pond that only higher tides reach starts full to its sill.
 - A cell clears at the last time that it's stale. The run goes on for 25 hours past the study's days to see that the dye stays away, and the accounts cover those hours too.

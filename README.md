@@ -50,7 +50,7 @@ Moorings are tried on the study's own days, and on the fastest, highest and lowe
 
 These hold for every plan whose study finishes. They're about the figures that the program works out, and not about how well those match a real dock.
 
-**The plan.** Each culvert and mooring is kept, in the cell where the plan puts it and with its own cost or limit. No part of an island is left as dock. Decoding the JSON, reading the drawing and refusing bad plans are only tested.
+**The plan.** Each culvert and mooring is kept, in the cell where the plan puts it and with its own cost or limit. No part of an island is left as dock or sea. Decoding the JSON, reading the drawing and refusing bad plans are only tested.
 
 **Walls.** A layout's water and dye move only along its open ways, and none of those is left out. A way joins two water cells that share a side, or the ends of one of that layout's culverts. It's open if both beds are below the highest tide, and a culvert also needs its floor below that tide and its roof above both beds. Working out the highest tide is only tested.
 

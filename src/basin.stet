@@ -86,11 +86,12 @@ pub spec fn is_in_rectangle(place: Place, corner: Place, opposite: Place) -> Boo
     and is_between(place.column, corner.column, opposite.column)
 }
 
-// Fills in the dock cells of the rectangle that has these two cells at opposite corners.
+// Fills in the water in the rectangle that has these two cells at opposite corners.
 pub fn Basin.add_island(edit self, corner: Size, opposite: Size) {
   claim @columns == old @columns and @cells.size == old @cells.size
   claim every cell, was in old @cells {
-    is_covered = was is :dock(_) and is_in_rectangle(@place(cell), @place(corner), @place(opposite))
+    is_covered =
+      was is :sea | :dock(_) and is_in_rectangle(@place(cell), @place(corner), @place(opposite))
     identical(@cells[cell], if is_covered { Cell.island } else { was })
   }
 
@@ -102,12 +103,12 @@ pub fn Basin.add_island(edit self, corner: Size, opposite: Size) {
         is_done = at.row < row or (at.row == row and at.column < column)
         identical(
           @cells[cell],
-          if was is :dock(_) and is_in_rectangle(at, a, b) and is_done { Cell.island } else { was },
+          if was.is_water() and is_in_rectangle(at, a, b) and is_done { Cell.island } else { was },
         )
       }
 
       cell = @find(Place { row, column }) else panic("both corners are on the grid")
-      if @cells[cell] is :dock(_) { @cells[cell] = :island }
+      if @cells[cell].is_water() { @cells[cell] = :island }
     }
   }
 }

@@ -19,9 +19,9 @@ test "a place is found only if it's on the grid" (place: Place) {
   expect basin.find(place).map(cell => basin.place(cell)) == if is_on_grid { place } else { none }
 }
 
-test "an island covers only the dock, whichever corners name it" {
+test "an island covers the dock and the sea but no wall, whichever corners name it" {
   var basin = parse(["~ 1 2", "# 3 4"])
   (corner, opposite) = each((0, 4), (4, 0), (1, 3))
   basin.add_island(corner, opposite)
-  expect basin.cells == [:sea, :island, :dock(2.0), :wall, :island, :dock(4.0)]
+  expect basin.cells == [:island, :island, :dock(2.0), :wall, :island, :dock(4.0)]
 }
