@@ -23,6 +23,20 @@ test "each entrance and each culvert has a gate" {
   ]
 }
 
+fn entrances_in(rows: [Text]) -> List<Label> {
+  drawn = basin.parse(rows)
+  gates(drawn, network.links(drawn, 10.0, [], 1.0), []).map(gate => gate.label)
+}
+
+test "entrances that face each other across a narrow dock are kept apart" {
+  expect entrances_in(["~ 3 3 ~"])
+    == [:entrance(Place { row: 1, column: 2 }), :entrance(Place { row: 1, column: 3 })]
+}
+
+test "a slanting shore is one entrance" {
+  expect entrances_in(["~ 3 3 3", "~ ~ 3 3", "~ ~ ~ 3"]).size == 1
+}
+
 test "inward is away from the sea, whichever way a culvert was drawn" {
   var (found, books) = sample()
   books.move(found[3].links[0], 30)
