@@ -37,6 +37,24 @@ test "a slanting shore is one entrance" {
   expect entrances_in(["~ 3 3 3", "~ ~ 3 3", "~ ~ ~ 3"]).size == 1
 }
 
+test "each unbroken gap in a quay is one entrance" (west: [Bool; 4], east: [Bool; 4]) {
+  width = each(2, 3)
+  rows = List.filled_by(4, row => {
+    (if west[row] { "~" } else { "#" }) + " 3".repeat(width) + (if east[row] { " ~" } else { " #" })
+  })
+
+  var expected = List<Label>()
+  for row in 0..4 {
+    for (is_gap, column) in [(west, 2), (east, width + 1)] {
+      if is_gap[row] and (row == 0 or not is_gap[row - 1]) {
+        expected.push(:entrance(Place { row: row + 1, column }))
+      }
+    }
+  }
+
+  expect entrances_in(rows) == expected
+}
+
 test "inward is away from the sea, whichever way a culvert was drawn" {
   var (found, books) = sample()
   books.move(found[3].links[0], 30)
