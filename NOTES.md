@@ -27,5 +27,6 @@
 - A layout improves the dock only if the average cell clears at least 0.1 h sooner. A tie in value goes to the cheaper layout.
 - A mooring's peak covers the whole run, and also the days around the fastest, the highest and the lowest tide of the year after the release. The peak may equal the limit.
 - A mooring in the cell where a culvert opens feels the culvert's full speed.
+- Sides that face the sea are one entrance if they belong to one dock cell, or if both their dock cells and their sea cells touch.
 - Dye is reported as the volume of the dock's original water. For a culvert within the dock, "in" runs from `from` to `to`.
 - Up to eight corners are listed, slowest first, leaving out any that's cut off or within two cells of a listed one.

@@ -44,7 +44,14 @@ pub spec fn cover(gates: [Gate], basin: Basin, links: [Link]) -> Bool {
     }
 }
 
-// Sides that face the sea are one entrance if their dock cells touch, even at a corner.
+// A side between the dock and the sea.
+data Mouth { link: Size, dock: Place, sea: Place }
+
+// Dock cells alone won't tell, since those of opposite quays touch in a narrow dock.
+fn Mouth.is_one_entrance_with(self, other: Mouth) -> Bool {
+  @dock == other.dock or (@dock.steps_to(other.dock) <= 1 and @sea.steps_to(other.sea) <= 1)
+}
+
 fn entrances(basin: Basin, links: [Link]) -> List<Gate> {
   proved require network.all_enter_dock(links, basin)
   claim every i, link in links {
@@ -57,33 +64,35 @@ fn entrances(basin: Basin, links: [Link]) -> List<Gate> {
     }
   }
 
-  var mouths = List<(Size, Place)>()
+  var mouths = List<Mouth>()
   for index, link in links {
-    invariant every (i, _) in mouths {
+    invariant every mouth in mouths {
+      i = mouth.link
       i < index and links[i].kind is :side and touches_sea(basin, links[i])
     }
 
     invariant every i, each in links {
-      mouths.count(mouth => mouth.0 == i)
+      mouths.count(mouth => mouth.link == i)
         == if i < index and each.kind is :side and touches_sea(basin, each) { 1 } else { 0 }
     }
 
     if link.kind is not :side { continue }
-    if basin.cells[link.from] is :sea { mouths.push((index, basin.place(link.to))) }
-    if basin.cells[link.to] is :sea { mouths.push((index, basin.place(link.from))) }
+    (from, to) = (basin.place(link.from), basin.place(link.to))
+    if basin.cells[link.from] is :sea { mouths.push(Mouth { link: index, dock: to, sea: from }) }
+    if basin.cells[link.to] is :sea { mouths.push(Mouth { link: index, dock: from, sea: to }) }
   }
 
   var groups = graph.UnionFind()
-  for i, (_, a) in mouths {
-    for j, (_, b) in mouths[..i] {
-      if a.steps_to(b) <= 1 { _ = groups.union(i, j) }
+  for i, a in mouths {
+    for j, b in mouths[..i] {
+      if a.is_one_entrance_with(b) { _ = groups.union(i, j) }
     }
   }
 
   var found = Map<Size, Gate>()
-  for i, (link, place) in mouths {
+  for i, next in mouths {
     invariant every k in 0..links.size {
-      listings(found.values(), k) == mouths[..i].count(mouth => mouth.0 == k)
+      listings(found.values(), k) == mouths[..i].count(mouth => mouth.link == k)
     }
 
     invariant every _, gate in found {
@@ -92,8 +101,8 @@ fn entrances(basin: Basin, links: [Link]) -> List<Gate> {
       }
     }
 
-    empty = Gate { label: :entrance(place), is_to_sea: true, links: [] }
-    found.get_or_insert(groups.find(i), empty).links.push(link)
+    empty = Gate { label: :entrance(next.dock), is_to_sea: true, links: [] }
+    found.get_or_insert(groups.find(i), empty).links.push(next.link)
   }
 
   found.values()
