@@ -2,9 +2,12 @@
 
 ## Open questions
 - Are the proposed islands choices to rank, or part of the scheme? They're taken as part of the scheme, so every layout has them, and only culverts are ranked.
-- What is "improvement"? It's taken as the fall in the dock's average clearing time, with every cell weighed alike.
+- What is "improvement"? It's taken as the fall in the dock's average clearing time, with every cell weighed alike. A cell that's dry either before or after is left out, so a layout isn't charged for flooding a dry hollow with water that goes stale.
 - Is the best value always the one to recommend? It is here, even where a costlier layout would clear more water.
-- On which tides must a mooring's limit hold? It's taken as those of the study and the harshest three of the year, since running the whole year would take 20 times as long. Another tide can be worse: with a culvert that only the very highest tides reach, a trial's peak was 18% too low. Setting `days` to 365 tries them all.
+- On which tides must a mooring's limit hold? It's taken as those of the study and the harshest three of the year, since running the whole year would take 20 times as long. Another tide can be worse, so a layout near its limit can be recommended and still exceed it that year. About one trial dock in 20 had a peak more than 2% too low, and the worst, with a culvert that only the very highest tides reach, was 27% too low. The alternative is to run the whole year for a layout before recommending it.
+- Should a mooring's peak include a pond's first draining? It does, since a run starts with the dock full. Behind a very narrow culvert that was a third above the settled current, so a layout that would be safe once settled can be passed over. The alternative is days of warming up for each run.
+- What is opening a stagnant pond worth? Its water counts as taking the whole study, so the answer depends on `days`. The example recommends East Quay at 5 days, and Graving Dock at 15. The alternative is a fixed penalty in the plan.
+- Which tide decides what's cut off? It's taken as the mean plus every amplitude. Constituents that are locked in phase, such as M2 and M4, may never reach that, and a pond behind a bank in the gap is then mapped as not clear, and isn't listed. The alternative is the highest tide of a given period.
 
 ## Rules that must always hold
 1. No water or dye appears or vanishes: what a cell holds is what it began with, plus what came in, less what went out. The openings account for all that the dock gains or loses, and no cell holds more dye than water.
@@ -23,7 +26,7 @@
 - A cell clears at the last time that it's stale. The run goes on for 25 hours past the study's days to see that the dye stays away, and the accounts cover those hours too.
 - Water under 10 cm deep is never stale. A cell that's never deeper is mapped as dry, even if it's cut off, and isn't compared.
 - A cell that dries out while it's stale, and isn't covered again in the run, clears only when the water beside it does.
-- A cell that's cut off or never clears counts as taking the whole study, so the credit for opening a pond grows with `days`.
+- A cell that's cut off or never clears counts as taking the whole study.
 - A layout improves the dock only if the average cell clears at least 0.1 h sooner. A tie in value goes to the cheaper layout.
 - A mooring's peak covers the whole run, and also the days around the fastest, the highest and the lowest tide of the year after the release. The peak may equal the limit.
 - A mooring in the cell where a culvert opens feels the culvert's full speed.

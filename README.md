@@ -22,7 +22,7 @@ Then, with no new opening and with the recommended layout, it gives a map of cle
 | `--all` | Detail every layout. |
 | `--json` | Print every layout as JSON, best value first, with each cell's time. |
 
-It exits with 0 after any report, 1 if the solver diverges, 2 for bad input, and 3 if output was lost.
+It exits with 0 after any report, 1 if the solver diverges, 2 for bad input, and 3 if output was lost. A closed pipe, as with `| head`, ends it quietly with 141.
 
 ## The plan
 
@@ -40,11 +40,11 @@ A plan is one JSON file. Start from [example/old-dock.json](example/old-dock.jso
 
 ## The model
 
-It solves the shallow water equations semi-implicitly on a staggered grid, with advection, bed friction, culvert losses, and wetting and drying. The example's 11 layouts take about 7 s on four cores. A dock of 100 by 100 cells takes about 40 s for each simulated day of each layout, with a layout on each core.
+It solves the shallow water equations semi-implicitly on a staggered grid, with advection, bed friction, culvert losses, and wetting and drying. The example's 11 layouts take about 10 s on four cores. A dock of 100 by 100 cells takes about 40 s for each simulated day of each layout, with a layout on each core. Strong dispersion in small cells is far slower, since the work of mixing grows with `dispersion_m2_s` over a cell's area.
 
 It's for comparing options, and hasn't been calibrated against a real dock. It has no wind, salinity layers or Coriolis force, and dye that reaches the sea never returns. Coarse cells smear both the dye and narrow jets, so leave a margin in the current limits, and rerun a close call with smaller cells.
 
-Moorings are tried on the study's own days, and on the fastest, highest and lowest tides of the year. Another tide can still be worse, above all for a culvert that only the very highest ones reach. Set `days` to 365 to try them all.
+Moorings are tried on the study's own days, and on the fastest, highest and lowest tides of the year. Another tide can still be worse, above all for a culvert that only the very highest ones reach. To try them all, run the plan again with `days` set to 365. Take only the moorings' peaks from that run, since `days` also changes the ranking: water that never clears counts as stale for the whole study, so a longer one favours opening a pond.
 
 ## What's proved
 
@@ -61,18 +61,19 @@ These hold for every plan whose study finishes. They're about the figures that t
 
 **Cut-off cells.** A layout's list has exactly the dock cells that no chain of its open ways joins to the sea. A listed cell never counts as cleared, and adds nothing to the time that the layout saves.
 
-**Moorings.** In the recommended layout, the computed current in each mooring's own cell is within its limit at every step of the study, and of the day around each tide that's picked as harsh. Picking those tides, and the formula for a cell's current, are only tested.
+**Moorings.** In the recommended layout, the computed current in each mooring's own cell is within its limit at every step of the study, and of the day around each tide that's picked as harsh. Picking those tides, the formula for a cell's current, and that a reported peak isn't too high, are only tested.
 
 **The ranking.**
 - The layouts are exactly the choices of 1 to N culverts. Each has the cost and the simulated results of the culverts that it names, and its saving is the sum of its cells' savings against the dock with no new opening.
 - They're in order of saving for their cost, and the cheaper comes first in a tie.
-- The recommended layout improves the dock, and no safe layout that does so is better value. One is recommended if any qualifies.
+- The recommended layout improves the dock, and none that does so with its reported peaks within the limits is better value. One is recommended if any qualifies.
 - When each cell clears, from which the savings come, is only tested.
 
 ## What else is only tested
 
 - That a study finishes, and doesn't diverge.
 - The hydraulics, against still water, the tidal prism, a seiche, a standing tide, Manning's formula and a culvert's head loss.
+- The water that a run starts with, against a dock that has been through the highest tides.
 - Carrying the dye, against a plain model.
 - The command line, and all that's printed: the text, the maps and the JSON. The proofs stop at the study that these are printed from.
 
