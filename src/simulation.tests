@@ -1,4 +1,3 @@
-import arrays
 import math
 import ./basin
 
@@ -217,13 +216,14 @@ type Height = Int where -10 <= it <= 16
 
 fn depth_of(height: Height) -> F64 { F64(-height) / 10.0 }
 
+fn row_of(beds: [Height]) -> Text { beds.map(bed => "{depth_of(bed)}").join(" ") }
+
 test "the dye is released into the water that earlier, higher tides would have left" (
   beds: [Height; 4],
   floor: Height?,
 ) {
   set_time_limit(120s)
-  [a, b, c, d] = arrays.map(beds, depth_of)
-  dock = from_small_tides(["{a} {b} ~", "{c} {d} #"])
+  dock = from_small_tides(["{row_of(beds[..2])} ~", "{row_of(beds[2..])} #"])
   var pipe = opening(2, 3)
   pipe.culvert.floor_depth = floor.map(height => basin.Depth(depth_of(height)))
   pipe.culvert.width = 10.0
@@ -244,8 +244,7 @@ test "no ground clears if only stale water ever covers it" (beds: [Height; 4], i
   set_time_limit(120s)
 
   // All the water comes by way of a pit that's too deep for the tide to renew.
-  [a, b, c, d] = arrays.map(beds, depth_of)
-  var dock = from_small_tides(["~ 900 {a} {b}", "# # {c} {d}"])
+  var dock = from_small_tides(["~ 900 {row_of(beds[..2])}", "# # {row_of(beds[2..])}"])
   if is_falling {
     dock.tide.constituents[1].phase_deg = 0.0
     dock.model.days = 2
