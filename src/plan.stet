@@ -19,6 +19,7 @@ pub type Step = Int where 1 <= it <= 300
 
 pub data Model {
   days: Days = 15,
+  mooring_days: Days = 365,
   clear_below: Share = 0.37,
   roughness: Roughness = 0.025,
   dispersion_m2_s: Dispersion = 0.02,

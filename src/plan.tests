@@ -67,6 +67,24 @@ test "a bad value or a misspelled key is named" {
   expect refusal(`"moorings"`, `"mooring"`).contains("mooring")
 }
 
+test "mooring_days is a whole number from 1 to 36500, and 365 by default" {
+  expect parse(sample()).model.mooring_days == 365
+
+  (days, is_valid) = each(
+    ("1", true),
+    ("36500", true),
+    ("0", false),
+    ("-1", false),
+    ("36501", false),
+    ("1.5", false),
+    (`"30"`, false),
+    ("null", false),
+  )
+
+  answer = refusal(`"islands"`, `"model":{"mooring_days":` + days + `},"islands"`)
+  expect if is_valid { answer == "accepted" } else { answer.contains("model.mooring_days") }
+}
+
 test "a damaged plan is read or refused, with no panic" (position: u16, new_byte: u8?) {
   var source = copy sample().bytes
   index = Int(position) % source.size
