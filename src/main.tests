@@ -4,13 +4,18 @@ import server/scenarios { CommandResult, run_command }
 
 const small_dock: [u8] = embed "../test/small-dock.json"
 const small_report: [u8] = embed "../test/small-dock.txt"
+const high_cut: [u8] = embed "../test/high-cut.json"
 
-// Runs the command on the small dock, with each of these parts of its plan replaced.
-fn run_with(options: Str, changes: [(Str, Str)] = []) -> CommandResult {
-  var source = small_dock.utf8_lossy()
+// Runs the command on a plan, with each of these parts of it replaced.
+fn run_on(original: [u8], options: Str, changes: [(Str, Str)] = []) -> CommandResult {
+  var source = original.utf8_lossy()
   for (part, replacement) in changes { source = source.replace(part, replacement) }
   scenarios.write_file("plan.json", source)
   run_command("plan.json {options}")
+}
+
+fn run_with(options: Str, changes: [(Str, Str)] = []) -> CommandResult {
+  run_on(small_dock, options, changes)
 }
 
 fn with_tool(scene: fn()) { scenarios.run(main, autostart: false, scene) }
@@ -80,5 +85,57 @@ test "bad input exits with 2, and prints no report" with scenarios {
     }
 
     expect run_with("--together 0").exit_code == 2
+  })
+}
+
+test "a layout that's too fast on one of the year's other tides isn't recommended" with scenarios {
+  expected = """
+    Nothing is recommended: no layout both clears the dock sooner and keeps the current limits.
+
+    Rank  Layout       Cost  Sooner by  Cost per hour  Verdict
+       1  High Cut  100,000    228.2 h         438.30  too fast at Berth
+
+    Each digit in a map is 24 h of clearing time: 0 is under 24 h, 1 is under 48 h, and so on.
+    ! not clear in 15 days   X cut off   _ dry   ~ sea   ^ island   . wall
+
+    == With no new opening ==
+
+      1
+    1 ~ . X X
+
+    Cut off from the sea: 2 cells
+      row 1, columns 3 to 4
+
+    Mooring  Peak m/s  Limit
+    Berth       0.000    1.1
+
+    In the dock (m³)  At release  At the end  Unaccounted
+    water               26,014.0    26,014.0          0.0
+    dye                 26,014.0    26,014.0          0.0
+
+    == With High Cut ==
+
+      1
+    1 ~ . 5 5
+
+    Slowest corners  Clear after
+    row 1, column 4      139.8 h
+
+    Cut off from the sea: none
+
+    Mooring  Peak m/s  Limit
+    Berth       1.132    1.1  too fast
+
+    Opening (m³)  Water in  Water out  Dye in   Dye out
+    High Cut      59,788.1   59,788.5     0.0  21,362.0
+
+    In the dock (m³)  At release  At the end  Unaccounted
+    water               25,100.1    25,099.8          0.0
+    dye                 25,100.1     3,738.2          0.0
+
+    """
+
+  with_tool(() => {
+    expect run_on(high_cut, "--all") == CommandResult { stdout: expected }
   })
 }
