@@ -195,6 +195,22 @@ fn peaks_of_year(plan: Plan, links: [Link], studied: [F64]) -> List<F64> {
   peaks
 }
 
+// The same plan, with a study that's as long as the long check.
+fn lengthened(plan: Plan) -> Plan {
+  var longer = copy plan
+  longer.model.days = max(plan.model.days, plan.model.mooring_days)
+  longer
+}
+
+// Whether the current in a mooring's cell keeps its limit at every step of one unbroken run, which
+// covers both `days` and `mooring_days`.
+pub spec fn keeps_limit_throughout(plan: Plan, built: [Opening], mooring: Mooring) -> Bool {
+  study_run(lengthened(plan), links_of(plan, built)) returns (run, _)
+    and run.spans(0, plan.model.days * tide.day)
+    and run.spans(0, plan.model.mooring_days * tide.day)
+    and run.flow.has_kept_to(mooring.cell, mooring.limit)
+}
+
 pub data Outcome {
   clearings: List<Clearing>,  // One for each cell.
   cut_off: List<Size>,

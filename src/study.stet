@@ -36,6 +36,11 @@ pub type Study {
   claim if @recommended is some(best) {
     best < @ranked.size and ranking.is_safe(@ranked[best].score, @plan.moorings)
   }
+  claim if @recommended is some(best) {
+    every mooring in @plan.moorings {
+      simulation.keeps_limit_throughout(@plan, @ranked[best].built, mooring)
+    }
+  }
   // The recommended layout improves the dock, and no safe layout that does so is better value.
   claim if @recommended is some(best) { improves(@ranked[best], @baseline) }
   claim every other in @ranked {

@@ -46,3 +46,66 @@ test "a pipe that only lowers a stale pond earns nothing for the margin that it 
   expect found.ranked.map(trial => trial.name()) == ["Wide", "Straw"]
   expect found.ranked[1].score.saving == 0
 }
+
+// A lopsided tide. A high culvert's worst is seldom the year's fastest, highest or lowest.
+fn mixed_tide(phase_deg: tide.Phase) -> tide.Tide {
+  tide.Tide {
+    constituents: [
+      tide.Constituent { amplitude_m: 1.5, period_h: 12.42 },
+      tide.Constituent { amplitude_m: 0.5, period_h: 12.0, phase_deg },
+      tide.Constituent { amplitude_m: 0.3, period_h: 6.21, phase_deg: 90.0 },
+      tide.Constituent { amplitude_m: 0.4, period_h: 25.82 },
+    ],
+  }
+}
+
+// Its floor is this many tenths of a metre above the datum.
+type Height = Int where 0 <= it <= 10
+type FewDays = Int where 1 <= it <= 20
+
+fn high_opening(name: plan.Name, cost: plan.Cost, floor: Height) -> Opening {
+  var high = opening(name, cost, 0, 2, 2.0)
+  high.culvert.floor_depth = basin.Depth(F64(-floor) / 10.0)
+  high
+}
+
+fn lasting(dock: Plan, days: plan.Days) -> Plan {
+  Plan { ..dock, model: plan.Model { ..dock.model, days } }
+}
+
+test "going down the ranking, layouts get a long study's peaks until one of them passes" (
+  floors: [Height; 2],
+  phase_deg: u8,
+  mooring_days: FewDays,
+  limit_choice: u8,
+) {
+  set_time_limit(120s)
+  var dock = ponds([high_opening("Cheap", 1, floors[0]), high_opening("Dear", 9, floors[1])], 0.0)
+  dock.tide = mixed_tide(tide.Phase(F64(phase_deg)))
+  dock.cell_size = 50.0
+  dock.model.clear_below = 0.9  // So that even a high culvert improves the dock in two days.
+  dock.model.mooring_days = mooring_days
+  long_days = max(dock.model.days, mooring_days)
+  short = dock.openings.map(each => simulation.outcome(dock, [each]))
+  long = dock.openings.map(each => simulation.outcome(lasting(dock, long_days), [each]))
+
+  // The limit is one of the four peaks, so that it's always a close call.
+  limit = (short + long)[Int(limit_choice) % 4].peaks[0]
+  dock.moorings[0].limit = plan.Speed(limit)
+
+  found = Study(dock, 1)
+  var recommended: Size? = none
+  for rank, trial in found.ranked {
+    index = if trial.name() == "Cheap" { 0 } else { 1 }
+    var expected = copy short[index]
+    if recommended is none and found.is_improved_by(trial) and expected.peaks[0] <= limit {
+      expected.peaks = long[index].peaks
+      if expected.peaks[0] <= limit { recommended = rank }
+    }
+
+    expect trial.outcome == expected
+  }
+
+  expect found.recommended == recommended
+  expect found.baseline == simulation.outcome(dock, [])
+}
