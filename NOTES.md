@@ -4,7 +4,6 @@
 - Are the proposed islands choices to rank, or part of the scheme? They're taken as part of the scheme, so every layout has them, and only culverts are ranked.
 - What is "improvement"? It's taken as the fall in the dock's average clearing time, with every cell weighed alike. A cell that's dry either before or after is left out, so a layout isn't charged for flooding a dry hollow with water that goes stale.
 - Is the best value always the one to recommend? It is here, even where a costlier layout would clear more water.
-- On which tides must a mooring's limit hold? It's taken as those of the study and the harshest three of the year, since running the whole year would take 20 times as long. Another tide can be worse, so a layout near its limit can be recommended and still exceed it that year. About one trial dock in 20 had a peak more than 2% too low, and the worst, with a culvert that only the very highest tides reach, was 27% too low. The alternative is to run the whole year for a layout before recommending it.
 - Should a mooring's peak include a pond's first draining? It does, since a run starts with the dock full. Behind a very narrow culvert that was a third above the settled current, so a layout that would be safe once settled can be passed over. The alternative is days of warming up for each run.
 - What is opening a stagnant pond worth? Its water counts as taking the whole study, so the answer depends on `days`. The example recommends East Quay at 5 days, and Graving Dock at 15. The alternative is a fixed penalty in the plan.
 - Which tide decides what's cut off? It's taken as the mean plus every amplitude. Constituents that are locked in phase, such as M2 and M4, may never reach that, and a pond behind a bank in the gap is then mapped as not clear, and isn't listed. The alternative is the highest tide of a given period.
@@ -14,8 +13,8 @@
 2. Neither water nor dye crosses a wall or an island, except through a culvert that the layout has.
 3. The cells listed as cut off are exactly those with no way to the sea.
 4. A cell that's cut off is never credited with flushing.
-5. A layout that exceeds the current limit at a mooring is never recommended.
-6. Of the layouts with up to `--together` culverts, no safe one improves the dock more for its cost than the one that's recommended.
+5. A layout that exceeds the current limit at a mooring is never recommended. A recommended layout keeps every mooring's limit at every step of the long check.
+6. Of the layouts with up to `--together` culverts, none that improves the dock and would pass the long check is better value than the recommended one. One is recommended if any qualifies.
 
 ## Other rules
 - The grid's edge is a wall, and cells that touch only at a corner aren't joined.

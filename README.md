@@ -36,15 +36,25 @@ A plan is one JSON file. Start from [example/old-dock.json](example/old-dock.jso
 | `culverts` | Optional. Each has a `name`, a whole `cost`, the water cells `from` and `to`, `width_m` and `height_m`. It runs straight and lies on the shallower bed, unless you give `length_m` or `floor_depth_m`. |
 | `islands` | Optional. Each has a `name`, and the corners `from` and `to` of a rectangle. They're in every layout. |
 | `moorings` | Optional. Each has a `name`, a place `at`, and `limit_m_s`. |
-| `model` | Optional: `days` to study (15), the share of dye that's `clear_below` (0.37), Manning's `roughness` (0.025), `dispersion_m2_s` (0.02), and the longest `step_s` (60). |
+| `model` | Optional: `days` to study (15), `mooring_days` for the long check (365), the share of dye that's `clear_below` (0.37), Manning's `roughness` (0.025), `dispersion_m2_s` (0.02), and the longest `step_s` (60). |
 
 ## The model
 
-It solves the shallow water equations semi-implicitly on a staggered grid, with advection, bed friction, culvert losses, and wetting and drying. The example's 11 layouts take about 10 s on four cores. A dock of 100 by 100 cells takes about 40 s for each simulated day of each layout, with a layout on each core. Strong dispersion in small cells is far slower, since the work of mixing grows with `dispersion_m2_s` over a cell's area.
+It solves the shallow water equations semi-implicitly on a staggered grid, with advection, bed friction, culvert losses, and wetting and drying. The example's 11 layouts take about 10 s on four cores, before the long check. A dock of 100 by 100 cells takes about 40 s for each simulated day of each layout, with a layout on each core. Strong dispersion in small cells is far slower, since the work of mixing grows with `dispersion_m2_s` over a cell's area.
 
 It's for comparing options, and hasn't been calibrated against a real dock. It has no wind, salinity layers or Coriolis force, and dye that reaches the sea never returns. Coarse cells smear both the dye and narrow jets, so leave a margin in the current limits, and rerun a close call with smaller cells.
 
-Moorings are tried on the study's own days, and on the fastest, highest and lowest tides of the year. Another tide can still be worse, above all for a culvert that only the very highest ones reach. To try them all, run the plan again with `days` set to 365. Take only the moorings' peaks from that run, since `days` also changes the ranking: water that never clears counts as stale for the whole study, so a longer one favours opening a pond.
+`days` can change the ranking: water that never clears counts as stale for the whole study, so a longer one favours opening a pond.
+
+## The long check
+
+Every layout's moorings are tried on the study's own days, and on the fastest, highest and lowest tides of the year. Another tide can be worse, so a layout is recommended only after a long check: every tide of `mooring_days` (1 to 36500), or of `days` if that's longer. Its peaks become those that a study of that length gives.
+
+The check goes down the ranking, to each layout that improves the dock and keeps the limits so far, and stops at the first that passes. One that fails keeps its rank, and is shown as too fast, with its new peaks. A plan without moorings has no long check.
+
+**The limits aren't promised beyond the long check.** A later year may have a worse tide, and a lower rank that's "within limits" hasn't had the check.
+
+It runs on one core, for one layout after another. With the defaults, each takes about 17 times as long as that layout's own study, which is about a minute for the example. Lower `mooring_days` while you're drafting.
 
 ## What's proved
 
@@ -61,12 +71,12 @@ These hold for every plan whose study finishes. They're about the figures that t
 
 **Cut-off cells.** A layout's list has exactly the dock cells that no chain of its open ways joins to the sea. A listed cell never counts as cleared, and adds nothing to the time that the layout saves.
 
-**Moorings.** In the recommended layout, the computed current in each mooring's own cell is within its limit at every step of the study, and of the day around each tide that's picked as harsh. Picking those tides, the formula for a cell's current, and that a reported peak isn't too high, are only tested.
+**Moorings.** In the recommended layout, the computed current in each mooring's own cell is within its limit at every step of the long check, of the study, and of the day around each tide that's picked as harsh. The long check changes only a layout's peaks, and never brings one back within its limit. Picking those tides, the formula for a cell's current, that a reported peak isn't too high, that it equals a longer study's, and that no other layouts get the long check, are only tested.
 
 **The ranking.**
 - The layouts are exactly the choices of 1 to N culverts. Each has the cost and the simulated results of the culverts that it names, and its saving is the sum of its cells' savings against the dock with no new opening.
 - They're in order of saving for their cost, and the cheaper comes first in a tie.
-- The recommended layout improves the dock, and none that does so with its reported peaks within the limits is better value. One is recommended if any qualifies.
+- The recommended layout improves the dock, and none that does so and would pass the long check is better value. Nor is one whose reported peaks are within the limits. One is recommended if any qualifies.
 - When each cell clears, from which the savings come, is only tested.
 
 ## What else is only tested

@@ -4,7 +4,7 @@ import ./clearing { Clearing, Time, Watch }
 import ./contents { Contents, Transfer }
 import ./flow { Flow }
 import ./network { Link }
-import ./plan { Mooring, Opening, Plan }
+import ./plan { Days, Mooring, Opening, Plan }
 import ./reach
 import ./tide
 import ./basin
@@ -195,10 +195,14 @@ fn peaks_of_year(plan: Plan, links: [Link], studied: [F64]) -> List<F64> {
   peaks
 }
 
+fn long_check_days(plan: Plan) -> Days { max(plan.model.days, plan.model.mooring_days) }
+
 // The same plan, with a study that's as long as the long check.
 fn lengthened(plan: Plan) -> Plan {
+  claim if plan.model.mooring_days <= plan.model.days { identical(result, plan) }
+
   var longer = copy plan
-  longer.model.days = max(plan.model.days, plan.model.mooring_days)
+  longer.model.days = long_check_days(plan)
   longer
 }
 
@@ -214,7 +218,8 @@ pub spec fn keeps_limit_throughout(plan: Plan, built: [Opening], mooring: Moorin
 pub data Outcome {
   clearings: List<Clearing>,  // One for each cell.
   cut_off: List<Size>,
-  peaks: List<F64>,  // One for each mooring, in m/s.
+  peaks: List<F64>,    // One for each mooring, in m/s.
+  mooring_days: Days,  // The peaks cover every tide of this many days.
   gates: List<Gate>,
   water: Account,
   dye: Account,
@@ -224,6 +229,13 @@ pub spec fn is_cut_off(plan: Plan, built: [Opening], cell: Int) -> Bool {
   culverts = built.map(opening => opening.culvert)
   plan.basin.cells.get(cell) is some(:dock(_))
     and not reach.has_way_to_sea(plan.basin, culverts, plan.tide.highest(), cell)
+}
+
+// A limit that a mooring's peak keeps was kept at every step of the long check.
+pub spec fn Outcome.covers_long_check(self, plan: Plan, built: [Opening]) -> Bool {
+  @peaks.size == plan.moorings.size and every i, mooring in plan.moorings {
+    if @peaks[i] <= mooring.limit { keeps_limit_throughout(plan, built, mooring) }
+  }
 }
 
 pub spec fn is_outcome(found: Outcome, plan: Plan, built: [Opening]) -> Bool {
@@ -282,6 +294,10 @@ pub fn outcome(plan: Plan, built: [Opening]) -> Outcome {
     }
   }
 
+  // A study that's long enough is its own long check.
+  claim if succeeds { result.mooring_days == plan.model.days }
+  claim if succeeds and not result.needs_long_check(plan) { result.covers_long_check(plan, built) }
+
   cells = plan.basin.cells
   links = links_of(plan, built)
   reached = reach.from_sea(cells, links)
@@ -303,8 +319,53 @@ pub fn outcome(plan: Plan, built: [Opening]) -> Outcome {
     }),
     cut_off: reached.cut_off(cells),
     peaks: peaks_of_year(plan, links, run.peaks),
+    mooring_days: plan.model.days,
     gates,
     water,
     dye,
   }
+}
+
+// Whether a long check would try any tide that this outcome's peaks don't cover.
+pub fn Outcome.needs_long_check(self, plan: Plan) -> Bool {
+  not plan.moorings.is_empty() and @mooring_days < long_check_days(plan)
+}
+
+// Tries the moorings on every tide of the long check. The study's peaks already cover the harshest
+// tides, so the new ones are those that a study of that length would give.
+pub fn long_check(plan: Plan, built: [Opening], studied: Outcome) -> Outcome {
+  // It changes no clearing time or account.
+  claim if succeeds {
+    days = max(plan.model.days, plan.model.mooring_days)
+    identical(result, Outcome { ..studied, peaks: result.peaks, mooring_days: days })
+  }
+
+  claim if succeeds { result.covers_long_check(plan, built) }
+
+  // A limit that was exceeded stays so.
+  claim if succeeds {
+    every i, mooring in plan.moorings {
+      if result.peaks[i] <= mooring.limit { studied.peaks[i] <= mooring.limit }
+    }
+  }
+
+  (run, _) = study_run(lengthened(plan), links_of(plan, built))
+  Outcome {
+    ..studied,
+    peaks: List.filled_by(run.peaks.size, i => max(studied.peaks[i], run.peaks[i])),
+    mooring_days: long_check_days(plan),
+  }
+}
+
+pub spec fn is_checked_outcome(found: Outcome, plan: Plan, built: [Opening]) -> Bool {
+  outcome(plan, built) returns studied
+    and long_check(plan, built, studied) returns expected
+    and identical(found, expected)
+}
+
+// Whether this is the layout's own outcome, from before or after its long check.
+pub spec fn Outcome.is_of(self, plan: Plan, built: [Opening]) -> Bool {
+  if @needs_long_check(plan) { return is_outcome(self, plan, built) }
+  @covers_long_check(plan, built)
+    and (is_outcome(self, plan, built) or is_checked_outcome(self, plan, built))
 }

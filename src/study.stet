@@ -19,9 +19,17 @@ pub type Trial {
 
 // Whether these are the results of simulating the culverts that this trial names, in this plan.
 spec fn Trial.is_of(self, plan: Plan, baseline: Outcome) -> Bool {
-  simulation.is_outcome(@outcome, plan, @built)
+  @outcome.is_of(plan, @built)
     and @score.saving
       == clearing.total_credit(baseline.clearings, @outcome.clearings, simulation.horizon(plan))
+}
+
+spec fn Trial.earns_nothing_cut_off(self, plan: Plan, baseline: Outcome) -> Bool {
+  every cell: Size {
+    if simulation.is_cut_off(plan, @built, cell) {
+      clearing.credit(baseline.clearings, @outcome.clearings, cell, simulation.horizon(plan)) <= 0
+    }
+  }
 }
 
 pub fn Trial.name(self) -> Text { @built.map(opening => opening.name).join(" + ") }
@@ -48,28 +56,34 @@ pub type Study {
       @recommended is some(best) and not ranking.beats(other.score, @ranked[best].score)
     }
   }
-  claim every j in 0..@ranked.size {
-    every i in 0..j { not ranking.beats(@ranked[j].score, @ranked[i].score) }
+  // Nor is one that would pass the long check, whether or not it was given one.
+  claim every other in @ranked {
+    if simulation.outcome(@plan, other.built) returns studied
+        and simulation.long_check(@plan, other.built, studied) returns checked
+        and passes(checked, @plan)
+        and improves(other, @baseline) {
+      @recommended is some(best) and not ranking.beats(other.score, @ranked[best].score)
+    }
   }
+  claim is_in_order(@ranked)
   claim simulation.is_outcome(@baseline, @plan, [])
   claim every trial in @ranked { trial.is_of(@plan, @baseline) }
   // A cell that a layout leaves cut off earns it nothing.
-  claim every trial in @ranked {
-    every cell: Size {
-      if simulation.is_cut_off(@plan, trial.built, cell) {
-        clearing.credit(
-          @baseline.clearings,
-          trial.outcome.clearings,
-          cell,
-          simulation.horizon(@plan),
-        ) <= 0
-      }
-    }
-  }
+  claim every trial in @ranked { trial.earns_nothing_cut_off(@plan, @baseline) }
 
 // The average cell that holds water clears at least a tenth of an hour sooner.
 spec fn improves(trial: Trial, baseline: Outcome) -> Bool {
   trial.score.saving * 10 >= 3600 * max(baseline.clearings.count(each => each is not :dry), 1)
+}
+
+spec fn passes(checked: Outcome, plan: Plan) -> Bool {
+  every i, mooring in plan.moorings { i < checked.peaks.size and checked.peaks[i] <= mooring.limit }
+}
+
+spec fn is_in_order(ranked: [Trial]) -> Bool {
+  every j in 0..ranked.size {
+    every i in 0..j { not ranking.beats(ranked[j].score, ranked[i].score) }
+  }
 }
 
 // Whether `picked` is some of these items, in their order.
@@ -148,6 +162,17 @@ fn Trial.new(
   Trial { built, outcome, score }
 }
 
+fn Trial.give_long_check(edit self, plan: Plan) {
+  proved require simulation.is_outcome(@outcome, plan, @built)
+  claim if succeeds { @outcome.is_of(plan, @built) }
+  claim identical(@built, old @built) and @score.saving == old @score.saving
+  claim identical(@outcome.clearings, old @outcome.clearings)
+
+  checked = simulation.long_check(plan, @built, @outcome)
+  @score.peaks = checked.peaks
+  @outcome = checked
+}
+
 // Tries each layout of up to `together` openings.
 pub fn Study.new(take plan: Plan, together: Int) -> Study {
   claim if succeeds { identical(result.plan, plan) }
@@ -170,6 +195,7 @@ pub fn Study.new(take plan: Plan, together: Int) -> Study {
   layouts = choices(plan.openings, together)
   outcomes = parallel.map(layouts, built => simulation.outcome(plan, built))
   prove every i, built in layouts { simulation.is_outcome(outcomes[i], plan, built) }
+  prove every i, built in layouts { outcomes[i].is_of(plan, built) }
   baseline = outcomes[0]
   prove identical(layouts[0], [])
   prove simulation.is_outcome(baseline, plan, [])
@@ -196,9 +222,38 @@ pub fn Study.new(take plan: Plan, together: Int) -> Study {
     any trial in ranked { identical(trial.built, layouts[i]) }
   }
 
-  scores = ranked.map(trial => trial.score)
-  recommended = ranking.recommend(scores, plan.moorings, least_saving(baseline))
-  Study { plan, baseline, ranked, recommended }
+  prove every trial in ranked {
+    1 <= trial.built.size <= together and is_choice(trial.built, plan.openings)
+  }
+
+  Study.recommending(plan, baseline, ranked)
+}
+
+spec fn has_same_layouts(after: [Trial], before: [Trial]) -> Bool {
+  after.size == before.size and every i, trial in before { identical(after[i].built, trial.built) }
+}
+
+// Gives the long check to the best layout that's safe so far, until one is still safe after it.
+fn Study.recommending(take plan: Plan, take baseline: Outcome, take ranked: List<Trial>) -> Study {
+  proved require simulation.is_outcome(baseline, plan, []) and is_in_order(ranked)
+  proved require every trial in ranked { trial.is_of(plan, baseline) }
+  proved require every trial in ranked { trial.earns_nothing_cut_off(plan, baseline) }
+  claim if succeeds { identical(result.plan, plan) }
+  claim if succeeds { has_same_layouts(result.ranked, ranked) }
+
+  loop {
+    invariant has_same_layouts(ranked, old ranked) and is_in_order(ranked)
+    invariant every trial in ranked { trial.is_of(plan, baseline) }
+    invariant every trial in ranked { trial.earns_nothing_cut_off(plan, baseline) }
+
+    scores = ranked.map(trial => trial.score)
+    recommended = ranking.recommend(scores, plan.moorings, least_saving(baseline))
+    if recommended is some(best) and ranked[best].outcome.needs_long_check(plan) {
+      ranked[best].give_long_check(plan)
+    } else {
+      return Study { plan, baseline, ranked, recommended }
+    }
+  }
 }
 
 // How much sooner the average cell clears than with no new opening, in seconds.

@@ -100,6 +100,7 @@ test "going down the ranking, layouts get a long study's peaks until one of them
     var expected = copy short[index]
     if recommended is none and found.is_improved_by(trial) and expected.peaks[0] <= limit {
       expected.peaks = long[index].peaks
+      expected.mooring_days = long_days
       if expected.peaks[0] <= limit { recommended = rank }
     }
 

@@ -18,7 +18,9 @@ expect_text() {
   grep -qF -- "$2" "$1" || { echo "expected '$2' in $1, but got: $(cat "$1")"; exit 1; }
 }
 
-expect_exit 0 "$PROGRAM" "$(dirname "$0")/../example/old-dock.json" --together 1
+# The whole year's check takes about a minute, so slow/example.sh runs that.
+sed 's/"cell_size_m"/"model": {"mooring_days": 30}, &/' "$(dirname "$0")/../example/old-dock.json" > plan.json
+expect_exit 0 "$PROGRAM" plan.json --together 1
 expect_text out 'Recommended: Graving Dock,'
 expect_text out 'too fast at Houseboats'
 expect_text out 'Cut off from the sea: 15 cells'
