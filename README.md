@@ -8,6 +8,7 @@ Steps tides and a marker dye through a disused dock. It maps how long each corne
 The report begins with the ranking:
 
     Recommended: Graving Dock, at a cost of 120,000. The average cell clears 9.1 h sooner.
+    Days of tides tried at the moorings: 365 for this layout, 15 for lower ranks.
 
     Rank  Layout                         Cost  Sooner by  Cost per hour  Verdict
        1  Graving Dock                120,000      9.1 h      13,163.57  recommended
@@ -20,7 +21,7 @@ Then, with no new opening and with the recommended layout, it gives a map of cle
 |-|-|
 | `--together N` | Try up to N culverts in one layout (2 by default). |
 | `--all` | Detail every layout. |
-| `--json` | Print every layout as JSON, best value first, with each cell's time. |
+| `--json` | Print every layout as JSON, best value first, with each cell's time. A layout's `mooring_days` is the long check's days if it had one, and else `days`. |
 
 It exits with 0 after any report, 1 if the solver diverges, 2 for bad input, and 3 if output was lost. A closed pipe, as with `| head`, ends it quietly with 141.
 

@@ -13,7 +13,13 @@ data Document { recommended: List<Text>?, baseline: Flushing, layouts: List<Layo
 
 Document is Json { writes_null = true }
 
-data Layout { culverts: List<Text>, cost: Int, sooner_by_h: F64, flushing: Flushing }
+data Layout {
+  culverts: List<Text>,
+  cost: Int,
+  sooner_by_h: F64,
+  mooring_days: Int,
+  flushing: Flushing,
+}
 
 data Flushing {
   states: List<List<State>>,
@@ -104,6 +110,7 @@ pub fn text(study: Study) -> Text {
       culverts: names(trial),
       cost: trial.score.cost,
       sooner_by_h: study.average_saving(trial) / F64(tide.hour),
+      mooring_days: trial.outcome.mooring_days,
       flushing: flushing(study, trial.outcome),
     }),
   }

@@ -20,6 +20,13 @@ fn headline(study: Study) -> Text {
   trial = study.ranked[best]
   "Recommended: {trial.name()}, at a cost of {trial.score.cost.with_commas()}. "
     + "The average cell clears {hours(study.average_saving(trial))} sooner.\n"
+    + tides_tried(study.plan, trial.outcome)
+}
+
+fn tides_tried(plan: Plan, recommended: Outcome) -> Text {
+  if plan.moorings.is_empty() { return "" }
+  "Days of tides tried at the moorings: "
+    + "{recommended.mooring_days} for this layout, {plan.model.days} for lower ranks.\n"
 }
 
 fn verdict(study: Study, rank: Size, trial: Trial) -> Text {

@@ -22,6 +22,7 @@ expect_text() {
 sed 's/"cell_size_m"/"model": {"mooring_days": 30}, &/' "$(dirname "$0")/../example/old-dock.json" > plan.json
 expect_exit 0 "$PROGRAM" plan.json --together 1
 expect_text out 'Recommended: Graving Dock,'
+expect_text out '30 for this layout, 15 for lower ranks.'
 expect_text out 'too fast at Houseboats'
 expect_text out 'Cut off from the sea: 15 cells'
 

@@ -1,4 +1,5 @@
 Recommended: Tunnel, at a cost of 9,000. The average cell clears 17.3 h sooner.
+Days of tides tried at the moorings: 365 for this layout, 3 for lower ranks.
 
 Rank  Layout          Cost  Sooner by  Cost per hour  Verdict
    1  Pipe             100     19.7 h           5.07  too fast at Berth
