@@ -252,3 +252,43 @@ test "no ground clears if only stale water ever covers it" (beds: [Height; 4], i
 
   expect outcome(dock, []).clearings.all(each => each is :dry | :stale)
 }
+
+type Degrees = Int where 0 <= it <= 359
+type Years = Int where 1 <= it <= 8
+type MooringDays = Int where 1 <= it <= 800
+
+// Looks at every five minutes, which for the tides below is right to two millimetres.
+fn highest_seen(sea: tide.Tide, days: Int) -> F64 {
+  var highest = -F64.infinity()
+  for time in -25 * 3600..=days * 86_400 + 25 * 3600 by 300 {
+    highest = max(highest, sea.level(F64(time)))
+  }
+
+  highest
+}
+
+test "a pond is cut off just when the sea never tops its bank, or its culvert's floor" (
+  phases: [Degrees; 3],
+  years: Years,
+  mooring_days: MooringDays,
+) {
+  set_time_limit(120s)
+  sea = tide.Tide {
+    constituents: [
+      wave(1.5, 12.42, tide.Phase(F64(phases[0]))),
+      wave(0.3, 6.21, tide.Phase(F64(phases[1]))),
+      wave(0.4, tide.Period(F64(years) * 8766.0), tide.Phase(F64(phases[2]))),
+    ],
+  }
+
+  highest = highest_seen(sea, max(365, mooring_days))
+  (is_topped, sill) = each((true, highest - 0.01), (false, highest + 0.012))
+  var dock = Plan { ..plan_of(["3 {-sill} ~ # 3"]), tide: sea }
+  dock.model.days = 1
+  dock.model.mooring_days = mooring_days
+  var pipe = opening(2, 4)
+  pipe.culvert.floor_depth = basin.Depth(-sill)
+
+  expected: List<Size> = if is_topped { [] } else { [0, 1, 4] }
+  expect outcome(dock, [pipe]).cut_off == expected
+}
