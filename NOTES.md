@@ -6,19 +6,19 @@
 - Is the best value always the one to recommend? It is here, even where a costlier layout would clear more water.
 - Should a mooring's peak include a pond's first draining? It does, since a run starts with the dock full. Behind a very narrow culvert that was a third above the settled current, so a layout that would be safe once settled can be passed over. The alternative is days of warming up for each run.
 - What is opening a stagnant pond worth? Its water counts as taking the whole study, so the answer depends on `days`. The example recommends East Quay at 5 days, and Graving Dock at 15. The alternative is a fixed penalty in the plan.
-- Which tide decides what's cut off? It's taken as the mean plus every amplitude. Constituents that are locked in phase, such as M2 and M4, may never reach that, and a pond behind a bank in the gap is then mapped as not clear, and isn't listed. The alternative is the highest tide of a given period.
 
 ## Rules that must always hold
 1. No water or dye appears or vanishes: what a cell holds is what it began with, plus what came in, less what went out. The openings account for all that the dock gains or loses, and no cell holds more dye than water.
 2. Neither water nor dye crosses a wall or an island, except through a culvert that the layout has.
-3. The cells listed as cut off are exactly those with no way to the sea.
+3. The cells listed as cut off are exactly those with no way to the sea below the highest tide.
 4. A cell that's cut off is never credited with flushing.
 5. A layout that exceeds the current limit at a mooring is never recommended. A recommended layout keeps every mooring's limit at every step of the long check.
 6. Of the layouts with up to `--together` culverts, none that improves the dock and would pass the long check is better value than the recommended one. One is recommended if any qualifies.
 
 ## Other rules
 - The grid's edge is a wall, and cells that touch only at a corner aren't joined.
-- A bed or a culvert's floor at or above the highest tide (the mean plus every amplitude) passes nothing, so such a cell is itself listed as cut off.
+- The highest tide is the highest level that the sea really reaches, from 25 hours before the release to 25 hours after the longest of 365 days, `days` and `mooring_days`. It's found to within a millimetre, and errs low.
+- A bed or a culvert's floor at or above the highest tide passes nothing, so such a cell is itself listed as cut off.
 - An island covers both the dock and the sea in its rectangle. A mooring or a culvert's end on an island or a wall is refused.
 - Any part of a culvert that's below the bed at either end carries nothing.
 - A run starts at rest, at the highest water of the 25 hours before the release, with every cell filled to that level. A pond that only higher tides reach starts full to its sill.

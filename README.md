@@ -45,6 +45,8 @@ It solves the shallow water equations semi-implicitly on a staggered grid, with 
 
 It's for comparing options, and hasn't been calibrated against a real dock. It has no wind, salinity layers or Coriolis force, and dye that reaches the sea never returns. Coarse cells smear both the dye and narrow jets, so leave a margin in the current limits, and rerun a close call with smaller cells.
 
+A cell is cut off if it has no way to the sea below the highest tide. That's the highest level that the sea really reaches in a year, or in `days` or `mooring_days` if either is longer. So `mooring_days` changes no saving, rank, clearing time or account while it's 365 or less, but a longer one may find a higher tide that opens a way.
+
 `days` can change the ranking: water that never clears counts as stale for the whole study, so a longer one favours opening a pond.
 
 ## The long check
@@ -63,7 +65,7 @@ These hold for every plan whose study finishes. They're about the figures that t
 
 **The plan.** Each culvert and mooring is kept, in the cell where the plan puts it and with its own cost or limit. No part of an island is left as dock or sea. Decoding the JSON, reading the drawing and refusing bad plans are only tested.
 
-**Walls.** A layout's water and dye move only along its open ways, and none of those is left out. A way joins two water cells that share a side, or the ends of one of that layout's culverts. It's open if both beds are below the highest tide, and a culvert also needs its floor below that tide and its roof above both beds. Working out the highest tide is only tested.
+**Walls.** A layout's water and dye move only along its open ways, and none of those is left out. A way joins two water cells that share a side, or the ends of one of that layout's culverts. It's open if both beds are below the highest tide, and a culvert also needs its floor below that tide and its roof above both beds. Working out the highest tide is only tested, against a scan of the sea's levels.
 
 **The accounts.**
 - Each cell holds exactly the water and dye that it began with, plus what came in, less what went out. No dock cell holds less than nothing, or more dye than water.

@@ -225,10 +225,13 @@ pub data Outcome {
   dye: Account,
 }
 
+// A bed or a culvert's floor that's this high passes nothing.
+fn highest_tide(plan: Plan) -> F64 { plan.tide.highest(long_check_days(plan)) }
+
 pub spec fn is_cut_off(plan: Plan, built: [Opening], cell: Int) -> Bool {
   culverts = built.map(opening => opening.culvert)
   plan.basin.cells.get(cell) is some(:dock(_))
-    and not reach.has_way_to_sea(plan.basin, culverts, plan.tide.highest(), cell)
+    and not reach.has_way_to_sea(plan.basin, culverts, highest_tide(plan), cell)
 }
 
 // A limit that a mooring's peak keeps was kept at every step of the long check.
@@ -247,11 +250,11 @@ fn links_of(plan: Plan, built: [Opening]) -> List<Link> {
     result,
     plan.basin,
     built.map(opening => opening.culvert),
-    plan.tide.highest(),
+    highest_tide(plan),
   )
 
   culverts = built.map(opening => opening.culvert)
-  network.links(plan.basin, plan.cell_size, culverts, plan.tide.highest())
+  network.links(plan.basin, plan.cell_size, culverts, highest_tide(plan))
 }
 
 pub fn outcome(plan: Plan, built: [Opening]) -> Outcome {
@@ -301,12 +304,7 @@ pub fn outcome(plan: Plan, built: [Opening]) -> Outcome {
   cells = plan.basin.cells
   links = links_of(plan, built)
   reached = reach.from_sea(cells, links)
-  proof reach.is_exact(
-    plan.basin,
-    built.map(opening => opening.culvert),
-    plan.tide.highest(),
-    links,
-  )
+  proof reach.is_exact(plan.basin, built.map(opening => opening.culvert), highest_tide(plan), links)
 
   (run, watches) = study_run(plan, links)
   gates = accounts.gates(plan.basin, links, built)

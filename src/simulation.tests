@@ -292,3 +292,12 @@ test "a pond is cut off just when the sea never tops its bank, or its culvert's 
   expected: List<Size> = if is_topped { [] } else { [0, 1, 4] }
   expect outcome(dock, [pipe]).cut_off == expected
 }
+
+test "a study of over a year counts its own later tides in what's cut off" {
+  // The sea first tops the bank after about 425 days.
+  sea = tide.Tide { constituents: [wave(1.0, 40_800.0, 180.0)] }
+  var dock = Plan { ..plan_of(["~ 0 3"]), tide: sea }
+  (days, is_joined) = each((365, false), (450, true))
+  dock.model.days = days
+  expect links_of(dock, []).is_empty() != is_joined
+}

@@ -110,3 +110,28 @@ test "going down the ranking, layouts get a long study's peaks until one of them
   expect found.recommended == recommended
   expect found.baseline == simulation.outcome(dock, [])
 }
+
+test "up to a year, mooring_days changes no rank, saving, clearing time or account" {
+  // Only the tides around the middle of the year reach High.
+  var dock = ponds([high_opening("High", 1, 10), high_opening("Low", 9, 0)], 9.0)
+  dock.tide.constituents.push(tide.Constituent {
+    amplitude_m: 0.2,
+    period_h: 8766.0,
+    phase_deg: 180.0,
+  })
+
+  usual = Study(dock, 1)
+  dock.model.mooring_days = each(1, 30)
+  found = Study(dock, 1)
+
+  expect found.baseline == usual.baseline
+  for rank, trial in found.ranked {
+    same = usual.ranked[rank]
+    expect trial.name() == same.name() and trial.score.saving == same.score.saving
+    expect Outcome {
+      ..trial.outcome,
+      peaks: same.outcome.peaks,
+      mooring_days: same.outcome.mooring_days,
+    } == same.outcome
+  }
+}

@@ -14,6 +14,9 @@ const year = 365 * day
 // The seconds between the levels that a search of the year looks at.
 const interval = 600
 
+// The metres by which the search for the highest level may miss it.
+const shortfall = 0.001
+
 pub type Level = F64 where -1000.0 <= it <= 1000.0, "must be -1000 to 1000"
 pub type Amplitude = F64 where 0.0 <= it <= 100.0, "must be 0 to 100"
 pub type Period = F64 where it >= 1.0, "must be at least 1"
@@ -34,11 +37,31 @@ pub fn Tide.level(self, time: F64) -> F64 {
   level
 }
 
-// The level when every constituent peaks at once, which the sea never passes.
-pub fn Tide.highest(self) -> F64 {
-  var level: F64 = @mean_level_m
-  for wave in @constituents { level += wave.amplitude_m }
-  level
+// The most that the sea's rise can speed up or slow down, in m/s².
+fn Tide.greatest_acceleration(self) -> F64 {
+  var total = 0.0
+  for wave in @constituents {
+    total += wave.amplitude_m * (tau / (wave.period_h * F64(hour))).powi(2)
+  }
+
+  total
+}
+
+// The highest level that the sea reaches in a year, or in `days` if that's longer, with a tidal day
+// added at each end. It's a level that the sea really has, and at most `shortfall` too low.
+pub fn Tide.highest(self, days: Int) -> F64 {
+  end = F64(max(year, days * day) + tidal_day)
+  acceleration = @greatest_acceleration()
+  var time = F64(-tidal_day), highest = @level(end)
+  while time < end {
+    level = @level(time)
+    highest = max(highest, level)
+
+    // The sea is still at a crest, so it needs at least this long to rise to one that would matter.
+    time += (2.0 * (highest - level + shortfall) / acceleration).sqrt()
+  }
+
+  highest
 }
 
 // When the sea rises or falls fastest in the year after the release.

@@ -15,9 +15,35 @@ fn from_neaps() -> Tide {
   }
 }
 
-test "the sea never passes its highest level" (time: u32) {
-  expect from_neaps().highest() == 1.5
-  expect from_neaps().level(F64(time)) <= 1.5
+test "the highest level is that of the best springs" {
+  expect 1.499 <= from_neaps().highest(15) <= 1.5
+}
+
+test "a sea with no tide stays at its mean" {
+  still: List<Constituent> = each([], [Constituent { amplitude_m: 0.0, period_h: 12.0 }])
+  expect Tide { mean_level_m: -2.0, constituents: still }.highest(36_500) == -2.0
+}
+
+test "the highest level is sought from 25 hours before the release to 25 hours after the end" {
+  // One slow wave falls throughout and the other rises, each by 2 cm an hour at the end that
+  // counts.
+  (days, last_day) = each((1, 365), (365, 365), (366, 366))
+  falling = Tide {
+    constituents: [Constituent { amplitude_m: 100.0, period_h: 30_000.0, phase_deg: -90.0 }],
+  }
+
+  expect falling.highest(days) == falling.level(-25.0 * 3600.0)
+
+  rising = Tide {
+    constituents: [Constituent { amplitude_m: 100.0, period_h: 30_000.0, phase_deg: 190.0 }],
+  }
+
+  expect rising.highest(days) == rising.level(F64(last_day * 24 + 25) * 3600.0)
+}
+
+test "a sharp crest isn't missed, wherever it falls" (phase_deg: u8) {
+  wave = Constituent { amplitude_m: 100.0, period_h: 1.0, phase_deg: F64(phase_deg) }
+  expect 99.999 <= Tide { constituents: [wave] }.highest(1) <= 100.0
 }
 
 test "the strongest tide is at springs, halfway between high and low water" {
@@ -48,16 +74,17 @@ test "the year's highest tide may be the one at the release" {
 
 type Waves = List<Constituent> where it.size <= 5
 
-test "no tide passes its highest level, and one whose waves peak together reaches it" (
+test "no tide of the year passes its highest level, and one whose waves peak together reaches it" (
   mean_level_m: Level,
   waves: Waves,
   time: i32,
 ) {
   tide = Tide { mean_level_m, constituents: waves }
-  expect tide.level(F64(time)) <= tide.highest()
+  in_year = Int(time).floor_mod(year + 2 * tidal_day) - tidal_day
+  expect tide.level(F64(in_year)) <= tide.highest(1) + 0.001
 
   in_step = Tide { ..tide, constituents: waves.map(wave => Constituent { ..wave, phase_deg: 0.0 }) }
-  expect in_step.level(0.0) == tide.highest()
+  expect in_step.level(0.0) - 0.001 <= in_step.highest(1) <= in_step.level(0.0)
 }
 
 test "the sea is never higher or lower in the year than on a tide that moorings are tried on" (
