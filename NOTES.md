@@ -1,11 +1,7 @@
 # Notes
 
 ## Open questions
-- Are the proposed islands choices to rank, or part of the scheme? They're taken as part of the scheme, so every layout has them, and only culverts are ranked.
-- What is "improvement"? It's taken as the fall in the dock's average clearing time, with every cell weighed alike. A cell that's dry either before or after is left out, so a layout isn't charged for flooding a dry hollow with water that goes stale.
-- Is the best value always the one to recommend? It is here, even where a costlier layout would clear more water.
-- Should a mooring's peak include a pond's first draining? It does, since a run starts with the dock full. Behind a very narrow culvert that was a third above the settled current, so a layout that would be safe once settled can be passed over. The alternative is days of warming up for each run.
-- What is opening a stagnant pond worth? Its water counts as taking the whole study, so the answer depends on `days`. The example recommends East Quay at 5 days, and Graving Dock at 15. The alternative is a fixed penalty in the plan.
+None.
 
 ## Rules that must always hold
 1. No water or dye appears or vanishes: what a cell holds is what it began with, plus what came in, less what went out. The openings account for all that the dock gains or loses, and no cell holds more dye than water.
@@ -19,6 +15,7 @@
 - The grid's edge is a wall, and cells that touch only at a corner aren't joined.
 - The highest tide is the highest level that the sea really reaches, from 25 hours before the release to 25 hours after the longest of 365 days, `days` and `mooring_days`. It's found to within a millimetre, and errs low.
 - A bed or a culvert's floor at or above the highest tide passes nothing, so such a cell is itself listed as cut off.
+- Islands are part of every layout, and aren't ranked.
 - An island covers both the dock and the sea in its rectangle. A mooring or a culvert's end on an island or a wall is refused.
 - Any part of a culvert that's below the bed at either end carries nothing.
 - A run starts at rest, at the highest water of the 25 hours before the release, with every cell filled to that level. A pond that only higher tides reach starts full to its sill.
@@ -26,8 +23,11 @@
 - Water under 10 cm deep is never stale. A cell that's never deeper is mapped as dry, even if it's cut off, and isn't compared.
 - A cell that dries out while it's stale, and isn't covered again in the run, clears only when the water beside it does.
 - A cell that's cut off or never clears counts as taking the whole study.
+- Improvement is the fall in the average clearing time, with every cell weighed alike. A cell that's dry before or after is left out, so a layout isn't charged for flooding a dry hollow with water that goes stale.
+- The best value that's safe is recommended, even where a costlier layout would clear more water.
 - A layout improves the dock only if the average cell clears at least 0.1 h sooner. A tie in value goes to the cheaper layout.
 - A mooring's peak covers the whole run, and also the days around the fastest, the highest and the lowest tide of the year after the release. The peak may equal the limit.
+- A mooring's peak includes a pond's first draining, since a run starts with the dock full.
 - A mooring in the cell where a culvert opens feels the culvert's full speed.
 - Sides that face the sea are one entrance if they belong to one dock cell, or if both their dock cells and their sea cells touch.
 - Dye is reported as the volume of the dock's original water. For a culvert within the dock, "in" runs from `from` to `to`.
