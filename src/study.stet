@@ -218,6 +218,7 @@ pub fn Study.new(take plan: Plan, together: Int) -> Study {
   prove ranked.size == layouts.size - 1
     and every i in 1..layouts.size { identical(ranked[i - 1].built, layouts[i]) }
   ranked.sort_with((a, b) => a.score.ranks_before(b.score))
+  prove is_in_order(ranked)
   prove every i in 1..layouts.size {
     any trial in ranked { identical(trial.built, layouts[i]) }
   }
