@@ -201,7 +201,12 @@ pub fn Study.new(take plan: Plan, together: Int) -> Study {
   prove simulation.is_outcome(baseline, plan, [])
 
   var ranked = List<Trial>()
-  for i in 1..layouts.size { ranked.push(Trial(plan, layouts[i], outcomes[i], baseline)) }
+  for i in 1..layouts.size {
+    invariant every trial in ranked { trial.earns_nothing_cut_off(plan, baseline) }
+
+    ranked.push(Trial(plan, layouts[i], outcomes[i], baseline))
+  }
+
   prove every a in ranked {
     every b in ranked {
       every c in ranked {
