@@ -57,7 +57,7 @@ The check goes down the ranking, to each layout that improves the dock and keeps
 
 **The limits aren't promised beyond the long check.** A later year may have a worse tide, and a lower rank that's "within limits" hasn't had the check.
 
-It runs on one core, for one layout after another. With the defaults, each takes about 17 times as long as that layout's own study, which is about a minute for the example. Lower `mooring_days` while you're drafting.
+The check runs on one core, for one layout after another. With the defaults, it takes about 17 times as long as a layout's own study. That's about 50 s for each layout of the example that needs it. Lower `mooring_days` while you're drafting.
 
 ## What's proved
 
