@@ -9,7 +9,10 @@ None.
 3. The cells listed as cut off are exactly those with no way to the sea below the highest tide.
 4. A cell that's cut off is never credited with flushing.
 5. A layout that exceeds the current limit at a mooring is never recommended. A recommended layout keeps every mooring's limit at every step of the long check.
-6. Of the layouts with up to `--together` culverts, none that improves the dock and would pass the long check is better value than the recommended one. One is recommended if any qualifies.
+6. Without frontages: of the layouts with up to `--together` culverts, none that improves the dock and would pass the long check is better value than the recommended one. One is recommended if any qualifies.
+7. With frontages, a recommended layout clears every frontage's water within its target. Water that's cut off never meets a target.
+8. With frontages, no cheaper layout of up to `--together` culverts would both meet every target and pass the long check. One is recommended if any would, unless the dock already meets every target, and then none is.
+9. Frontages change no clearing time, saving, cut-off list or account.
 
 ## Other rules
 - The grid's edge is a wall, and cells that touch only at a corner aren't joined.
@@ -24,8 +27,13 @@ None.
 - A cell that dries out while it's stale, and isn't covered again in the run, clears only when the water beside it does.
 - A cell that's cut off or never clears counts as taking the whole study.
 - Improvement is the fall in the average clearing time, with every cell weighed alike. A cell that's dry before or after is left out, so a layout isn't charged for flooding a dry hollow with water that goes stale.
-- The best value that's safe is recommended, even where a costlier layout would clear more water.
+- Without frontages, the best value that's safe is recommended, even where a costlier layout would clear more water.
 - A layout improves the dock only if the average cell clears at least 0.1 h sooner. A tie in value goes to the cheaper layout.
+- A frontage leaves out a cell that's mapped as dry, even if it's cut off. So a layout can meet a target by leaving a frontage dry, or miss one by flooding it.
+- Of a frontage's equally slow cells, the one shown is in the top row, and then on the left.
+- Whether the dock already meets every target doesn't depend on its moorings.
+- With frontages, no verdict reads "no improvement", but a layout that doesn't improve the dock still has no cost per hour.
+- An empty list of frontages is the same as none.
 - A mooring's peak covers the whole run, and also the days around the fastest, the highest and the lowest tide of the year after the release. The peak may equal the limit.
 - A mooring's peak includes a pond's first draining, since a run starts with the dock full.
 - A mooring in the cell where a culvert opens feels the culvert's full speed.
