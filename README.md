@@ -37,6 +37,7 @@ A plan is one JSON file. Start from [example/old-dock.json](example/old-dock.jso
 | `culverts` | Optional. Each has a `name`, a whole `cost`, the water cells `from` and `to`, `width_m` and `height_m`. It runs straight and lies on the shallower bed, unless you give `length_m` or `floor_depth_m`. |
 | `islands` | Optional. Each has a `name`, and the corners `from` and `to` of a rectangle. They're in every layout. |
 | `moorings` | Optional. Each has a `name`, a place `at`, and `limit_m_s`. |
+| `frontages` | Optional. Each has a `name`, the corners `from` and `to` of a rectangle with some dock in it, and a target, `clear_within_h`. That's a whole number of hours, at least 1 and less than 24 × `days`. They may overlap. |
 | `model` | Optional: `days` to study (15), `mooring_days` for the long check (365), the share of dye that's `clear_below` (0.37), Manning's `roughness` (0.025), `dispersion_m2_s` (0.02), and the longest `step_s` (60). |
 
 ## The model

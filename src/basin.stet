@@ -86,6 +86,26 @@ pub spec fn is_in_rectangle(place: Place, corner: Place, opposite: Place) -> Boo
     and is_between(place.column, corner.column, opposite.column)
 }
 
+pub spec fn Basin.is_dock_in(self, cell: Size, corner: Place, opposite: Place) -> Bool {
+  @cells.get(cell) is some(:dock(_)) and is_in_rectangle(@place(cell), corner, opposite)
+}
+
+// The dock cells in the rectangle that has these opposite corners, row by row.
+pub fn Basin.dock_cells_in(self, corner: Place, opposite: Place) -> List<Size> {
+  claim every cell: Size { result.has(cell) == @is_dock_in(cell, corner, opposite) }
+  claim result.is_sorted()
+
+  var found = List<Size>()
+  for cell, each in @cells {
+    Place { row, column } = @place(cell)
+    is_inside = min(corner.row, opposite.row) <= row <= max(corner.row, opposite.row)
+      and min(corner.column, opposite.column) <= column <= max(corner.column, opposite.column)
+    if is_inside and each is :dock(_) { found.push(cell) }
+  }
+
+  found
+}
+
 // Fills in the water in the rectangle that has these two cells at opposite corners.
 pub fn Basin.add_island(edit self, corner: Size, opposite: Size) {
   claim @columns == old @columns and @cells.size == old @cells.size

@@ -25,3 +25,11 @@ test "an island covers the dock and the sea but no wall, whichever corners name 
   basin.add_island(corner, opposite)
   expect basin.cells == [:island, :island, :dock(2.0), :wall, :island, :dock(4.0)]
 }
+
+test "a rectangle's dock cells come row by row, whichever corners name it" {
+  drawn = parse(["1 1 1 1", "1 ~ 1 1", "1 1 # 1", "1 1 1 1"])
+  (top, bottom) = each((1, 3), (3, 1))
+  (left, right) = each((2, 3), (3, 2))
+  expect drawn.dock_cells_in(Place { row: top, column: left }, Place { row: bottom, column: right })
+    == [1, 2, 6, 9]
+}

@@ -12,6 +12,7 @@ pub type Metres = F64 where 0.01 <= it <= 100_000.0, "must be 0.01 to 100000"
 pub type Cost = Int where 1 <= it <= 1_000_000_000_000_000  // So that a layout's total fits.
 pub type Speed = F64 where it >= 0.0, "can't be negative"
 pub type Days = Int where 1 <= it <= 36_500
+pub type Hours = Int where it >= 1, "must be at least 1"
 pub type Share = F64 where 0.0 < it < 1.0, "must be above 0 and below 1"
 pub type Roughness = F64 where 0.0 <= it <= 1.0, "must be 0 to 1"
 pub type Dispersion = F64 where 0.0 <= it <= 1000.0, "must be 0 to 1000"
@@ -28,6 +29,7 @@ pub data Model {
 
 pub data Opening { name: Name, cost: Cost, culvert: Culvert }
 pub data Mooring { name: Name, cell: Size, limit: Speed }
+pub data Frontage { name: Name, from: Place, to: Place, target_h: Hours }
 
 // The basin already has its islands.
 pub data Plan {
@@ -36,6 +38,7 @@ pub data Plan {
   tide: Tide,
   openings: List<Opening> = [],
   moorings: List<Mooring> = [],
+  frontages: List<Frontage> = [],
   model: Model = Model {},
 }
 
@@ -46,6 +49,7 @@ data File is Json {
   culverts: List<CulvertEntry> = [],
   islands: List<IslandEntry> = [],
   moorings: List<MooringEntry> = [],
+  frontages: List<FrontageEntry> = [],
   model: Model = Model {},
 }
 
@@ -62,6 +66,7 @@ data CulvertEntry {
 
 data IslandEntry { name: Name, from: Place, to: Place }
 data MooringEntry { name: Name, at: Place, limit_m_s: Speed }
+data FrontageEntry { name: Name, from: Place, to: Place, clear_within_h: Hours }
 
 pub data Invalid { reason: Text }
 
@@ -137,6 +142,22 @@ fn read_mooring(drawn: Basin, entry: MooringEntry) -> Mooring {
   Mooring { name: entry.name, cell, limit: entry.limit_m_s }
 }
 
+fn read_frontage(drawn: Basin, days: Days, entry: FrontageEntry) -> Frontage {
+  claim if succeeds { result.is_as_entered(entry) }
+
+  subject = "frontage \"{entry.name}\""
+  if entry.clear_within_h >= 24 * days {
+    fail Invalid { reason: "{subject}: clear_within_h must be less than the study's {24 * days} h" }
+  }
+
+  for corner in [entry.from, entry.to] { _ = find(drawn, corner, subject) }
+  if drawn.dock_cells_in(entry.from, entry.to).is_empty() {
+    fail Invalid { reason: "{subject}: its rectangle has no dock cell" }
+  }
+
+  Frontage { name: entry.name, from: entry.from, to: entry.to, target_h: entry.clear_within_h }
+}
+
 fn check_distinct(names: [Name], things: Str) {
   var seen = Set<Text>()
   for name in names {
@@ -162,6 +183,13 @@ spec fn Mooring.is_as_entered(self, entry: MooringEntry, drawn: Basin) -> Bool {
     and drawn.cells.get(@cell) is some(:dock(_))
 }
 
+spec fn Frontage.is_as_entered(self, entry: FrontageEntry) -> Bool {
+  @name == entry.name
+    and @from == entry.from
+    and @to == entry.to
+    and @target_h == entry.clear_within_h
+}
+
 fn Plan.of(file: File) -> Plan {
   claim if succeeds { identical(result.basin, read_basin(file)) }
   claim if succeeds {
@@ -182,8 +210,15 @@ fn Plan.of(file: File) -> Plan {
       and every i, entry in file.moorings { result.moorings[i].is_as_entered(entry, result.basin) }
   }
 
+  // Nor is a frontage, and each keeps its own target.
+  claim if succeeds {
+    result.frontages.size == file.frontages.size
+      and every i, entry in file.frontages { result.frontages[i].is_as_entered(entry) }
+  }
+
   check_distinct(file.culverts.map(entry => entry.name), "culverts")
   check_distinct(file.moorings.map(entry => entry.name), "moorings")
+  check_distinct(file.frontages.map(entry => entry.name), "frontages")
   drawn = read_basin(file)
   Plan {
     cell_size: file.cell_size_m,
@@ -191,6 +226,7 @@ fn Plan.of(file: File) -> Plan {
     tide: file.tide,
     openings: file.culverts.map(entry => read_opening(drawn, entry)),
     moorings: file.moorings.map(entry => read_mooring(drawn, entry)),
+    frontages: file.frontages.map(entry => read_frontage(drawn, file.model.days, entry)),
     model: file.model,
   }
 }

@@ -2,6 +2,9 @@ const culvert_entry = `{"name":"Cut","cost":5,"from":{"row":2,"column":1},"to":{
 
 const mooring_entry = `{"name":"Berth","at":{"row":1,"column":2},"limit_m_s":0.3}`
 
+const frontage_entry =
+  `{"name":"Flats","to":{"column":1,"row":1},"from":{"column":3,"row":2},"clear_within_h":48}`
+
 fn sample() -> Text {
   `{"cell_size_m":10,"basin":["~ 4 4 4","~ # 4 4"],`
     + `"tide":{"constituents":[{"amplitude_m":1,"period_h":12}]},`
@@ -10,6 +13,8 @@ fn sample() -> Text {
     + culvert_entry
     + `],"moorings":[`
     + mooring_entry
+    + `],"frontages":[`
+    + frontage_entry
     + `]}`
 }
 
@@ -19,6 +24,8 @@ test "a plan is read, with its islands filled in" {
   expect plan.moorings == [Mooring { name: "Berth", cell: 1, limit: 0.3 }]
   culvert = Culvert { from: 4, to: 6, width: 2.0, height: 1.0, length: none, floor_depth: none }
   expect plan.openings == [Opening { name: "Cut", cost: 5, culvert }]
+  (from, to) = (Place { row: 2, column: 3 }, Place { row: 1, column: 1 })
+  expect plan.frontages == [Frontage { name: "Flats", from, to, target_h: 48 }]
   expect plan.model == Model {}
 }
 
@@ -47,6 +54,8 @@ test "names aren't repeated" {
   expect refusal(culvert_entry, "{culvert_entry},{culvert_entry}") == `two culverts are named "Cut"`
   expect refusal(mooring_entry, "{mooring_entry},{mooring_entry}")
     == `two moorings are named "Berth"`
+  expect refusal(frontage_entry, "{frontage_entry},{frontage_entry}")
+    == `two frontages are named "Flats"`
 }
 
 test "an island that's drawn in the sea is land too" {
@@ -83,6 +92,42 @@ test "mooring_days is a whole number from 1 to 36500, and 365 by default" {
 
   answer = refusal(`"islands"`, `"model":{"mooring_days":` + days + `},"islands"`)
   expect if is_valid { answer == "accepted" } else { answer.contains("model.mooring_days") }
+}
+
+test "a frontage has to be on the grid, and have a dock cell once the islands are in" {
+  (to, from) = (`{"column":1,"row":1}`, `{"column":3,"row":2}`)
+  expect refusal(each(to, from), `{"column":5,"row":2}`)
+    == `frontage "Flats": row 2, column 5 is off the grid`
+
+  // These are the sea, a wall and the island.
+  corner = each(to, `{"column":2,"row":2}`, `{"column":4,"row":1}`)
+  expect refusal(to + `,"from":` + from, corner + `,"from":` + corner)
+    == `frontage "Flats": its rectangle has no dock cell`
+}
+
+test "frontages may overlap" {
+  other = frontage_entry.replace("Flats", "Lofts")
+  expect refusal(frontage_entry, "{frontage_entry},{other}") == "accepted"
+}
+
+test "a target is a whole number of hours, from 1 to under the study's length" {
+  (target, is_valid) = each(
+    ("1", true),
+    ("359", true),
+    ("360", false),
+    ("0", false),
+    ("-1", false),
+    ("47.5", false),
+    ("9223372036854775807", false),
+    ("1e30", false),
+    (`"48"`, false),
+    ("null", false),
+  )
+
+  answer = refusal(":48", ":{target}")
+  expect if is_valid { answer == "accepted" } else { answer.contains("clear_within_h") }
+  expect refusal(`"islands"`, `"model":{"days":2},"islands"`)
+    == `frontage "Flats": clear_within_h must be less than the study's 48 h`
 }
 
 test "a damaged plan is read or refused, with no panic" (position: u16, new_byte: u8?) {
