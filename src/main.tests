@@ -5,6 +5,9 @@ import server/scenarios { CommandResult, run_command }
 const small_dock: [u8] = embed "../test/small-dock.json"
 const small_report: [u8] = embed "../test/small-dock.txt"
 const high_cut: [u8] = embed "../test/high-cut.json"
+const east_flats: [u8] = embed "../test/east-flats.json"
+const every_state: [u8] = embed "../test/every-state.json"
+const every_state_report: [u8] = embed "../test/every-state.txt"
 
 // Runs the command on a plan, with each of these parts of it replaced.
 fn run_on(original: [u8], options: Str, changes: [(Str, Str)] = []) -> CommandResult {
@@ -407,5 +410,32 @@ test "a pond that only another season's tides reach isn't cut off" with scenario
 
   with_tool(() => {
     expect run_on(source, "") == CommandResult { stdout: expected }
+  })
+}
+
+test "a map is followed by each frontage's slowest cell" with scenarios {
+  with_tool(() => {
+    expect run_on(every_state, "") == CommandResult { stdout: every_state_report.utf8_lossy() }
+  })
+}
+
+const east_rectangle =
+  `"East flats", "from": {"row": 3, "column": 5}, "to": {"row": 3, "column": 6}`
+
+test "a frontage with no dock cell, or a target as long as the study, is bad input" with scenarios {
+  terrace = `"Terrace", "from": {"row": 1, "column": 4}, "to": {"row": 2, "column": 5}`
+  island = `"islands": [{"name": "Reed bed", "from": {"row": 1, "column": 4}, "to": {"row": 2, "column": 4}}], "frontages"`
+  with_tool(() => {
+    expect run_on(east_flats, "", [(east_rectangle, terrace), (`"frontages"`, island)])
+      == CommandResult {
+        exit_code: 2,
+        stderr: "dockflush: frontage \"Terrace\": its rectangle has no dock cell\n",
+      }
+
+    expect run_on(east_flats, "", [(`"frontages"`, `"model": {"days": 2}, "frontages"`)])
+      == CommandResult {
+        exit_code: 2,
+        stderr: "dockflush: frontage \"East flats\": clear_within_h must be less than the study's 48 h\n",
+      }
   })
 }

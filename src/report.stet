@@ -1,7 +1,9 @@
 // The study as text, for a terminal.
 import unicode
 import ./chart
+import ./clearing { Clearing }
 import ./contents
+import ./frontage
 import ./plan { Plan }
 import ./simulation { Outcome }
 import ./study { Study, Trial }
@@ -95,13 +97,35 @@ fn mooring_table(study: Study, outcome: Outcome) -> Text {
   unicode.format_table(rows, [:left, :right, :right])
 }
 
+fn clear_after(clearing: Clearing) -> Text {
+  match clearing {
+    :dry => "dry"
+    :cut_off => "cut off"
+    :stale => "not clear"
+    :cleared(time) => hours(F64(time))
+  }
+}
+
+fn frontage_table(plan: Plan, outcome: Outcome) -> Text {
+  if plan.frontages.is_empty() { return "" }
+  var rows: List<List<Text>> = [["Frontage", "Slowest cell", "Clear after", "Target"]]
+  for each in plan.frontages {
+    finding = frontage.judge(plan, each, outcome.clearings)
+    place = if finding.slowest is some(cell) { "{plan.basin.place(cell)}" } else { "-" }
+    var row: List<Text> = [each.name, place, clear_after(finding.clearing), "{each.target_h} h"]
+    if not finding.is_met() { row.push("missed") }
+    rows.push(row)
+  }
+
+  unicode.format_table(rows, [:left, :left, :right, :right])
+}
+
 fn corner_table(plan: Plan, outcome: Outcome) -> Text {
   corners = chart.slowest_corners(plan.basin, outcome.clearings, simulation.horizon(plan))
   if corners.is_empty() { return "" }
   var rows: List<List<Text>> = [["Slowest corners", "Clear after"]]
   for cell in corners {
-    time = if outcome.clearings[cell] is :cleared(at) { hours(F64(at)) } else { "not clear" }
-    rows.push(["{plan.basin.place(cell)}", time])
+    rows.push(["{plan.basin.place(cell)}", clear_after(outcome.clearings[cell])])
   }
 
   unicode.format_table(rows, [:left, :right])
@@ -145,6 +169,7 @@ fn layout_section(study: Study, name: Str, outcome: Outcome, band: Int) -> Text 
   paragraphs([
     "== With {name} ==\n",
     chart.draw(study.plan.basin, outcome.clearings, band),
+    frontage_table(study.plan, outcome),
     corner_table(study.plan, outcome),
     cut_off_list(study.plan, outcome.cut_off),
     mooring_table(study, outcome),
