@@ -19,6 +19,10 @@ pub spec fn clears_in_time(plan: Plan, frontage: Frontage, clearings: [Clearing]
   }
 }
 
+pub spec fn meets_every_target(plan: Plan, clearings: [Clearing]) -> Bool {
+  every each in plan.frontages { clears_in_time(plan, each, clearings) }
+}
+
 // Greater is slower.
 fn slowness(clearing: Clearing) -> (Int, Time) {
   match clearing {
@@ -45,4 +49,18 @@ pub fn judge(plan: Plan, frontage: Frontage, clearings: [Clearing]) -> Finding {
   time = clearing.time(simulation.horizon(plan))
     else return Finding { slowest, clearing, overrun: 0 }
   Finding { slowest, clearing, overrun: max(time - frontage.target_h * tide.hour, 0) }
+}
+
+// The seconds by which the frontages miss their targets, added up.
+pub fn total_overrun(plan: Plan, clearings: [Clearing]) -> Size {
+  claim (result == 0) == meets_every_target(plan, clearings)
+
+  plan.frontages.sum(each => judge(plan, each, clearings).overrun)
+}
+
+// The names of the frontages that miss their targets.
+pub fn missed(plan: Plan, clearings: [Clearing]) -> List<Text> {
+  plan.frontages
+    .filter(each => not judge(plan, each, clearings).is_met())
+    .map(each => "{each.name}")
 }

@@ -48,3 +48,10 @@ test "water that never clears counts as the whole study" {
 test "a frontage that's all dry meets its target" {
   expect finding(:dry, :dry, :dry) == Finding { slowest: none, clearing: :dry, overrun: 0 }
 }
+
+test "each frontage that misses adds its own time, even where they overlap" {
+  overlapping = dock([flats(1, 1), flats(2, 3), flats(3, 1)])
+  clearings: List<Clearing> = [:dry, :cleared(10), :cleared(3700), :cleared(3605), :dry, :dry]
+  expect total_overrun(overlapping, clearings) == 200
+  expect total_overrun(dock(), clearings) == 0
+}

@@ -6,6 +6,7 @@ const small_dock: [u8] = embed "../test/small-dock.json"
 const small_report: [u8] = embed "../test/small-dock.txt"
 const high_cut: [u8] = embed "../test/high-cut.json"
 const east_flats: [u8] = embed "../test/east-flats.json"
+const east_flats_report: [u8] = embed "../test/east-flats.txt"
 const every_state: [u8] = embed "../test/every-state.json"
 const every_state_report: [u8] = embed "../test/every-state.txt"
 
@@ -437,5 +438,58 @@ test "a frontage with no dock cell, or a target as long as the study, is bad inp
         exit_code: 2,
         stderr: "dockflush: frontage \"East flats\": clear_within_h must be less than the study's 48 h\n",
       }
+  })
+}
+
+test "the cheapest layout that meets the target is recommended over the best value" with scenarios {
+  with_tool(() => {
+    expect run_on(east_flats, "") == CommandResult { stdout: east_flats_report.utf8_lossy() }
+  })
+}
+
+const pond_houses_report: [u8] = embed "../test/pond-houses.txt"
+
+test "if every layout misses a target, they're ranked by hours over" with scenarios {
+  houses = `48}, {"name": "Pond houses", "from": {"row": 2, "column": 6}, "to": {"row": 1, "column": 5}, "clear_within_h": 60}`
+  with_tool(() => {
+    expect run_on(east_flats, "--together 1", [("48}", houses)])
+      == CommandResult { stdout: pond_houses_report.utf8_lossy() }
+  })
+}
+
+const already_met_report: [u8] = embed "../test/already-met.txt"
+
+test "nothing is recommended if the dock already meets every target" with scenarios {
+  with_tool(() => {
+    expect run_on(east_flats, "", [("48}", "50}")])
+      == CommandResult { stdout: already_met_report.utf8_lossy() }
+
+    // That's said even if the plan has no culverts.
+    met = `{"cell_size_m": 20, "basin": ["~ 3"], `
+      + locked_tide
+      + `, "frontages": [{"name": "Quay", "from": {"row": 1, "column": 1}, "to": {"row": 1, "column": 2}, "clear_within_h": 6}]}`
+    expect run_on(met, "").stdout
+      .starts_with("Nothing is recommended: the dock already meets every target.\n\nEach")
+  })
+}
+
+const lofts_report: [u8] = embed "../test/lofts.txt"
+
+test "a layout that meets the target but fails the long check is passed over" with scenarios {
+  lofts = `"frontages": [{"name": "Lofts", "from": {"row": 1, "column": 1}, "to": {"row": 1, "column": 4}, "clear_within_h": 200}], "moorings"`
+  with_tool(() => {
+    expect run_on(high_cut, "--together 1", [
+      (`"culverts": [`, `"culverts": [` + deep_cut + ","),
+      (`"moorings"`, lofts),
+    ]) == CommandResult { stdout: lofts_report.utf8_lossy() }
+  })
+}
+
+const north_flats: [u8] = embed "../test/north-flats.json"
+const north_flats_report: [u8] = embed "../test/north-flats.txt"
+
+test "a layout that meets the target needn't improve the average cell" with scenarios {
+  with_tool(() => {
+    expect run_on(north_flats, "") == CommandResult { stdout: north_flats_report.utf8_lossy() }
   })
 }

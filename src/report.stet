@@ -6,7 +6,7 @@ import ./contents
 import ./frontage
 import ./plan { Plan }
 import ./simulation { Outcome }
-import ./study { Study, Trial }
+import ./study { Study, Trial, needs_no_opening }
 import ./tide
 
 fn hours(seconds: F64) -> Text { "{(seconds / F64(tide.hour)).to_fixed(1)} h" }
@@ -14,14 +14,32 @@ fn hours(seconds: F64) -> Text { "{(seconds / F64(tide.hour)).to_fixed(1)} h" }
 // Rounds up, so that a current over its limit never looks equal to it.
 fn speed(peak: F64) -> Text { ((peak * 1000.0).ceil() / 1000.0).to_fixed(3) }
 
+// Rounds up, so that a miss never looks like no time at all.
+fn hours_over(seconds: Size) -> Text {
+  tenths = seconds.ceil_div(tide.hour / 10)
+  "{tenths / 10}.{tenths % 10} h"
+}
+
 fn headline(study: Study) -> Text {
+  if needs_no_opening(study.plan, study.baseline) {
+    return "Nothing is recommended: the dock already meets every target.\n"
+  }
+
   if study.ranked.is_empty() { return "Nothing is recommended: the plan has no culverts.\n" }
-  best = study.recommended
-    else return "Nothing is recommended: no layout both clears the dock sooner and keeps the current limits.\n"
+  has_targets = not study.plan.frontages.is_empty()
+  best = study.recommended else {
+    aim = if has_targets { "meets every target" } else { "clears the dock sooner" }
+    return "Nothing is recommended: no layout both {aim} and keeps the current limits.\n"
+  }
 
   trial = study.ranked[best]
-  "Recommended: {trial.name()}, at a cost of {trial.score.cost.with_commas()}. "
-    + "The average cell clears {hours(study.average_saving(trial))} sooner.\n"
+  reason: Text = if has_targets {
+    "It's the cheapest safe layout that meets every target."
+  } else {
+    "The average cell clears {hours(study.average_saving(trial))} sooner."
+  }
+
+  "Recommended: {trial.name()}, at a cost of {trial.score.cost.with_commas()}. {reason}\n"
     + tides_tried(study.plan, trial.outcome)
 }
 
@@ -34,27 +52,40 @@ fn tides_tried(plan: Plan, recommended: Outcome) -> Text {
 fn verdict(study: Study, rank: Size, trial: Trial) -> Text {
   exceeded = study.exceeded_moorings(trial.outcome)
   if not exceeded.is_empty() { return "too fast at {exceeded.join(", ")}" }
-  if not study.is_improved_by(trial) { return "no improvement" }
+  missed = frontage.missed(study.plan, trial.outcome.clearings)
+  if not missed.is_empty() { return "misses {missed.join(", ")}" }
+  if study.plan.frontages.is_empty() and not study.is_improved_by(trial) { return "no improvement" }
   if study.recommended == rank { "recommended" } else { "within limits" }
 }
 
 fn ranking_table(study: Study) -> Text {
   if study.ranked.is_empty() { return "" }
-  var rows: List<List<Text>> = [["Rank", "Layout", "Cost", "Sooner by", "Cost per hour", "Verdict"]]
+  has_targets = not study.plan.frontages.is_empty()
+  var headings: List<Text> = ["Rank", "Layout", "Cost", "Sooner by", "Cost per hour"]
+  var alignments: List<unicode.Align> = [:right, :left, :right, :right, :right]
+  if has_targets {
+    headings.push("Hours over")
+    alignments.push(:right)
+  }
+
+  headings.push("Verdict")
+  var rows: List<List<Text>> = [headings]
   for rank, trial in study.ranked {
     saving = study.average_saving(trial)
     price = F64(trial.score.cost) * F64(tide.hour) / saving
-    rows.push([
+    var row: List<Text> = [
       "{rank + 1}",
       trial.name(),
       trial.score.cost.with_commas(),
       hours(saving),
       if study.is_improved_by(trial) { price.to_fixed(2).with_commas() } else { "-" },
-      verdict(study, rank, trial),
-    ])
+    ]
+    if has_targets { row.push(hours_over(trial.score.overrun)) }
+    row.push(verdict(study, rank, trial))
+    rows.push(row)
   }
 
-  unicode.format_table(rows, [:right, :left, :right, :right, :right])
+  unicode.format_table(rows, alignments)
 }
 
 // Names every cell, with each unbroken run in a row on one line.

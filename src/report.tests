@@ -40,3 +40,6 @@ test "the printed list names exactly the cells that are cut off" (is_cut_off: [B
   expect lines[0].contains(if cells.is_empty() { ": none" } else { ": {cells.size} cell" })
   expect lines[1..].flat_map(line => cells_named(line)) == cells
 }
+
+expect [0, 1, 360, 361, 36_000].map(seconds => hours_over(seconds))
+  == ["0.0 h", "0.1 h", "0.1 h", "0.2 h", "10.0 h"]

@@ -1,8 +1,9 @@
 // Tries each layout, and compares it with the dock as it would be with no new opening.
 import parallel
 import ./clearing
+import ./frontage
 import ./plan { Opening, Plan }
-import ./ranking { Score }
+import ./ranking { Goal, Score }
 import ./simulation { Outcome }
 
 // A smaller fall in the average clearing time, in seconds, is about one step, and may be noise.
@@ -22,6 +23,7 @@ spec fn Trial.is_of(self, plan: Plan, baseline: Outcome) -> Bool {
   @outcome.is_of(plan, @built)
     and @score.saving
       == clearing.total_credit(baseline.clearings, @outcome.clearings, simulation.horizon(plan))
+    and (@score.overrun == 0) == frontage.meets_every_target(plan, @outcome.clearings)
 }
 
 spec fn Trial.earns_nothing_cut_off(self, plan: Plan, baseline: Outcome) -> Bool {
@@ -37,7 +39,7 @@ pub fn Trial.name(self) -> Text { @built.map(opening => opening.name).join(" + "
 pub type Study {
   pub readonly plan: Plan,
   pub readonly baseline: Outcome,
-  pub readonly ranked: List<Trial>,  // Best value first, safe or not.
+  pub readonly ranked: List<Trial>,  // Best first, safe or not.
   pub readonly recommended: Size?,   // A position in `ranked`.
 }
   // A layout that exceeds the current limit at a mooring is never recommended.
@@ -49,23 +51,25 @@ pub type Study {
       simulation.keeps_limit_throughout(@plan, @ranked[best].built, mooring)
     }
   }
-  // The recommended layout improves the dock, and no safe layout that does so is better value.
-  claim if @recommended is some(best) { improves(@ranked[best], @baseline) }
+  // The recommended layout is worth building, and no safe one that's worth building beats it.
+  claim if @recommended is some(best) { is_worth_building(@ranked[best], @plan, @baseline) }
   claim every other in @ranked {
-    if ranking.is_safe(other.score, @plan.moorings) and improves(other, @baseline) {
-      @recommended is some(best) and not ranking.beats(other.score, @ranked[best].score)
+    if ranking.is_safe(other.score, @plan.moorings) and is_worth_building(other, @plan, @baseline) {
+      @recommended is some(best)
+        and not ranking.beats(other.score, @ranked[best].score, goal_of(@plan, @baseline))
     }
   }
-  // Nor is one that would pass the long check, whether or not it was given one.
+  // Nor does one that would pass the long check, whether or not it was given one.
   claim every other in @ranked {
     if simulation.outcome(@plan, other.built) returns studied
         and simulation.long_check(@plan, other.built, studied) returns checked
         and passes(checked, @plan)
-        and improves(other, @baseline) {
-      @recommended is some(best) and not ranking.beats(other.score, @ranked[best].score)
+        and is_worth_building(other, @plan, @baseline) {
+      @recommended is some(best)
+        and not ranking.beats(other.score, @ranked[best].score, goal_of(@plan, @baseline))
     }
   }
-  claim is_in_order(@ranked)
+  claim is_in_order(@ranked, goal_of(@plan, @baseline))
   claim simulation.is_outcome(@baseline, @plan, [])
   claim every trial in @ranked { trial.is_of(@plan, @baseline) }
   // A cell that a layout leaves cut off earns it nothing.
@@ -76,13 +80,21 @@ spec fn improves(trial: Trial, baseline: Outcome) -> Bool {
   trial.score.saving * 10 >= 3600 * max(baseline.clearings.count(each => each is not :dry), 1)
 }
 
+// With frontages, it meets every target where the dock alone doesn't. Without, it improves the
+// dock.
+spec fn is_worth_building(trial: Trial, plan: Plan, baseline: Outcome) -> Bool {
+  if plan.frontages.is_empty() { return improves(trial, baseline) }
+  frontage.meets_every_target(plan, trial.outcome.clearings)
+    and not frontage.meets_every_target(plan, baseline.clearings)
+}
+
 spec fn passes(checked: Outcome, plan: Plan) -> Bool {
   every i, mooring in plan.moorings { i < checked.peaks.size and checked.peaks[i] <= mooring.limit }
 }
 
-spec fn is_in_order(ranked: [Trial]) -> Bool {
+spec fn is_in_order(ranked: [Trial], goal: Goal) -> Bool {
   every j in 0..ranked.size {
-    every i in 0..j { not ranking.beats(ranked[j].score, ranked[i].score) }
+    every i in 0..j { not ranking.beats(ranked[j].score, ranked[i].score, goal) }
   }
 }
 
@@ -143,6 +155,17 @@ fn wet_cells(outcome: Outcome) -> Size { outcome.clearings.count(each => each is
 
 fn least_saving(baseline: Outcome) -> Int { max(wet_cells(baseline), 1) * least_average_saving }
 
+fn goal_of(plan: Plan, baseline: Outcome) -> Goal {
+  claim (result is :meet_targets) == (plan.frontages.size > 0)
+
+  if plan.frontages.is_empty() { :best_value(least_saving(baseline)) } else { :meet_targets }
+}
+
+// Whether the plan has targets, and the dock meets them all with no new opening.
+pub fn needs_no_opening(plan: Plan, baseline: Outcome) -> Bool {
+  not plan.frontages.is_empty() and frontage.total_overrun(plan, baseline.clearings) == 0
+}
+
 fn Trial.new(
   plan: Plan,
   take built: List<Opening>,
@@ -152,10 +175,12 @@ fn Trial.new(
   claim identical(result.built, built) and identical(result.outcome, outcome)
   claim result.score.saving
     == clearing.total_credit(baseline.clearings, outcome.clearings, simulation.horizon(plan))
+  claim (result.score.overrun == 0) == frontage.meets_every_target(plan, outcome.clearings)
 
   score = Score {
     cost: built.sum(opening => opening.cost),
     saving: clearing.total_saving(baseline.clearings, outcome.clearings, simulation.horizon(plan)),
+    overrun: frontage.total_overrun(plan, outcome.clearings),
     peaks: outcome.peaks,
   }
 
@@ -166,6 +191,7 @@ fn Trial.give_long_check(edit self, plan: Plan) {
   proved require simulation.is_outcome(@outcome, plan, @built)
   claim if succeeds { @outcome.is_of(plan, @built) }
   claim identical(@built, old @built) and @score.saving == old @score.saving
+  claim @score.overrun == old @score.overrun
   claim identical(@outcome.clearings, old @outcome.clearings)
 
   checked = simulation.long_check(plan, @built, @outcome)
@@ -207,23 +233,24 @@ pub fn Study.new(take plan: Plan, together: Int) -> Study {
     ranked.push(Trial(plan, layouts[i], outcomes[i], baseline))
   }
 
+  goal = goal_of(plan, baseline)
   prove every a in ranked {
     every b in ranked {
       every c in ranked {
-        if ranking.beats(a.score, c.score) {
-          ranking.beats(a.score, b.score) or ranking.beats(b.score, c.score)
+        if ranking.beats(a.score, c.score, goal) {
+          ranking.beats(a.score, b.score, goal) or ranking.beats(b.score, c.score, goal)
         }
       }
     }
   } by {
-    ranking.beats_is_an_order(a.score, b.score, c.score)
+    ranking.beats_is_an_order(a.score, b.score, c.score, goal)
   }
 
   // No layout is lost in the sort. Without these two steps, the proof of that takes a long search.
   prove ranked.size == layouts.size - 1
     and every i in 1..layouts.size { identical(ranked[i - 1].built, layouts[i]) }
-  ranked.sort_with((a, b) => a.score.ranks_before(b.score))
-  prove is_in_order(ranked)
+  ranked.sort_with((a, b) => a.score.ranks_before(b.score, goal))
+  prove is_in_order(ranked, goal)
   prove every i in 1..layouts.size {
     any trial in ranked { identical(trial.built, layouts[i]) }
   }
@@ -241,19 +268,22 @@ spec fn has_same_layouts(after: [Trial], before: [Trial]) -> Bool {
 
 // Gives the long check to the best layout that's safe so far, until one is still safe after it.
 fn Study.recommending(take plan: Plan, take baseline: Outcome, take ranked: List<Trial>) -> Study {
-  proved require simulation.is_outcome(baseline, plan, []) and is_in_order(ranked)
+  proved require simulation.is_outcome(baseline, plan, [])
+  proved require is_in_order(ranked, goal_of(plan, baseline))
   proved require every trial in ranked { trial.is_of(plan, baseline) }
   proved require every trial in ranked { trial.earns_nothing_cut_off(plan, baseline) }
   claim if succeeds { identical(result.plan, plan) }
   claim if succeeds { has_same_layouts(result.ranked, ranked) }
 
+  if needs_no_opening(plan, baseline) { return Study { plan, baseline, ranked, recommended: none } }
+  goal = goal_of(plan, baseline)
   loop {
-    invariant has_same_layouts(ranked, old ranked) and is_in_order(ranked)
+    invariant has_same_layouts(ranked, old ranked) and is_in_order(ranked, goal)
     invariant every trial in ranked { trial.is_of(plan, baseline) }
     invariant every trial in ranked { trial.earns_nothing_cut_off(plan, baseline) }
 
     scores = ranked.map(trial => trial.score)
-    recommended = ranking.recommend(scores, plan.moorings, least_saving(baseline))
+    recommended = ranking.recommend(scores, plan.moorings, goal)
     if recommended is some(best) and ranked[best].outcome.needs_long_check(plan) {
       ranked[best].give_long_check(plan)
     } else {

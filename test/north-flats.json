@@ -1,0 +1,17 @@
+{
+  "cell_size_m": 40,
+  "basin": [
+    "~ # 4 4 # 3",
+    "~ # 4 4 # #",
+    "~ 4 4 4 4 4",
+    "~ # # # # #",
+    "~ ~ ~ ~ ~ ~"
+  ],
+  "tide": {"constituents": [{"amplitude_m": 1.2, "period_h": 12.42}]},
+  "culverts": [
+    {"name": "North Cut", "cost": 200000, "from": {"row": 1, "column": 1}, "to": {"row": 1, "column": 3}, "width_m": 2.0, "height_m": 2}
+  ],
+  "frontages": [
+    {"name": "North flats", "from": {"row": 1, "column": 3}, "to": {"row": 2, "column": 4}, "clear_within_h": 38}
+  ]
+}
