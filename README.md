@@ -21,7 +21,7 @@ Then, with no new opening and with the recommended layout, it gives a map of cle
 |-|-|
 | `--together N` | Try up to N culverts in one layout (2 by default). |
 | `--all` | Detail every layout. |
-| `--json` | Print every layout as JSON, best value first, with each cell's time. A layout's `mooring_days` is the long check's days if it had one, and else `days`. |
+| `--json` | Print every layout as JSON, in order of rank, with each cell's time and each frontage's result. A layout's `mooring_days` is the long check's days if it had one, and else `days`. |
 
 It exits with 0 after any report, 1 if the solver diverges, 2 for bad input, and 3 if output was lost. A closed pipe, as with `| head`, ends it quietly with 141.
 

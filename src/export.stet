@@ -4,7 +4,8 @@ import ./accounts { Account, Passage }
 import ./basin { Cell, Place }
 import ./clearing { Clearing }
 import ./contents { cubic_metres }
-import ./plan { Plan }
+import ./frontage
+import ./plan { Frontage, Plan }
 import ./simulation { Outcome }
 import ./study { Study }
 import ./tide
@@ -26,12 +27,25 @@ data Flushing {
   clearing_h: List<List<F64?>>,
   cut_off: List<Place>,
   moorings: List<Current>,
+  hours_over: F64,
+  frontages: List<Target>,
   openings: List<Opening>,
   water_m3: Balance,
   dye_m3: Balance,
 }
 
 type State = wall | island | sea | dry | cut_off | stale | cleared
+
+data Target {
+  name: Text,
+  state: State,
+  slowest: Place?,
+  clearing_h: F64?,
+  target_h: Int,
+  met: Bool,
+}
+
+Target is Json { writes_null = true }
 
 data Current { name: Text, peak_m_s: F64, limit_m_s: F64, too_fast: Bool }
 data Opening { name: Text, to_sea: Bool, water_m3: Volumes, dye_m3: Volumes }
@@ -76,6 +90,18 @@ fn balance(plan: Plan, account: Account) -> Balance {
   }
 }
 
+fn target(plan: Plan, each: Frontage, outcome: Outcome) -> Target {
+  finding = frontage.judge(plan, each, outcome.clearings)
+  Target {
+    name: each.name,
+    state: finding.slowest.map(cell => state(plan.basin.cells[cell], finding.clearing)) else :dry,
+    slowest: finding.slowest.map(cell => plan.basin.place(cell)),
+    clearing_h: hours(finding.clearing),
+    target_h: each.target_h,
+    met: finding.is_met(),
+  }
+}
+
 fn flushing(study: Study, outcome: Outcome) -> Flushing {
   plan = study.plan
   exceeded = study.exceeded_moorings(outcome)
@@ -89,6 +115,8 @@ fn flushing(study: Study, outcome: Outcome) -> Flushing {
       limit_m_s: plan.moorings[i].limit,
       too_fast: exceeded.has(plan.moorings[i].name),
     }),
+    hours_over: F64(frontage.total_overrun(plan, outcome.clearings)) / F64(tide.hour),
+    frontages: plan.frontages.map(each => target(plan, each, outcome)),
     openings: List.filled_by(outcome.gates.size, i => Opening {
       name: "{outcome.gates[i].label}",
       to_sea: outcome.gates[i].is_to_sea,

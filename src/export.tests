@@ -15,6 +15,7 @@ fn has_account(shown: Balance, account: Account) -> Bool {
 
 fn check(shown: Flushing, outcome: Outcome) {
   expect has_account(shown.water_m3, outcome.water) and has_account(shown.dye_m3, outcome.dye)
+  expect shown.hours_over == 0.0 and shown.frontages.is_empty()
   expect shown.openings.size == outcome.gates.size
   for i, opening in shown.openings {
     expect opening.name == "{outcome.gates[i].label}"
@@ -62,4 +63,17 @@ test "the JSON has each layout's own figures" {
     expect layout.sooner_by_h.is_near(F64(trial.score.saving) / 5.0 / 3600.0, 1e-9)
     check(layout.flushing, trial.outcome)
   }
+}
+
+const east_flats: [u8] = embed "../test/east-flats.json"
+
+test "each layout has its own frontages, and hours over that aren't rounded" {
+  found = Study(plan.parse(east_flats), 1)
+  layouts = json.decode<Document>(text(found)).layouts
+  expect layouts.map(layout => layout.flushing.frontages[0].met) == [true, false]
+  expect layouts.map(layout => layout.flushing.hours_over) == [0.0, 9.05]  // The table shows 9.1.
+
+  var late = copy found.baseline
+  late.clearings[17] = :cleared(48 * 3600 + 1)
+  expect flushing(found, late).hours_over == 1.0 / 3600.0
 }

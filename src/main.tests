@@ -493,3 +493,18 @@ test "a layout that meets the target needn't improve the average cell" with scen
     expect run_on(north_flats, "") == CommandResult { stdout: north_flats_report.utf8_lossy() }
   })
 }
+
+test "the JSON gives each frontage's state, with nulls for what it lacks" with scenarios {
+  with_tool(() => {
+    baseline = json.parse(run_on(every_state, "--json").stdout).at("baseline")
+    expect baseline.at("hours_over").float() == 2.0
+    expect baseline.at("frontages").items().map(each => each.json()) == [
+      `{"name":"Quay","state":"cleared","slowest":{"row":1,"column":2},"clearing_h":`
+        + baseline.at("clearing_h").item(0).item(1).json()
+        + `,"target_h":24,"met":true}`,
+      `{"name":"Bank","state":"dry","slowest":null,"clearing_h":null,"target_h":1,"met":true}`,
+      `{"name":"Hollow","state":"stale","slowest":{"row":3,"column":3},"clearing_h":null,"target_h":47,"met":false}`,
+      `{"name":"Back row","state":"cut_off","slowest":{"row":1,"column":4},"clearing_h":null,"target_h":47,"met":false}`,
+    ]
+  })
+}
