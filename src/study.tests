@@ -135,3 +135,102 @@ test "up to a year, mooring_days changes no rank, saving, clearing time or accou
     } == same.outcome
   }
 }
+
+fn frontage_at(name: plan.Name, column: Int, target_h: plan.Hours) -> plan.Frontage {
+  place = basin.Place { row: 1, column }
+  plan.Frontage { name, from: place, to: place, target_h }
+}
+
+// Either of two high culverts opens the near pond, and a third culvert joins it to the far one.
+fn high_ponds(floors: [Height; 2], costs: [Price; 3]) -> Plan {
+  openings = [
+    high_opening("First", costs[0], floors[0]),
+    high_opening("Second", costs[1], floors[1]),
+    opening("Inner", costs[2], 2, 4, 1.0),
+  ]
+
+  var dock = ponds(openings, 9.0)
+  dock.tide = mixed_tide(180.0)
+  dock.cell_size = 50.0
+  dock.model.clear_below = 0.9
+  dock.model.mooring_days = 9
+  dock
+}
+
+type Price = Int where 1 <= it <= 3
+type TargetHours = Int where 1 <= it <= 47
+
+test "with frontages, the long check goes only to layouts that meet every target, cheapest first" (
+  floors: [Height; 2],
+  costs: [Price; 3],
+  targets: [TargetHours; 2],
+  has_far_frontage: Bool,
+  limit_choice: u8,
+) {
+  set_time_limit(120s)
+  var dock = high_ponds(floors, costs)
+  dock.frontages = [frontage_at("Near", 3, targets[0])]
+  if has_far_frontage { dock.frontages.push(frontage_at("Far", 5, targets[1])) }
+
+  // The limit is a peak of one of the ways to the sea, so that it's often a close call.
+  days = if limit_choice % 4 < 2 { 2 } else { 9 }
+  limit = simulation.outcome(lasting(dock, plan.Days(days)), [
+    dock.openings[Int(limit_choice) % 2],
+  ]).peaks[0]
+  dock.moorings[0].limit = plan.Speed(limit)
+
+  found = Study(dock, 2)
+  var recommended: Size? = none, order = List<(Int, Int, Int)>()
+  for rank, trial in found.ranked {
+    var expected = simulation.outcome(dock, trial.built)
+    overrun = dock.frontages.sum(each => {
+      time = if expected.clearings[each.from.column - 1] is :cleared(at) { at } else { 48 * 3600 }
+      max(time - each.target_h * 3600, 0)
+    })
+
+    if recommended is none and overrun == 0 and expected.peaks[0] <= limit {
+      expected.peaks = simulation.outcome(lasting(dock, 9), trial.built).peaks
+      expected.mooring_days = 9
+      if expected.peaks[0] <= limit { recommended = rank }
+    }
+
+    expect trial.outcome == expected
+    order.push((overrun, trial.score.cost, -trial.score.saving))
+  }
+
+  expect order.is_sorted() and found.recommended == recommended
+}
+
+test "if the dock already meets every target, no layout gets the long check" {
+  var dock = ponds([opening("Inner", 1, 2, 4, 1.0)], each(0.0, 9.0))
+  dock.basin = basin.parse(["~ 1 1 # 1"])
+  dock.frontages = [frontage_at("Near", 3, 47)]
+  found = Study(dock, 1)
+  expect found.ranked[0].score.overrun == 0 and found.is_improved_by(found.ranked[0])
+  expect found.recommended is none and found.ranked[0].outcome.mooring_days == 2
+}
+
+test "frontages change no clearing time, saving, cut-off list or account" (
+  floors: [Height; 2],
+  is_near: Bool,
+  target: TargetHours,
+) {
+  set_time_limit(120s)
+  var dock = high_ponds(floors, [1, 2, 3])
+  without = Study(dock, 2)
+  dock.frontages = [frontage_at("Flats", if is_near { 3 } else { 5 }, target)]
+  found = Study(dock, 2)
+
+  expect found.baseline == without.baseline and found.ranked.size == without.ranked.size
+  for trial in found.ranked {
+    same = without.ranked.first_where(other => other.name() == trial.name())
+      else panic("both studies have the same layouts")
+
+    expect trial.score.saving == same.score.saving
+    expect Outcome {
+      ..trial.outcome,
+      peaks: same.outcome.peaks,
+      mooring_days: same.outcome.mooring_days,
+    } == same.outcome
+  }
+}
