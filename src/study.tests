@@ -172,11 +172,11 @@ test "with frontages, the long check goes only to layouts that meet every target
   dock.frontages = [frontage_at("Near", 3, targets[0])]
   if has_far_frontage { dock.frontages.push(frontage_at("Far", 5, targets[1])) }
 
-  // The limit is a peak of one of the ways to the sea, so that it's often a close call.
-  days = if limit_choice % 4 < 2 { 2 } else { 9 }
-  limit = simulation.outcome(lasting(dock, plan.Days(days)), [
-    dock.openings[Int(limit_choice) % 2],
-  ]).peaks[0]
+  // The limit is a peak of a layout that opens the frontages, so that it's often a close call.
+  var built: List<Opening> = [dock.openings[Int(limit_choice) % 2]]
+  if has_far_frontage { built.push(dock.openings[2]) }
+  limit =
+    simulation.outcome(lasting(dock, if limit_choice % 4 < 2 { 2 } else { 9 }), built).peaks[0]
   dock.moorings[0].limit = plan.Speed(limit)
 
   found = Study(dock, 2)
@@ -199,6 +199,16 @@ test "with frontages, the long check goes only to layouts that meet every target
   }
 
   expect order.is_sorted() and found.recommended == recommended
+}
+
+test "a layout that misses a target gets no long check, even if nothing else is recommended" {
+  (target, days_tried, recommended) = each((47, [9, 2, 2], some(0)), (1, [2, 2, 2], none))
+  var dock = high_ponds([0, 0], [3, 2, 1])
+  dock.frontages = [frontage_at("Near", 3, plan.Hours(target))]
+  found = Study(dock, 1)
+  expect found.ranked.map(trial => trial.name()) == ["Second", "First", "Inner"]
+  expect found.ranked.map(trial => Int(trial.outcome.mooring_days)) == days_tried
+  expect found.recommended == recommended
 }
 
 test "if the dock already meets every target, no layout gets the long check" {
