@@ -39,7 +39,10 @@ pub fn judge(plan: Plan, frontage: Frontage, clearings: [Clearing]) -> Finding {
   claim result.is_met() == clears_in_time(plan, frontage, clearings)
 
   var slowest: Size? = none, clearing = Clearing.dry
-  for cell in plan.basin.dock_cells_in(frontage.from, frontage.to) {
+  cells = plan.basin.dock_cells_in(frontage.from, frontage.to)
+  for done, cell in cells {
+    invariant every earlier in cells[..done] { slowness(clearings[earlier]) <= slowness(clearing) }
+
     if slowness(clearings[cell]) > slowness(clearing) {
       slowest = cell
       clearing = clearings[cell]

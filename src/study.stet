@@ -30,6 +30,18 @@ spec fn Trial.earns_nothing_cut_off(self, plan: Plan, baseline: Outcome) -> Bool
   every cell: Size {
     if simulation.is_cut_off(plan, @built, cell) {
       clearing.credit(baseline.clearings, @outcome.clearings, cell, simulation.horizon(plan)) <= 0
+        and @outcome.clearings.get(cell) is not some(:cleared(_))
+    }
+  }
+}
+
+spec fn Trial.leaves_no_frontage_cut_off(self, plan: Plan) -> Bool {
+  every each in plan.frontages {
+    every cell, verdict in @outcome.clearings {
+      if plan.basin.is_dock_in(cell, each.from, each.to)
+          and simulation.is_cut_off(plan, @built, cell) {
+        verdict is :dry
+      }
     }
   }
 }
@@ -59,7 +71,8 @@ pub type Study {
         and not ranking.beats(other.score, @ranked[best].score, goal_of(@plan, @baseline))
     }
   }
-  // Nor does one that would pass the long check, whether or not it was given one.
+  // Nor does one that would pass the long check, whether or not it was given one. With
+  // frontages, no such layout is cheaper.
   claim every other in @ranked {
     if simulation.outcome(@plan, other.built) returns studied
         and simulation.long_check(@plan, other.built, studied) returns checked
@@ -67,12 +80,15 @@ pub type Study {
         and is_worth_building(other, @plan, @baseline) {
       @recommended is some(best)
         and not ranking.beats(other.score, @ranked[best].score, goal_of(@plan, @baseline))
+        and (@plan.frontages.is_empty() or @ranked[best].score.cost <= other.score.cost)
     }
   }
+  // No water under a frontage's windows is left cut off, whatever its target.
+  claim if @recommended is some(best) { @ranked[best].leaves_no_frontage_cut_off(@plan) }
   claim is_in_order(@ranked, goal_of(@plan, @baseline))
   claim simulation.is_outcome(@baseline, @plan, [])
   claim every trial in @ranked { trial.is_of(@plan, @baseline) }
-  // A cell that a layout leaves cut off earns it nothing.
+  // A cell that a layout leaves cut off earns it nothing, and doesn't count as cleared.
   claim every trial in @ranked { trial.earns_nothing_cut_off(@plan, @baseline) }
 
 // The average cell that holds water clears at least a tenth of an hour sooner.
