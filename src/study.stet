@@ -275,6 +275,12 @@ pub fn Study.new(take plan: Plan, together: Int) -> Study {
     1 <= trial.built.size <= together and is_choice(trial.built, plan.openings)
   }
 
+  prove every layout: List<Opening> {
+    if 1 <= layout.size <= together and is_choice(layout, plan.openings) {
+      any trial in ranked { identical(trial.built, layout) }
+    }
+  }
+
   Study.recommending(plan, baseline, ranked)
 }
 
