@@ -64,3 +64,44 @@ for layout in [{"culverts": [], "flushing": study["baseline"]}] + study["layouts
 # Either culvert lets the tide bypass channels that it used to flush, so the dock as a whole gets worse.
 assert all(layout["sooner_by_h"] < 0 for layout in study["layouts"])
 assert study["recommended"] is None
+
+# The same dock with 500 frontages, each of which is judged here from the cells' own results.
+plan["frontages"] = []
+while len(plan["frontages"]) < 500:
+    row, column = int(draw.random() * SIZE), int(draw.random() * SIZE)
+    other = [min(max(n + int(draw.random() * 7) - 3, 0), SIZE - 1) for n in (row, column)]
+    if grid[row][column] not in "#~":
+        name, target = f"Block {len(plan['frontages'])}", 1 + int(draw.random() * 23)
+        plan["frontages"].append({"name": name, "from": place((row, column)), "to": place(other), "clear_within_h": target})
+with open("plan.json", "w") as file:
+    json.dump(plan, file)
+targeted = json.loads(subprocess.check_output([os.environ["PROGRAM"], "plan.json", "--json", "--together", "1"]))
+
+
+def between(frontage, key):
+    low, high = sorted([frontage["from"][key], frontage["to"][key]])
+    return range(low - 1, high)
+
+
+def judged(frontage, flushing):
+    states, times = flushing["states"], flushing["clearing_h"]
+    order = ["cleared", "stale", "cut_off"]
+    wet = [(r, c) for r in between(frontage, "row") for c in between(frontage, "column") if states[r][c] in order]
+    found = {"name": frontage["name"], "target_h": frontage["clear_within_h"]}
+    if not wet:
+        return {**found, "state": "dry", "slowest": None, "clearing_h": None, "met": True}
+    r, c = max(wet, key=lambda at: (order.index(states[at[0]][at[1]]), times[at[0]][at[1]] or 0))
+    met = states[r][c] == "cleared" and times[r][c] <= frontage["clear_within_h"]
+    return {**found, "state": states[r][c], "slowest": place((r, c)), "clearing_h": times[r][c], "met": met}
+
+
+def by_culverts(document):
+    return {(): document["baseline"], **{tuple(each["culverts"]): each["flushing"] for each in document["layouts"]}}
+
+
+for culverts, flushing in by_culverts(targeted).items():
+    assert flushing["frontages"] == [judged(frontage, flushing) for frontage in plan["frontages"]]
+    assert {**flushing, "hours_over": 0, "frontages": []} == by_culverts(study)[culverts]
+
+hours_over = [layout["flushing"]["hours_over"] for layout in targeted["layouts"]]
+assert hours_over == sorted(hours_over) and targeted["recommended"] is None
