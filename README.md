@@ -1,6 +1,6 @@
 # dockflush
 
-Steps tides and a marker dye through a disused dock. It maps how long each corner takes to clear, and ranks possible culverts by improvement for their cost.
+Steps tides and a marker dye through a disused dock. It maps how long each corner takes to clear, and ranks possible culverts by improvement for their cost, or finds the cheapest that clear the water beside new homes in time.
 
     stet build -o out/dockflush
     out/dockflush example/old-dock.json
@@ -40,6 +40,39 @@ A plan is one JSON file. Start from [example/old-dock.json](example/old-dock.jso
 | `frontages` | Optional. Each has a `name`, the corners `from` and `to` of a rectangle with some dock in it, and a target, `clear_within_h`. That's a whole number of hours, at least 1 and less than 24 × `days`. They may overlap. |
 | `model` | Optional: `days` to study (15), `mooring_days` for the long check (365), the share of dye that's `clear_below` (0.37), Manning's `roughness` (0.025), `dispersion_m2_s` (0.02), and the longest `step_s` (60). |
 
+## Frontages
+
+The average can hide slow water under the windows. In the example, Graving Dock slows the east end from 73 hours to 92. To ask that it clears within 60, add this to the plan:
+
+    "frontages": [
+      {"name": "East end", "from": {"row": 10, "column": 27}, "to": {"row": 17, "column": 29}, "clear_within_h": 60}
+    ],
+
+The report then begins:
+
+    Recommended: East Quay, at a cost of 420,000. It's the cheapest safe layout that meets every target.
+    Days of tides tried at the moorings: 365 for this layout, 15 for lower ranks.
+
+    Rank  Layout                         Cost  Sooner by  Cost per hour  Hours over  Verdict
+       1  East Quay                   420,000      3.8 h     110,576.55       0.0 h  recommended
+       2  East Quay + Pontoon Cut     570,000      4.9 h     116,479.35       0.0 h  too fast at Houseboats
+       3  East Quay + North Arm       730,000      5.8 h     125,819.46       0.0 h  within limits
+       4  East Quay + Graving Dock    540,000     16.6 h      32,607.05      11.3 h  misses East end
+
+A table follows each map. Here it is with no new opening, and then with East Quay:
+
+    Frontage  Slowest cell       Clear after  Target
+    East end  row 10, column 29       72.8 h    60 h  missed
+
+    Frontage  Slowest cell       Clear after  Target
+    East end  row 10, column 27       49.5 h    60 h
+
+A frontage is judged by its slowest dock cell that isn't dry in that layout. Cut off is slowest, then not clear, then the latest to clear. The target is met if that cell clears at or before it, or if every cell is dry. Times are compared unrounded, so "60.0 h" can miss a target of 60.
+
+A layout's *hours over* is the sum of the time by which each frontage misses, where cut off and not clear count as the whole study. The ranking rounds it up to a tenth. Layouts are ranked by fewest hours over, then lower cost, then greater saving. The first that meets every target and keeps the moorings' limits is recommended, even if the average cell clears no sooner. If the dock already meets every target, nothing is recommended.
+
+In the JSON, the baseline and each layout's `flushing` have `hours_over`, unrounded, and `frontages`. Each of those has its `name`, `target_h`, whether it's `met`, and the `slowest` cell's place, `state` and `clearing_h`. The place is null for a dry frontage, and the time is null unless the cell clears.
+
 ## The model
 
 It solves the shallow water equations semi-implicitly on a staggered grid, with advection, bed friction, culvert losses, and wetting and drying. The example's 11 layouts take about 10 s on four cores, before the long check. A dock of 100 by 100 cells takes about 40 s for each simulated day of each layout, with a layout on each core. Strong dispersion in small cells is far slower, since the work of mixing grows with `dispersion_m2_s` over a cell's area.
@@ -54,7 +87,7 @@ A cell is cut off if it has no way to the sea below the highest tide. That's the
 
 Every layout's moorings are tried on the study's own days, and on the fastest, highest and lowest tides of the year. Another tide can be worse, so a layout is recommended only after a long check: every tide of `mooring_days` (1 to 36500), or of `days` if that's longer. Its peaks become those that a study of that length gives.
 
-The check goes down the ranking, to each layout that improves the dock and keeps the limits so far, and stops at the first that passes. One that fails keeps its rank, and is shown as too fast, with its new peaks. A plan without moorings has no long check.
+The check goes down the ranking, to each layout that improves the dock and keeps the limits so far, and stops at the first that passes. With frontages, a layout has to meet every target in place of improving the dock, and none is checked if the dock already meets them. One that fails keeps its rank, and is shown as too fast, with its new peaks. A plan without moorings has no long check.
 
 **The limits aren't promised beyond the long check.** A later year may have a worse tide, and a lower rank that's "within limits" hasn't had the check.
 
@@ -64,7 +97,7 @@ The check runs on one core, for one layout after another. With the defaults, it 
 
 These hold for every plan whose study finishes. They're about the figures that the program works out, and not about how well those match a real dock.
 
-**The plan.** Each culvert and mooring is kept, in the cell where the plan puts it and with its own cost or limit. No part of an island is left as dock or sea. Decoding the JSON, reading the drawing and refusing bad plans are only tested.
+**The plan.** Each culvert, mooring and frontage is kept, where the plan puts it and with its own cost, limit or target. No part of an island is left as dock or sea. Decoding the JSON, reading the drawing and refusing bad plans are only tested.
 
 **Walls.** A layout's water and dye move only along its open ways, and none of those is left out. A way joins two water cells that share a side, or the ends of one of that layout's culverts. It's open if both beds are below the highest tide, and a culvert also needs its floor below that tide and its roof above both beds. Working out the highest tide is only tested, against a scan of the sea's levels.
 
@@ -79,9 +112,15 @@ These hold for every plan whose study finishes. They're about the figures that t
 
 **The ranking.**
 - The layouts are exactly the choices of 1 to N culverts. Each has the cost and the simulated results of the culverts that it names, and its saving is the sum of its cells' savings against the dock with no new opening.
-- They're in order of saving for their cost, and the cheaper comes first in a tie.
-- The recommended layout improves the dock, and none that does so and would pass the long check is better value. Nor is one whose reported peaks are within the limits. One is recommended if any qualifies.
+- Without frontages, they're in order of saving for their cost, and the cheaper comes first in a tie.
+- Without frontages, the recommended layout improves the dock, and none that does so and would pass the long check is better value. Nor is one whose reported peaks are within the limits. One is recommended if any qualifies.
 - When each cell clears, from which the savings come, is only tested.
+
+**Frontages.**
+- In the recommended layout, every dock cell of every frontage clears within its target or is dry. So none of those cells is cut off, unless it's dry.
+- No cheaper layout would both meet every target and pass the long check. One is recommended if any would, unless the dock already meets every target, and then none is.
+- Layouts are in order of hours over, then cost, then saving. A layout's hours over are 0 exactly when it meets every target.
+- The hours over of a layout that misses, which cell is shown as slowest, and that frontages change no clearing time, saving, cut-off list or account, are only tested.
 
 ## What else is only tested
 

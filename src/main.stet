@@ -10,7 +10,7 @@ type Count = Int where it >= 1
 
 // Steps tides and a marker dye through a dock, and ranks the openings that would flush it.
 data Options {
-  plan: cli.File,       // the basin, tides, culverts, islands and moorings, as JSON
+  plan: cli.File,       // the basin, tides, culverts, islands, moorings and frontages, as JSON
   together: Count = 2,  // try up to N culverts in one layout
   all: Bool,            // detail every layout, and not just the recommended one
   json: Bool,           // print every layout's results as JSON

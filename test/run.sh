@@ -26,6 +26,15 @@ expect_text out '30 for this layout, 15 for lower ranks.'
 expect_text out 'too fast at Houseboats'
 expect_text out 'Cut off from the sea: 15 cells'
 
+# The README's worked example of a frontage.
+east_end='{"name": "East end", "from": {"row": 10, "column": 27}, "to": {"row": 17, "column": 29}, "clear_within_h": 60}'
+sed "s/\"cell_size_m\"/\"frontages\": [$east_end], &/" plan.json > frontages.json
+expect_exit 0 "$PROGRAM" frontages.json --together 1
+expect_text out 'Recommended: East Quay,'
+expect_text out '31.8 h  misses East end'
+expect_text out 'East end  row 10, column 29       72.8 h    60 h  missed'
+expect_text out 'East end  row 10, column 27       49.5 h    60 h'
+
 expect_exit 2 "$PROGRAM" missing
 expect_text err 'no such file or folder'
 
