@@ -1,7 +1,7 @@
 # Notes
 
 ## Open questions
-None.
+- What should be recommended if nothing else qualifies, and the promised culvert alone is too fast for a mooring? The ticket for `--promised` says to recommend it alone, but SPEC.md says that such a layout is never recommended (rule 5). The rule wins: the culvert gets the long check like any other, and if it's too fast, nothing is recommended.
 
 ## Rules that must always hold
 1. No water or dye appears or vanishes: what a cell holds is what it began with, plus what came in, less what went out. The openings account for all that the dock gains or loses, and no cell holds more dye than water.
@@ -9,10 +9,12 @@ None.
 3. The cells listed as cut off are exactly those with no way to the sea below the highest tide.
 4. A cell that's cut off is never credited with flushing.
 5. A layout that exceeds the current limit at a mooring is never recommended. A recommended layout keeps every mooring's limit at every step of the long check.
-6. Without frontages: of the layouts with up to `--together` culverts, none that improves the dock and would pass the long check is better value than the recommended one. One is recommended if any qualifies.
+6. Without frontages: of the layouts that are ranked, none that improves the dock and would pass the long check is better value than the recommended one. One is recommended if any qualifies. If none does, a promised culvert is recommended alone, so long as it passes the long check.
 7. With frontages, a recommended layout clears every frontage's water within its target. Water that's cut off never meets a target.
-8. With frontages, no cheaper layout of up to `--together` culverts would both meet every target and pass the long check. One is recommended if any would, unless the dock already meets every target, and then none is.
+8. With frontages, no cheaper layout in the ranking would both meet every target and pass the long check. One is recommended if any would, unless the dock already meets every target and no culvert is promised, and then none is.
 9. Frontages change no clearing time, saving, cut-off list or account.
+10. The ranking has exactly the layouts of 1 to `--together` culverts. With `--promised`, it has exactly those of them that include the promised one.
+11. `--promised` changes no layout's cost, clearing times, saving, cut-off list or accounts.
 
 ## Other rules
 - The grid's edge is a wall, and cells that touch only at a corner aren't joined.
@@ -34,6 +36,9 @@ None.
 - Whether the dock already meets every target doesn't depend on its moorings.
 - With frontages, no verdict reads "no improvement", but a layout that doesn't improve the dock still has no cost per hour.
 - An empty list of frontages is the same as none.
+- A layout names its culverts in the plan's order, even if one is promised.
+- Only one culvert can be promised. If `--promised` is repeated, the last one counts.
+- A promised culvert that's recommended alone without improving the dock keeps its rank, and has no cost per hour. A lower rank may then have failed the long check, though the report's second line gives only the study's days for lower ranks.
 - A mooring's peak covers the whole run, and also the days around the fastest, the highest and the lowest tide of the year after the release. The peak may equal the limit.
 - A mooring's peak includes a pond's first draining, since a run starts with the dock full.
 - A mooring in the cell where a culvert opens feels the culvert's full speed.
