@@ -508,3 +508,41 @@ test "the JSON gives each frontage's state, with nulls for what it lacks" with s
     ]
   })
 }
+
+const inner_cut: [u8] = embed "../test/inner-cut.json"
+const north_cut: [u8] = embed "../test/north-cut.json"
+const promised_east_report: [u8] = embed "../test/promised-east.txt"
+const promised_east_all_report: [u8] = embed "../test/promised-east-all.txt"
+const promised_inner_report: [u8] = embed "../test/promised-inner.txt"
+const promised_north_report: [u8] = embed "../test/promised-north.txt"
+
+test "only layouts with the promised culvert are ranked, and the best is recommended"
+    with scenarios {
+  barges = `5, "mooring_days": 5}, "moorings": [{"name": "Barges", "at": {"row": 2, "column": 4}, "limit_m_s": 0.3}]`
+  with_tool(() => {
+    expect run_on(inner_cut, `--promised "East Cut"`, [(`"days": 5}`, `"days": ` + barges)])
+      == CommandResult { stdout: promised_east_report.utf8_lossy() }
+    expect run_on(north_cut, `--promised "North Cut"`)
+      == CommandResult { stdout: promised_north_report.utf8_lossy() }
+  })
+}
+
+test "the promised culvert counts towards --together" with scenarios {
+  with_tool(() => {
+    expect run_on(inner_cut, `--promised "Inner Cut" --together 1`)
+      == CommandResult { stdout: promised_inner_report.utf8_lossy() }
+    expect run_on(inner_cut, `--promised "East Cut" --together 3 --all`)
+      == CommandResult { stdout: promised_east_all_report.utf8_lossy() }
+  })
+}
+
+test "a promise that isn't exactly a culvert's name is bad input" with scenarios {
+  with_tool(() => {
+    for name in ["east cut", "East", "East Cut ", "Pond Cut + East Cut", ""] {
+      expect run_on(north_cut, "--promised \"{name}\"") == CommandResult {
+        exit_code: 2,
+        stderr: "dockflush: --promised: the plan has no culvert named \"{name}\"\n",
+      }
+    }
+  })
+}

@@ -49,6 +49,11 @@ fn tides_tried(plan: Plan, recommended: Outcome) -> Text {
     + "{recommended.mooring_days} for this layout, {plan.model.days} for lower ranks.\n"
 }
 
+fn layouts_tried(study: Study) -> Text {
+  name = study.promised else return ""
+  "Only layouts with {name} were tried.\n"
+}
+
 fn verdict(study: Study, rank: Size, trial: Trial) -> Text {
   exceeded = study.exceeded_moorings(trial.outcome)
   if not exceeded.is_empty() { return "too fast at {exceeded.join(", ")}" }
@@ -218,7 +223,7 @@ pub fn text(study: Study, shows_all: Bool) -> Text {
 
   band = chart.band_hours(shown.map(((_, outcome)) => outcome.clearings))
   var parts: List<Text> = [
-    headline(study),
+    headline(study) + layouts_tried(study),
     ranking_table(study),
     chart.legend(band, study.plan.model.days),
   ]

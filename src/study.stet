@@ -50,6 +50,7 @@ pub fn Trial.name(self) -> Text { @built.map(opening => opening.name).join(" + "
 
 pub type Study {
   pub readonly plan: Plan,
+  pub readonly promised: Text?,  // The name of a culvert that every layout has.
   pub readonly baseline: Outcome,
   pub readonly ranked: List<Trial>,  // Best first, safe or not.
   pub readonly recommended: Size?,   // A position in `ranked`.
@@ -166,6 +167,35 @@ fn choices<T: Copy + Owned>(items: [T], most: Int) -> List<List<T>> {
   found
 }
 
+spec fn has_promised(layout: [Opening], promised: Text?) -> Bool {
+  if promised is some(name) {
+    any opening in layout { opening.name == name }
+  }
+}
+
+// A choice of 1 to `together` openings, which includes the promised one if there is one.
+spec fn is_wanted(layout: [Opening], openings: [Opening], together: Int, promised: Text?) -> Bool {
+  1 <= layout.size <= together and is_choice(layout, openings) and has_promised(layout, promised)
+}
+
+// The dock with no new opening comes first, whatever is promised.
+fn layouts_to_try(openings: [Opening], together: Int, promised: Text?) -> List<List<Opening>> {
+  claim result.size > 0 and result[0].is_empty()
+  claim every i in 1..result.size { is_wanted(result[i], openings, together, promised) }
+  claim every layout: List<Opening> {
+    if is_wanted(layout, openings, together, promised) {
+      any each in result { identical(each, layout) }
+    }
+  }
+
+  var layouts = choices(openings, together)
+  if promised is some(name) {
+    layouts.retain(built => built.is_empty() or built.any(opening => opening.name == name))
+  }
+
+  layouts
+}
+
 // The cells that hold water, over which times are averaged.
 fn wet_cells(outcome: Outcome) -> Size { outcome.clearings.count(each => each is not :dry) }
 
@@ -215,26 +245,24 @@ fn Trial.give_long_check(edit self, plan: Plan) {
   @outcome = checked
 }
 
-// Tries each layout of up to `together` openings.
-pub fn Study.new(take plan: Plan, together: Int) -> Study {
-  claim if succeeds { identical(result.plan, plan) }
+// Tries each layout of up to `together` openings, or just those that include the promised one.
+pub fn Study.new(take plan: Plan, together: Int, take promised: Text? = none) -> Study {
+  claim if succeeds { identical(result.plan, plan) and result.promised == promised }
 
-  // The layouts that are ranked are exactly the choices of 1 to `together` of the plan's openings.
+  // The layouts that are ranked are exactly those that are wanted.
   claim if succeeds {
-    every trial in result.ranked {
-      1 <= trial.built.size <= together and is_choice(trial.built, plan.openings)
-    }
+    every trial in result.ranked { is_wanted(trial.built, plan.openings, together, promised) }
   }
 
   claim if succeeds {
     every layout: List<Opening> {
-      if 1 <= layout.size <= together and is_choice(layout, plan.openings) {
+      if is_wanted(layout, plan.openings, together, promised) {
         any trial in result.ranked { identical(trial.built, layout) }
       }
     }
   }
 
-  layouts = choices(plan.openings, together)
+  layouts = layouts_to_try(plan.openings, together, promised)
   outcomes = parallel.map(layouts, built => simulation.outcome(plan, built))
   prove every i, built in layouts { simulation.is_outcome(outcomes[i], plan, built) }
   prove every i, built in layouts { outcomes[i].is_of(plan, built) }
@@ -271,17 +299,15 @@ pub fn Study.new(take plan: Plan, together: Int) -> Study {
     any trial in ranked { identical(trial.built, layouts[i]) }
   }
 
-  prove every trial in ranked {
-    1 <= trial.built.size <= together and is_choice(trial.built, plan.openings)
-  }
+  prove every trial in ranked { is_wanted(trial.built, plan.openings, together, promised) }
 
   prove every layout: List<Opening> {
-    if 1 <= layout.size <= together and is_choice(layout, plan.openings) {
+    if is_wanted(layout, plan.openings, together, promised) {
       any trial in ranked { identical(trial.built, layout) }
     }
   }
 
-  Study.recommending(plan, baseline, ranked)
+  Study.recommending(plan, promised, baseline, ranked)
 }
 
 spec fn has_same_layouts(after: [Trial], before: [Trial]) -> Bool {
@@ -289,15 +315,23 @@ spec fn has_same_layouts(after: [Trial], before: [Trial]) -> Bool {
 }
 
 // Gives the long check to the best layout that's safe so far, until one is still safe after it.
-fn Study.recommending(take plan: Plan, take baseline: Outcome, take ranked: List<Trial>) -> Study {
+fn Study.recommending(
+  take plan: Plan,
+  take promised: Text?,
+  take baseline: Outcome,
+  take ranked: List<Trial>,
+) -> Study {
   proved require simulation.is_outcome(baseline, plan, [])
   proved require is_in_order(ranked, goal_of(plan, baseline))
   proved require every trial in ranked { trial.is_of(plan, baseline) }
   proved require every trial in ranked { trial.earns_nothing_cut_off(plan, baseline) }
-  claim if succeeds { identical(result.plan, plan) }
+  claim if succeeds { identical(result.plan, plan) and result.promised == promised }
   claim if succeeds { has_same_layouts(result.ranked, ranked) }
 
-  if needs_no_opening(plan, baseline) { return Study { plan, baseline, ranked, recommended: none } }
+  if needs_no_opening(plan, baseline) {
+    return Study { plan, promised, baseline, ranked, recommended: none }
+  }
+
   goal = goal_of(plan, baseline)
   loop {
     invariant has_same_layouts(ranked, old ranked) and is_in_order(ranked, goal)
@@ -309,7 +343,7 @@ fn Study.recommending(take plan: Plan, take baseline: Outcome, take ranked: List
     if recommended is some(best) and ranked[best].outcome.needs_long_check(plan) {
       ranked[best].give_long_check(plan)
     } else {
-      return Study { plan, baseline, ranked, recommended }
+      return Study { plan, promised, baseline, ranked, recommended }
     }
   }
 }

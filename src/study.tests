@@ -244,3 +244,34 @@ test "frontages change no clearing time, saving, cut-off list or account" (
     } == same.outcome
   }
 }
+
+type Culvert = Int where 0 <= it <= 2
+type Together = Int where 1 <= it <= 4
+
+test "a promise drops the layouts without it, and changes no other's order or results" (
+  floors: [Height; 2],
+  costs: [Price; 3],
+  promised: Culvert,
+  together: Together,
+  target: TargetHours?,
+) {
+  set_time_limit(120s)
+  var dock = high_ponds(floors, costs)
+  if target is some(hours) { dock.frontages = [frontage_at("Near", 3, hours)] }
+  name = dock.openings[promised].name
+  without = Study(dock, together)
+  found = Study(dock, together, name)
+
+  kept = without.ranked.filter(trial => trial.name().contains(name))
+  expect found.baseline == without.baseline
+  expect found.ranked.map(trial => trial.name()) == kept.map(trial => trial.name())
+  for rank, trial in found.ranked {
+    same = kept[rank]
+    expect Score { ..trial.score, peaks: same.score.peaks } == same.score
+    expect Outcome {
+      ..trial.outcome,
+      peaks: same.outcome.peaks,
+      mooring_days: same.outcome.mooring_days,
+    } == same.outcome
+  }
+}
