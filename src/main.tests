@@ -546,3 +546,31 @@ test "a promise that isn't exactly a culvert's name is bad input" with scenarios
     }
   })
 }
+
+const promised_pond_report: [u8] = embed "../test/promised-pond.txt"
+const promised_pond_missed_report: [u8] = embed "../test/promised-pond-missed.txt"
+
+// With no new opening, these flats clear in 49.6 hours.
+fn run_with_flats(options: Str, target_h: Int) -> CommandResult {
+  flats = `"frontages": [{"name": ` + east_rectangle + `, "clear_within_h": ` + "{target_h}" + "}]"
+  run_on(inner_cut, options, [(`"model"`, flats + `, "model"`)])
+}
+
+test "with a promise, it makes no difference that the dock already meets every target"
+    with scenarios {
+  with_tool(() => {
+    expect run_with_flats(`--promised "Pond Cut"`, 50)
+      == CommandResult { stdout: promised_pond_report.utf8_lossy() }
+    expect run_with_flats(`--promised "Pond Cut" --together 1`, 50).stdout
+      .starts_with("Nothing is recommended: no layout both meets every target and keeps")
+    expect run_with_flats(`--promised "Inner Cut"`, 50).stdout
+      .starts_with("Recommended: Inner Cut, at a cost of 20,000. It's the cheapest safe layout")
+  })
+}
+
+test "a promised culvert isn't recommended if it misses a target" with scenarios {
+  with_tool(() => {
+    expect run_with_flats(`--promised "Pond Cut"`, 40)
+      == CommandResult { stdout: promised_pond_missed_report.utf8_lossy() }
+  })
+}

@@ -21,7 +21,7 @@ fn hours_over(seconds: Size) -> Text {
 }
 
 fn headline(study: Study) -> Text {
-  if needs_no_opening(study.plan, study.baseline) {
+  if needs_no_opening(study.plan, study.promised, study.baseline) {
     return "Nothing is recommended: the dock already meets every target.\n"
   }
 

@@ -65,9 +65,12 @@ pub type Study {
     }
   }
   // The recommended layout is worth building, and no safe one that's worth building beats it.
-  claim if @recommended is some(best) { is_worth_building(@ranked[best], @plan, @baseline) }
+  claim if @recommended is some(best) {
+    is_worth_building(@ranked[best], @plan, @promised, @baseline)
+  }
   claim every other in @ranked {
-    if ranking.is_safe(other.score, @plan.moorings) and is_worth_building(other, @plan, @baseline) {
+    if ranking.is_safe(other.score, @plan.moorings)
+        and is_worth_building(other, @plan, @promised, @baseline) {
       @recommended is some(best)
         and not ranking.beats(other.score, @ranked[best].score, goal_of(@plan, @baseline))
     }
@@ -78,7 +81,7 @@ pub type Study {
     if simulation.outcome(@plan, other.built) returns studied
         and simulation.long_check(@plan, other.built, studied) returns checked
         and passes(checked, @plan)
-        and is_worth_building(other, @plan, @baseline) {
+        and is_worth_building(other, @plan, @promised, @baseline) {
       @recommended is some(best)
         and not ranking.beats(other.score, @ranked[best].score, goal_of(@plan, @baseline))
         and (@plan.frontages.is_empty() or @ranked[best].score.cost <= other.score.cost)
@@ -97,12 +100,12 @@ spec fn improves(trial: Trial, baseline: Outcome) -> Bool {
   trial.score.saving * 10 >= 3600 * max(baseline.clearings.count(each => each is not :dry), 1)
 }
 
-// With frontages, it meets every target where the dock alone doesn't. Without, it improves the
-// dock.
-spec fn is_worth_building(trial: Trial, plan: Plan, baseline: Outcome) -> Bool {
+// With frontages, it meets every target, and the dock can't stay as it is: it misses one, or a
+// culvert is promised. Without, it improves the dock.
+spec fn is_worth_building(trial: Trial, plan: Plan, promised: Text?, baseline: Outcome) -> Bool {
   if plan.frontages.is_empty() { return improves(trial, baseline) }
   frontage.meets_every_target(plan, trial.outcome.clearings)
-    and not frontage.meets_every_target(plan, baseline.clearings)
+    and (promised is not none or not frontage.meets_every_target(plan, baseline.clearings))
 }
 
 spec fn passes(checked: Outcome, plan: Plan) -> Bool {
@@ -207,9 +210,11 @@ fn goal_of(plan: Plan, baseline: Outcome) -> Goal {
   if plan.frontages.is_empty() { :best_value(least_saving(baseline)) } else { :meet_targets }
 }
 
-// Whether the plan has targets, and the dock meets them all with no new opening.
-pub fn needs_no_opening(plan: Plan, baseline: Outcome) -> Bool {
-  not plan.frontages.is_empty() and frontage.total_overrun(plan, baseline.clearings) == 0
+// Whether the dock can stay as it is: nothing is promised, and it has targets and meets them all.
+pub fn needs_no_opening(plan: Plan, promised: Text?, baseline: Outcome) -> Bool {
+  promised is none
+    and not plan.frontages.is_empty()
+    and frontage.total_overrun(plan, baseline.clearings) == 0
 }
 
 fn Trial.new(
@@ -328,7 +333,7 @@ fn Study.recommending(
   claim if succeeds { identical(result.plan, plan) and result.promised == promised }
   claim if succeeds { has_same_layouts(result.ranked, ranked) }
 
-  if needs_no_opening(plan, baseline) {
+  if needs_no_opening(plan, promised, baseline) {
     return Study { plan, promised, baseline, ranked, recommended: none }
   }
 

@@ -275,3 +275,13 @@ test "a promise drops the layouts without it, and changes no other's order or re
     } == same.outcome
   }
 }
+
+test "a promised culvert gets the long check, even if the dock already meets every target" {
+  (limit, recommended, days_tried) = each((9.0, some(0), 9), (0.0, none, 2))
+  var dock = ponds([opening("Inner", 1, 2, 4, 1.0)], limit)
+  dock.basin = basin.parse(["~ 1 1 # 1"])
+  dock.frontages = [frontage_at("Near", 3, 47)]
+  dock.model.mooring_days = 9
+  found = Study(dock, 1, "Inner")
+  expect found.recommended == recommended and found.ranked[0].outcome.mooring_days == days_tried
+}
