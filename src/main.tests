@@ -574,3 +574,59 @@ test "a promised culvert isn't recommended if it misses a target" with scenarios
       == CommandResult { stdout: promised_pond_missed_report.utf8_lossy() }
   })
 }
+
+const promised_north_alone_report: [u8] = embed "../test/promised-north-alone.txt"
+
+test "if no layout is worth building, the promised culvert is recommended alone" with scenarios {
+  with_tool(() => {
+    expect run_on(north_cut, `--promised "North Cut" --together 1`)
+      == CommandResult { stdout: promised_north_alone_report.utf8_lossy() }
+
+    output = run_on(north_cut, `--promised "North Cut" --together 1 --json`).stdout
+    expect json.parse(output).at("recommended").json() == `["North Cut"]`
+  })
+}
+
+// Only North Cut opens by the barges, and only the other two by the skiffs.
+fn run_with_limits(barges: F64, skiffs: F64) -> CommandResult {
+  moorings = `"moorings": [{"name": "Barges", "at": {"row": 1, "column": 3}, "limit_m_s": `
+    + "{barges}"
+    + `}, {"name": "Skiffs", "at": {"row": 3, "column": 6}, "limit_m_s": `
+    + "{skiffs}"
+    + `}], "model": {"mooring_days": 9, `
+  run_on(north_cut, `--promised "North Cut"`, [(`"model": {`, moorings)])
+}
+
+test "the promised culvert alone is recommended over better layouts that are too fast"
+    with scenarios {
+  expected = """
+    Recommended: North Cut, at a cost of 80,000. It's promised, and nothing more is worth building.
+    Days of tides tried at the moorings: 9 for this layout, 5 for lower ranks.
+    Only layouts with North Cut were tried.
+
+    Rank  Layout                   Cost  Sooner by  Cost per hour  Verdict
+       1  North Cut + Pond Cut  130,000      6.7 h      19,539.08  too fast at Skiffs
+       2  North Cut + East Cut  380,000      1.8 h     212,686.57  too fast at Skiffs
+       3  North Cut              80,000     -0.4 h              -  recommended
+    """
+
+  with_tool(() => {
+    expect run_with_limits(9.0, 0.01).stdout.lines()[..8] == expected.lines()
+  })
+}
+
+test "a promised culvert that's too fast for a mooring is never recommended" with scenarios {
+  expected = """
+    Nothing is recommended: no layout both clears the dock sooner and keeps the current limits.
+    Only layouts with North Cut were tried.
+
+    Rank  Layout                   Cost  Sooner by  Cost per hour  Verdict
+       1  North Cut + Pond Cut  130,000      6.7 h      19,539.08  too fast at Barges
+       2  North Cut + East Cut  380,000      1.8 h     212,686.57  too fast at Barges
+       3  North Cut              80,000     -0.4 h              -  too fast at Barges
+    """
+
+  with_tool(() => {
+    expect run_with_limits(0.001, 9.0).stdout.lines()[..7] == expected.lines()
+  })
+}

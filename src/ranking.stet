@@ -62,7 +62,7 @@ pub spec fn is_safe(score: Score, moorings: [Mooring]) -> Bool {
   every i, mooring in moorings { i < score.peaks.size and score.peaks[i] <= mooring.limit }
 }
 
-fn Score.keeps_limits(self, moorings: [Mooring]) -> Bool {
+pub fn Score.keeps_limits(self, moorings: [Mooring]) -> Bool {
   claim result == is_safe(self, moorings)
 
   for index, mooring in moorings {

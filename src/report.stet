@@ -35,8 +35,10 @@ fn headline(study: Study) -> Text {
   trial = study.ranked[best]
   reason: Text = if has_targets {
     "It's the cheapest safe layout that meets every target."
-  } else {
+  } else if study.is_improved_by(trial) {
     "The average cell clears {hours(study.average_saving(trial))} sooner."
+  } else {
+    "It's promised, and nothing more is worth building."
   }
 
   "Recommended: {trial.name()}, at a cost of {trial.score.cost.with_commas()}. {reason}\n"
@@ -59,8 +61,9 @@ fn verdict(study: Study, rank: Size, trial: Trial) -> Text {
   if not exceeded.is_empty() { return "too fast at {exceeded.join(", ")}" }
   missed = frontage.missed(study.plan, trial.outcome.clearings)
   if not missed.is_empty() { return "misses {missed.join(", ")}" }
+  if study.recommended == rank { return "recommended" }
   if study.plan.frontages.is_empty() and not study.is_improved_by(trial) { return "no improvement" }
-  if study.recommended == rank { "recommended" } else { "within limits" }
+  "within limits"
 }
 
 fn ranking_table(study: Study) -> Text {

@@ -64,18 +64,21 @@ pub type Study {
       simulation.keeps_limit_throughout(@plan, @ranked[best].built, mooring)
     }
   }
-  // The recommended layout is worth building, and no safe one that's worth building beats it.
+  // The recommended layout is worth building, or else is the promised culvert alone.
   claim if @recommended is some(best) {
     is_worth_building(@ranked[best], @plan, @promised, @baseline)
+      or is_fallback(@ranked[best], @plan, @promised)
   }
+  // If a safe layout is worth building, so is the recommended one, and it isn't beaten.
   claim every other in @ranked {
     if ranking.is_safe(other.score, @plan.moorings)
         and is_worth_building(other, @plan, @promised, @baseline) {
       @recommended is some(best)
+        and is_worth_building(@ranked[best], @plan, @promised, @baseline)
         and not ranking.beats(other.score, @ranked[best].score, goal_of(@plan, @baseline))
     }
   }
-  // Nor does one that would pass the long check, whether or not it was given one. With
+  // The same goes for one that would pass the long check, whether or not it was given one. With
   // frontages, no such layout is cheaper.
   claim every other in @ranked {
     if simulation.outcome(@plan, other.built) returns studied
@@ -83,8 +86,18 @@ pub type Study {
         and passes(checked, @plan)
         and is_worth_building(other, @plan, @promised, @baseline) {
       @recommended is some(best)
+        and is_worth_building(@ranked[best], @plan, @promised, @baseline)
         and not ranking.beats(other.score, @ranked[best].score, goal_of(@plan, @baseline))
         and (@plan.frontages.is_empty() or @ranked[best].score.cost <= other.score.cost)
+    }
+  }
+  // Something is recommended if the promised culvert alone would pass the long check.
+  claim every other in @ranked {
+    if simulation.outcome(@plan, other.built) returns studied
+        and simulation.long_check(@plan, other.built, studied) returns checked
+        and passes(checked, @plan)
+        and is_fallback(other, @plan, @promised) {
+      @recommended is not none
     }
   }
   // No water under a frontage's windows is left cut off, whatever its target.
@@ -106,6 +119,14 @@ spec fn is_worth_building(trial: Trial, plan: Plan, promised: Text?, baseline: O
   if plan.frontages.is_empty() { return improves(trial, baseline) }
   frontage.meets_every_target(plan, trial.outcome.clearings)
     and (promised is not none or not frontage.meets_every_target(plan, baseline.clearings))
+}
+
+// The promised culvert alone, in a plan without frontages.
+spec fn is_fallback(trial: Trial, plan: Plan, promised: Text?) -> Bool {
+  plan.frontages.is_empty()
+    and promised is some(name)
+    and trial.built.size == 1
+    and trial.built[0].name == name
 }
 
 spec fn passes(checked: Outcome, plan: Plan) -> Bool {
@@ -319,6 +340,13 @@ spec fn has_same_layouts(after: [Trial], before: [Trial]) -> Bool {
   after.size == before.size and every i, trial in before { identical(after[i].built, trial.built) }
 }
 
+// The position of the promised culvert alone. It's to be built anyway, but like any other layout
+// it's never recommended if it's too fast for a mooring.
+fn fallback(plan: Plan, promised: Text?, ranked: [Trial]) -> Size? {
+  if promised is none or not plan.frontages.is_empty() { return none }
+  ranked.find_where(trial => trial.built.size == 1 and trial.score.keeps_limits(plan.moorings))
+}
+
 // Gives the long check to the best layout that's safe so far, until one is still safe after it.
 fn Study.recommending(
   take plan: Plan,
@@ -328,6 +356,7 @@ fn Study.recommending(
 ) -> Study {
   proved require simulation.is_outcome(baseline, plan, [])
   proved require is_in_order(ranked, goal_of(plan, baseline))
+  proved require every trial in ranked { has_promised(trial.built, promised) }
   proved require every trial in ranked { trial.is_of(plan, baseline) }
   proved require every trial in ranked { trial.earns_nothing_cut_off(plan, baseline) }
   claim if succeeds { identical(result.plan, plan) and result.promised == promised }
@@ -344,7 +373,8 @@ fn Study.recommending(
     invariant every trial in ranked { trial.earns_nothing_cut_off(plan, baseline) }
 
     scores = ranked.map(trial => trial.score)
-    recommended = ranking.recommend(scores, plan.moorings, goal)
+    recommended =
+      ranking.recommend(scores, plan.moorings, goal) else fallback(plan, promised, ranked)
     if recommended is some(best) and ranked[best].outcome.needs_long_check(plan) {
       ranked[best].give_long_check(plan)
     } else {

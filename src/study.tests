@@ -285,3 +285,55 @@ test "a promised culvert gets the long check, even if the dock already meets eve
   found = Study(dock, 1, "Inner")
   expect found.recommended == recommended and found.ranked[0].outcome.mooring_days == days_tried
 }
+
+test "a promised culvert that's no improvement still has to pass the long check" {
+  var dock = high_ponds([10, 10], [1, 1, 1])
+  dock.model.clear_below = 0.01
+  built = [dock.openings[0]]
+  short = simulation.outcome(dock, built).peaks[0]
+  long = simulation.outcome(lasting(dock, 9), built).peaks[0]
+  expect 0.0 < short < long
+
+  (limit, recommended, days_tried) =
+    each<(F64, Size?, Int)>((long, some(0), 9), (short, none, 9), (0.0, none, 2))
+  dock.moorings[0].limit = plan.Speed(limit)
+  found = Study(dock, 1, "First")
+  expect not found.is_improved_by(found.ranked[0])
+  expect found.recommended == recommended and found.ranked[0].outcome.mooring_days == days_tried
+}
+
+test "layouts that improve the dock get the long check first, and then the promised culvert alone" (
+  floors: [Height; 2],
+  costs: [Price; 3],
+  promised: Culvert,
+  is_hard_to_clear: Bool,
+  limit_choice: u8,
+) {
+  set_time_limit(120s)
+  var dock = high_ponds(floors, costs)
+  if is_hard_to_clear { dock.model.clear_below = 0.3 }
+  name = dock.openings[promised].name
+
+  // The limit is a peak of one of the layouts, so that it's always a close call.
+  layouts = choices(dock.openings, 2).filter(built => built.any(each => each.name == name))
+  days: plan.Days = if limit_choice % 2 == 0 { 2 } else { 9 }
+  limit = simulation.outcome(lasting(dock, days), layouts[Int(limit_choice) % 3]).peaks[0]
+  dock.moorings[0].limit = plan.Speed(limit)
+
+  found = Study(dock, 2, name)
+  var expected = found.ranked.map(trial => simulation.outcome(dock, trial.built))
+  var recommended: Size? = none
+  for is_last_resort in [false, true] {
+    for rank, trial in found.ranked {
+      is_due = if is_last_resort { trial.name() == name } else { found.is_improved_by(trial) }
+      if recommended is none and is_due and expected[rank].peaks[0] <= limit {
+        expected[rank].peaks = simulation.outcome(lasting(dock, 9), trial.built).peaks
+        expected[rank].mooring_days = 9
+        if expected[rank].peaks[0] <= limit { recommended = rank }
+      }
+    }
+  }
+
+  expect found.ranked.map(trial => trial.outcome) == expected
+  expect found.recommended == recommended
+}
