@@ -20,6 +20,7 @@ Then, with no new opening and with the recommended layout, it gives a map of cle
 | Option | |
 |-|-|
 | `--together N` | Try up to N culverts in one layout (2 by default). |
+| `--promised NAME` | Try only the layouts that include this culvert. See [A promised culvert](#a-promised-culvert). |
 | `--all` | Detail every layout. |
 | `--json` | Print every layout as JSON, in order of rank, with each cell's time and each frontage's result. A layout's `mooring_days` is the long check's days if it had one, and else `days`. |
 
@@ -69,9 +70,30 @@ A table follows each map. Here it is with no new opening, and then with East Qua
 
 A frontage is judged by its slowest dock cell that isn't dry in that layout. Cut off is slowest, then not clear, then the latest to clear. The target is met if that cell clears at or before it, or if every cell is dry. Times are compared unrounded, so "60.0 h" can miss a target of 60.
 
-A layout's *hours over* is the sum of the time by which each frontage misses, where cut off and not clear count as the whole study. The ranking rounds it up to a tenth. Layouts are ranked by fewest hours over, then lower cost, then greater saving. The first that meets every target and keeps the moorings' limits is recommended, even if the average cell clears no sooner. If the dock already meets every target, nothing is recommended.
+A layout's *hours over* is the sum of the time by which each frontage misses, where cut off and not clear count as the whole study. The ranking rounds it up to a tenth. Layouts are ranked by fewest hours over, then lower cost, then greater saving. The first that meets every target and keeps the moorings' limits is recommended, even if the average cell clears no sooner. If the dock already meets every target, nothing is recommended, unless a culvert is promised.
 
 In the JSON, the baseline and each layout's `flushing` have `hours_over`, unrounded, and `frontages`. Each of those has its `name`, `target_h`, whether it's `met`, and the `slowest` cell's place, `state` and `clearing_h`. The place is null for a dry frontage, and the time is null unless the cell clears.
+
+## A promised culvert
+
+If one opening is already agreed, `--promised NAME` finds the best scheme that includes it. NAME is exactly the name of one of the plan's culverts, and any other is bad input.
+
+With a target of 80 hours at the east end, the example needs no new opening. But Graving Dock slows that end to 92, so with `--promised "Graving Dock"` the report begins:
+
+    Recommended: East Quay + Graving Dock, at a cost of 540,000. It's the cheapest safe layout that meets every target.
+    Days of tides tried at the moorings: 365 for this layout, 15 for lower ranks.
+    Only layouts with Graving Dock were tried.
+
+    Rank  Layout                         Cost  Sooner by  Cost per hour  Hours over  Verdict
+       1  East Quay + Graving Dock    540,000     16.6 h      32,607.05       0.0 h  recommended
+       2  Pontoon Cut + Graving Dock  270,000     13.2 h      20,485.21      10.5 h  too fast at Houseboats
+       3  North Arm + Graving Dock    430,000     11.9 h      36,054.74      11.8 h  misses East end
+       4  Graving Dock                120,000      9.1 h      13,163.57      11.8 h  misses East end
+
+The promised culvert counts towards `--together`, and its cost is part of each layout's. Savings are still measured against the dock with no new opening. The recommendation is chosen among these layouts by the usual rules, with two differences:
+
+- With frontages, it doesn't matter that the dock already meets every target, since it won't stay as it is.
+- Without frontages, if no layout both improves the dock and keeps the limits, the promised culvert is recommended alone: "It's promised, and nothing more is worth building." **It still has to keep the moorings' limits, through the long check.** If it's too fast, nothing is recommended, and its verdict says where.
 
 ## The model
 
@@ -87,7 +109,7 @@ A cell is cut off if it has no way to the sea below the highest tide. That's the
 
 Every layout's moorings are tried on the study's own days, and on the fastest, highest and lowest tides of the year. Another tide can be worse, so a layout is recommended only after a long check: every tide of `mooring_days` (1 to 36500), or of `days` if that's longer. Its peaks become those that a study of that length gives.
 
-The check goes down the ranking, to each layout that improves the dock and keeps the limits so far, and stops at the first that passes. With frontages, a layout has to meet every target in place of improving the dock, and none is checked if the dock already meets them. One that fails keeps its rank, and is shown as too fast, with its new peaks. A plan without moorings has no long check.
+The check goes down the ranking, to each layout that improves the dock and keeps the limits so far, and stops at the first that passes. With frontages, a layout has to meet every target in place of improving the dock, and none is checked if the dock already meets them and nothing is promised. Without frontages, if none passes, a promised culvert alone is checked last. One that fails keeps its rank, and is shown as too fast, with its new peaks. A plan without moorings has no long check.
 
 **The limits aren't promised beyond the long check.** A later year may have a worse tide, and a lower rank that's "within limits" hasn't had the check.
 
@@ -111,14 +133,15 @@ These hold for every plan whose study finishes. They're about the figures that t
 **Moorings.** In the recommended layout, the computed current in each mooring's own cell is within its limit at every step of the long check, of the study, and of the day around each tide that's picked as harsh. The long check changes only a layout's peaks, and never brings one back within its limit. Picking those tides, the formula for a cell's current, that a reported peak isn't too high, that it equals a longer study's, and that no other layouts get the long check, are only tested.
 
 **The ranking.**
-- The layouts are exactly the choices of 1 to N culverts. Each has the cost and the simulated results of the culverts that it names, and its saving is the sum of its cells' savings against the dock with no new opening.
+- The layouts are exactly the choices of 1 to N culverts, or with `--promised`, exactly those of them that include that culvert. What follows is about those layouts. Each has the cost and the simulated results of the culverts that it names, and its saving is the sum of its cells' savings against the dock with no new opening. So `--promised` changes no layout's cost, clearing times, saving, cut-off list or accounts.
 - Without frontages, they're in order of saving for their cost, and the cheaper comes first in a tie.
-- Without frontages, the recommended layout improves the dock, and none that does so and would pass the long check is better value. Nor is one whose reported peaks are within the limits. One is recommended if any qualifies.
+- Without frontages, if any layout improves the dock and would pass the long check, one that improves it is recommended, and no such layout is better value. Nor is one that improves it with reported peaks that are within the limits.
+- Without frontages, the only other layout that can be recommended is a promised culvert alone. If that would pass the long check, something is always recommended.
 - When each cell clears, from which the savings come, is only tested.
 
 **Frontages.**
 - In the recommended layout, every dock cell of every frontage clears within its target or is dry. So none of those cells is cut off, unless it's dry.
-- No cheaper layout would both meet every target and pass the long check. One is recommended if any would, unless the dock already meets every target, and then none is.
+- No cheaper layout in the ranking would both meet every target and pass the long check. One is recommended if any would, unless the dock already meets every target and nothing is promised, and then none is.
 - Layouts are in order of hours over, then cost, then saving. A layout's hours over are 0 exactly when it meets every target.
 - The hours over of a layout that misses, which cell is shown as slowest, and that frontages change no clearing time, saving, cut-off list or account, are only tested.
 
@@ -128,6 +151,6 @@ These hold for every plan whose study finishes. They're about the figures that t
 - The hydraulics, against still water, the tidal prism, a seiche, a standing tide, Manning's formula and a culvert's head loss.
 - The water that a run starts with, against a dock that has been through the highest tides.
 - Carrying the dye, against a plain model.
-- The command line, and all that's printed: the text, the maps and the JSON. The proofs stop at the study that these are printed from.
+- The command line, with refusing a promise of an unknown culvert, and all that's printed: the text, the maps and the JSON. The proofs stop at the study that these are printed from.
 
 Indexes, overflow and the ranges of a plan's numbers are checked at run time.

@@ -35,6 +35,13 @@ expect_text out '31.8 h  misses East end'
 expect_text out 'East end  row 10, column 29       72.8 h    60 h  missed'
 expect_text out 'East end  row 10, column 27       49.5 h    60 h'
 
+# The README's worked example of a promised culvert.
+sed 's/"clear_within_h": 60/"clear_within_h": 80/' frontages.json > promised.json
+expect_exit 0 "$PROGRAM" promised.json --promised 'Graving Dock'
+expect_text out 'Recommended: East Quay + Graving Dock,'
+expect_text out 'Only layouts with Graving Dock were tried.'
+expect_text out '11.8 h  misses East end'
+
 expect_exit 2 "$PROGRAM" missing
 expect_text err 'no such file or folder'
 
