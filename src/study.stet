@@ -160,11 +160,12 @@ fn choices<T: Copy + Owned>(items: [T], most: Int) -> List<List<T>> {
 
   var found: List<List<T>> = [[]]
   for done, item in items {
-    invariant found.size > 0 and found[0].is_empty()
+    // All that's found is a choice of the items so far.
     invariant every i in 1..found.size {
       1 <= found[i].size <= most and is_choice(found[i], items[..done])
     }
 
+    // And every such choice is found.
     invariant every picked: List<T> {
       if picked.size <= most and is_choice(picked, items[..done]) {
         any each in found { identical(each, picked) }
@@ -173,11 +174,8 @@ fn choices<T: Copy + Owned>(items: [T], most: Int) -> List<List<T>> {
 
     spec before = found
     for earlier in 0..found.size {
+      // The choices without this item stay where they are.
       invariant found.size >= before.size and identical(found[..before.size], before)
-      invariant every i in 1..found.size {
-        1 <= found[i].size <= most and is_choice(found[i], items[..done + 1])
-      }
-
       invariant every i in 0..earlier {
         if before[i].size < most {
           any each in found { identical(each, before[i] + [item]) }
