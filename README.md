@@ -119,31 +119,41 @@ The check runs on one core, for one layout after another. With the defaults, it 
 
 These hold for every plan whose study finishes. They're about the figures that the program works out, and not about how well those match a real dock.
 
+Several rules rest on two things that are only tested:
+- **When each cell clears, and whether it counts as dry.** Savings and frontages are judged from those. [REVIEWS.md](REVIEWS.md) has a case where a drying cell gets the wrong time.
+- **The level of the highest tide.** It decides which ways are open, and so which cells are cut off.
+
 **The plan.** Each culvert, mooring and frontage is kept, where the plan puts it and with its own cost, limit or target. No part of an island is left as dock or sea. Decoding the JSON, reading the drawing and refusing bad plans are only tested.
 
-**Walls.** A layout's water and dye move only along its open ways, and none of those is left out. A way joins two water cells that share a side, or the ends of one of that layout's culverts. It's open if both beds are below the highest tide, and a culvert also needs its floor below that tide and its roof above both beds. Working out the highest tide is only tested, against a scan of the sea's levels.
+**Walls.** Water and dye move only along a layout's open ways, and the model has every one of those. A way joins two water cells that share a side, or the ends of one of that layout's culverts. It's open if both beds are below the highest tide, and a culvert also needs its floor below that tide and its roof above both beds.
 
 **The accounts.**
 - Each cell holds exactly the water and dye that it began with, plus what came in, less what went out. No dock cell holds less than nothing, or more dye than water.
-- Each culvert, and each side between the sea and the dock, is counted under exactly one opening. An opening's totals are what passed there in that layout's own run, and they leave nothing unaccounted.
-- How much moves in each step, and which sides are grouped as one entrance, are only tested.
+- Each culvert, and each side between the sea and the dock, is counted under exactly one opening. The openings' totals come from that layout's own run, and account for all that the dock gains or loses.
+- Only tested: that the accounts cover the whole run from the dye's release, how much moves in each step, and which sides are grouped as one entrance.
 
 **Cut-off cells.** A layout's list has exactly the dock cells that no chain of its open ways joins to the sea. A listed cell never counts as cleared, and adds nothing to the time that the layout saves.
 
-**Moorings.** In the recommended layout, the computed current in each mooring's own cell is within its limit at every step of the long check, of the study, and of the day around each tide that's picked as harsh. The long check changes only a layout's peaks, and never brings one back within its limit. Picking those tides, the formula for a cell's current, that a reported peak isn't too high, that it equals a longer study's, and that no other layouts get the long check, are only tested.
+**Moorings.**
+- In the recommended layout, the computed current in each mooring's cell is within its limit at every step. That covers the study, the long check, and the day around each of the year's harshest tides.
+- The long check changes only a layout's peaks, and a peak that was over its limit stays over.
+- Only tested: finding the harshest tides, working out a cell's current, and which other layouts get the long check. It's also only tested that a reported peak isn't too high, and that the long check's peaks equal those of a study that long.
 
-**The ranking.**
-- The layouts are exactly the choices of 1 to N culverts, or with `--promised`, exactly those of them that include that culvert. What follows is about those layouts. Each has the cost and the simulated results of the culverts that it names, and its saving is the sum of its cells' savings against the dock with no new opening. So `--promised` changes no layout's cost, clearing times, saving, cut-off list or accounts.
-- Without frontages, they're in order of saving for their cost, and the cheaper comes first in a tie.
-- Without frontages, if any layout improves the dock and would pass the long check, one that improves it is recommended, and no such layout is better value. Nor is one that improves it with reported peaks that are within the limits.
-- Without frontages, the only other layout that can be recommended is a promised culvert alone. If that would pass the long check, something is always recommended.
-- When each cell clears, from which the savings come, is only tested.
+**The ranking.** The rules from here on speak only of the layouts that are ranked.
+- The ranking has exactly the choices of 1 to `--together` culverts. With `--promised`, it has exactly those that include that culvert.
+- Each layout has the cost and the simulated results of the culverts that it names. Its saving is the sum of its cells' savings against the dock with no new opening. So `--promised` changes no layout's cost, clearing times, saving, cut-off list or accounts.
 
-**Frontages.**
+**Without frontages.** A layout *improves* the dock if its saving averages at least 0.1 h over the cells that aren't dry today.
+- Layouts are in order of value, which is saving for their cost. The cheaper comes first in a tie.
+- Of the layouts that improve the dock and would pass the long check, the best value is recommended. Any that improves it at better value has a peak over a mooring's limit.
+- If there's no such layout, a promised culvert is recommended alone, so long as it passes the long check. Otherwise nothing is.
+
+**With frontages.**
 - In the recommended layout, every dock cell of every frontage clears within its target or is dry. So none of those cells is cut off, unless it's dry.
-- No cheaper layout in the ranking would both meet every target and pass the long check. One is recommended if any would, unless the dock already meets every target and nothing is promised, and then none is.
+- If the dock already meets every target and no culvert is promised, nothing is recommended.
+- Otherwise, of the layouts that meet every target and would pass the long check, the cheapest is recommended.
 - Layouts are in order of hours over, then cost, then saving. A layout's hours over are 0 exactly when it meets every target.
-- The hours over of a layout that misses, which cell is shown as slowest, and that frontages change no clearing time, saving, cut-off list or account, are only tested.
+- Only tested: the hours over of a layout that misses, which cell is shown as slowest, and that frontages change no clearing time, saving, cut-off list or account.
 
 ## What else is only tested
 
