@@ -97,7 +97,7 @@ test "a layout that's too fast on one of the year's other tides isn't recommende
     Nothing is recommended: no layout both clears the dock sooner and keeps the current limits.
 
     Rank  Layout       Cost  Sooner by  Cost per hour  Verdict
-       1  High Cut  100,000    228.2 h         438.30  too fast at Berth
+       1  High Cut  100,000    226.6 h         441.27  too fast at Berth
 
     Each digit in a map is 24 h of clearing time: 0 is under 24 h, 1 is under 48 h, and so on.
     ! not clear in 15 days   X cut off   _ dry   ~ sea   ^ island   . wall
@@ -111,7 +111,7 @@ test "a layout that's too fast on one of the year's other tides isn't recommende
       row 1, columns 3 to 4
 
     Mooring  Peak m/s  Limit
-    Berth       0.000    1.1
+    Berth       0.000   0.79
 
     In the dock (m³)  At release  At the end  Unaccounted
     water               26,014.0    26,014.0          0.0
@@ -123,19 +123,19 @@ test "a layout that's too fast on one of the year's other tides isn't recommende
     1 ~ . 5 5
 
     Slowest corners  Clear after
-    row 1, column 4      139.8 h
+    row 1, column 4      142.7 h
 
     Cut off from the sea: none
 
     Mooring  Peak m/s  Limit
-    Berth       1.132    1.1  too fast
+    Berth       0.808   0.79  too fast
 
     Opening (m³)  Water in  Water out  Dye in   Dye out
-    High Cut      59,788.1   59,788.5     0.0  21,362.0
+    High Cut      58,825.0   58,836.9     0.0  21,240.5
 
     In the dock (m³)  At release  At the end  Unaccounted
-    water               25,100.1    25,099.8          0.0
-    dye                 25,100.1     3,738.2          0.0
+    water               25,111.9    25,100.0          0.0
+    dye                 25,111.9     3,871.4          0.0
 
     """
 
@@ -161,7 +161,7 @@ test "a layout that fails the long check keeps its rank, and the next is recomme
     Days of tides tried at the moorings: 365 for this layout, 15 for lower ranks.
 
     Rank  Layout       Cost  Sooner by  Cost per hour  Verdict
-       1  High Cut  100,000    228.2 h         438.30  too fast at Berth
+       1  High Cut  100,000    226.6 h         441.27  too fast at Berth
        2  Deep Cut  300,000    334.1 h         897.80  recommended
 
     Each digit in a map is 6 h of clearing time: 0 is under 6 h, 1 is under 12 h, and so on.
@@ -176,7 +176,7 @@ test "a layout that fails the long check keeps its rank, and the next is recomme
       row 1, columns 3 to 4
 
     Mooring  Peak m/s  Limit
-    Berth       0.000    1.1
+    Berth       0.000   0.79
 
     In the dock (m³)  At release  At the end  Unaccounted
     water               26,014.0    26,014.0          0.0
@@ -193,7 +193,7 @@ test "a layout that fails the long check keeps its rank, and the next is recomme
     Cut off from the sea: none
 
     Mooring  Peak m/s  Limit
-    Berth       0.512    1.1
+    Berth       0.512   0.79
 
     Opening (m³)   Water in  Water out  Dye in   Dye out
     Deep Cut      466,601.4  467,852.3     0.0  25,137.3
@@ -211,11 +211,11 @@ test "a layout that fails the long check keeps its rank, and the next is recomme
 
 test "the long check is never shorter than the study" with scenarios {
   expected = """
-    Recommended: High Cut, at a cost of 100,000. The average cell clears 228.2 h sooner.
+    Recommended: High Cut, at a cost of 100,000. The average cell clears 226.6 h sooner.
     Days of tides tried at the moorings: 15 for this layout, 15 for lower ranks.
 
     Rank  Layout       Cost  Sooner by  Cost per hour  Verdict
-       1  High Cut  100,000    228.2 h         438.30  recommended
+       1  High Cut  100,000    226.6 h         441.27  recommended
 
     Each digit in a map is 24 h of clearing time: 0 is under 24 h, 1 is under 48 h, and so on.
     ! not clear in 15 days   X cut off   _ dry   ~ sea   ^ island   . wall
@@ -229,7 +229,7 @@ test "the long check is never shorter than the study" with scenarios {
       row 1, columns 3 to 4
 
     Mooring  Peak m/s  Limit
-    Berth       0.000    1.1
+    Berth       0.000   0.79
 
     In the dock (m³)  At release  At the end  Unaccounted
     water               26,014.0    26,014.0          0.0
@@ -241,19 +241,19 @@ test "the long check is never shorter than the study" with scenarios {
     1 ~ . 5 5
 
     Slowest corners  Clear after
-    row 1, column 4      139.8 h
+    row 1, column 4      142.7 h
 
     Cut off from the sea: none
 
     Mooring  Peak m/s  Limit
-    Berth       1.081    1.1
+    Berth       0.772   0.79
 
     Opening (m³)  Water in  Water out  Dye in   Dye out
-    High Cut      59,788.1   59,788.5     0.0  21,362.0
+    High Cut      58,825.0   58,836.9     0.0  21,240.5
 
     In the dock (m³)  At release  At the end  Unaccounted
-    water               25,100.1    25,099.8          0.0
-    dye                 25,100.1     3,738.2          0.0
+    water               25,111.9    25,100.0          0.0
+    dye                 25,111.9     3,871.4          0.0
 
     """
 

@@ -11,7 +11,7 @@
     ]
   },
   "culverts": [
-    {"name": "High Cut", "cost": 100000, "from": {"row": 1, "column": 1}, "to": {"row": 1, "column": 3}, "width_m": 3, "height_m": 2, "floor_depth_m": -1}
+    {"name": "High Cut", "cost": 100000, "from": {"row": 1, "column": 1}, "to": {"row": 1, "column": 3}, "width_m": 3, "height_m": 2, "floor_depth_m": -1, "length_m": 600}
   ],
-  "moorings": [{"name": "Berth", "at": {"row": 1, "column": 3}, "limit_m_s": 1.1}]
+  "moorings": [{"name": "Berth", "at": {"row": 1, "column": 3}, "limit_m_s": 0.79}]
 }

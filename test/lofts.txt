@@ -2,7 +2,7 @@ Recommended: Deep Cut, at a cost of 300,000. It's the cheapest safe layout that 
 Days of tides tried at the moorings: 365 for this layout, 15 for lower ranks.
 
 Rank  Layout       Cost  Sooner by  Cost per hour  Hours over  Verdict
-   1  High Cut  100,000    228.2 h         438.30       0.0 h  too fast at Berth
+   1  High Cut  100,000    226.6 h         441.27       0.0 h  too fast at Berth
    2  Deep Cut  300,000    334.1 h         897.80       0.0 h  recommended
 
 Each digit in a map is 6 h of clearing time: 0 is under 6 h, 1 is under 12 h, and so on.
@@ -20,7 +20,7 @@ Cut off from the sea: 2 cells
   row 1, columns 3 to 4
 
 Mooring  Peak m/s  Limit
-Berth       0.000    1.1
+Berth       0.000   0.79
 
 In the dock (m³)  At release  At the end  Unaccounted
 water               26,014.0    26,014.0          0.0
@@ -40,7 +40,7 @@ row 1, column 4       31.4 h
 Cut off from the sea: none
 
 Mooring  Peak m/s  Limit
-Berth       0.512    1.1
+Berth       0.512   0.79
 
 Opening (m³)   Water in  Water out  Dye in   Dye out
 Deep Cut      466,601.4  467,852.3     0.0  25,137.3
