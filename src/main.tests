@@ -630,3 +630,13 @@ test "a promised culvert that's too fast for a mooring is never recommended" wit
     expect run_with_limits(0.001, 9.0).stdout.lines()[..7] == expected.lines()
   })
 }
+
+const high_and_low: [u8] = embed "../test/high-and-low.json"
+const high_and_low_report: [u8] = embed "../test/high-and-low.txt"
+
+test "a high culvert misses a target that only an impossible flow would meet" with scenarios {
+  with_tool(() => {
+    expect run_on(high_and_low, "--together 1")
+      == CommandResult { stdout: high_and_low_report.utf8_lossy() }
+  })
+}

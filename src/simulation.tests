@@ -301,3 +301,13 @@ test "a study of over a year counts its own later tides in what's cut off" {
   dock.model.days = days
   expect links_of(dock, []).is_empty() != is_joined
 }
+
+test "a pond behind a high culvert clears when a separate model of critical flow says" {
+  var pond = Plan { ..plan_of(["~ # 3"]), cell_size: 200.0, model: plan.Model { days: 9 } }
+  pond.tide = tide.Tide { constituents: [wave(1.3, 12.42)] }
+  var high = opening(0, 2)
+  high.culvert.length = 10.0
+  high.culvert.floor_depth = -0.5
+  :cleared(time) = outcome(pond, [high]).clearings[2] else panic("it clears")
+  expect (time - 186 * tide.hour).abs() <= tide.hour
+}
