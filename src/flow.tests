@@ -13,16 +13,21 @@ fn Rig.new(row: Str, cell_size: F64, roughness: F64, culverts: [network.Culvert]
   }
 }
 
+// Returns what each link carried, in m³/s.
+fn Rig.step(edit self, seconds: F64, sea: Sea) -> List<F64> {
+  transfers = @flow.step(@depths, sea, seconds)
+  for index, link in @flow.links {
+    if @flow.cells[link.from] is not :sea { @depths[link.from] -= transfers[index] }
+    if @flow.cells[link.to] is not :sea { @depths[link.to] += transfers[index] }
+  }
+
+  @time += seconds
+  transfers.map(transfer => transfer * @flow.cell_area / seconds)
+}
+
 fn Rig.run(edit self, steps: Int, seconds: F64, sea_at: fn(F64) -> F64) {
   for _ in 0..steps {
-    sea = Sea { before: sea_at(@time), after: sea_at(@time + seconds) }
-    transfers = @flow.step(@depths, sea, seconds)
-    for index, link in @flow.links {
-      if @flow.cells[link.from] is not :sea { @depths[link.from] -= transfers[index] }
-      if @flow.cells[link.to] is not :sea { @depths[link.to] += transfers[index] }
-    }
-
-    @time += seconds
+    _ = @step(seconds, Sea { before: sea_at(@time), after: sea_at(@time + seconds) })
   }
 }
 
@@ -128,5 +133,54 @@ test "a cell's current comes from its own four sides, whatever flows elsewhere" 
     (depth, share) = if is_deeper { (4.0, 0.5) } else { (1.0, 1.0) }
     expected = share * (along_row * along_row + along_column * along_column).sqrt()
     expect current(links, streams, cell, depth).is_near(expected, 1e-9)
+  }
+}
+
+type Tenths = Int where 1 <= it <= 30
+type CellSize = Int where 5 <= it <= 300
+
+// Its sizes are in tenths of a metre, but for its length, which is in metres.
+data Barrel { width: Tenths, height: Tenths, length: Tenths, floor: Tenths, is_reversed: Bool }
+
+fn Barrel.floor_level(self) -> F64 { F64(@floor - 20) / 10.0 }
+
+fn Barrel.between(self, a: Size, b: Size) -> network.Culvert {
+  network.Culvert {
+    from: if @is_reversed { b } else { a },
+    to: if @is_reversed { a } else { b },
+    width: F64(@width) / 10.0,
+    height: F64(@height) / 10.0,
+    length: F64(@length),
+    floor_depth: basin.Depth(-@floor_level()),
+  }
+}
+
+test "no culvert passes more than critical flow, and one that's held to it has its full jet" (
+  barrels: [Barrel; 3],
+  cell_size: CellSize,
+) {
+  set_time_limit(120s)
+
+  // Two culverts lead from the sea through one pond to another, and a third goes straight there.
+  culverts = [barrels[0].between(0, 2), barrels[1].between(2, 5), barrels[2].between(0, 5)]
+  var rig = Rig("~ # 3 3 # 3", F64(cell_size), 0.025, culverts)
+  for _ in 0..750 {
+    sea = Sea {
+      before: 2.0 * (tau * rig.time / 45_000.0).sin(),
+      after: 2.0 * (tau * (rig.time + 60.0) / 45_000.0).sin(),
+    }
+
+    levels = [sea.before] + rig.depths[1..].map(depth => depth - 3.0)
+    flows = rig.step(60.0, sea)
+    for index, link in rig.flow.links {
+      :culvert(which) = link.kind else continue
+      head = max(max(levels[link.from], levels[link.to]) - barrels[which].floor_level(), 0.0)
+      limit = 1.705 * culverts[which].width * head.pow(1.5)
+      expect flows[index].abs() <= limit + 1e-9
+      if flows[index].abs() < limit * (1.0 - 1e-9) { continue }
+      for mouth in [link.from, link.to] {
+        expect rig.flow.current(mouth, 3.0) >= 2.557 * head.sqrt() - 1e-9
+      }
+    }
   }
 }
