@@ -15,6 +15,7 @@
 9. Frontages change no clearing time, saving, cut-off list or account.
 10. The ranking has exactly the layouts of 1 to `--together` culverts. With `--promised`, it has exactly those of them that include the promised one.
 11. `--promised` changes no layout's cost, clearing times, saving, cut-off list or accounts.
+12. No culvert passes more than 1.705 × width × H^1.5 m³/s, where H is the higher water's height over its floor. Water that's held to that runs at 2.557 × √H m/s or more, which a mooring at either mouth feels.
 
 ## Other rules
 - The grid's edge is a wall, and cells that touch only at a corner aren't joined.
@@ -22,7 +23,8 @@
 - A bed or a culvert's floor at or above the highest tide passes nothing, so such a cell is itself listed as cut off.
 - Islands are part of every layout, and aren't ranked.
 - An island covers both the dock and the sea in its rectangle. A mooring or a culvert's end on an island or a wall is refused.
-- Any part of a culvert that's below the bed at either end carries nothing.
+- Any part of a culvert that's below the bed at either end carries nothing. So its H is measured from the higher bed, if that's above its floor.
+- A culvert's limit for a step comes from the levels as that step begins.
 - A run starts at rest, at the highest water of the 25 hours before the release, with every cell filled to that level. A pond that only higher tides reach starts full to its sill.
 - A cell clears at the last time that it's stale. The run goes on for 25 hours past the study's days to see that the dye stays away, and the accounts cover those hours too.
 - Water under 10 cm deep is never stale. A cell that's never deeper is mapped as dry, even if it's cut off, and isn't compared.

@@ -17,6 +17,11 @@ const culvert_loss = 1.5
 // Manning's n for concrete.
 const culvert_roughness = 0.015
 
+// Critical flow, which is the most that can cross a floor with H metres of water behind it. It's
+// 1.705 * H^1.5 m³/s for each metre of width, and it runs at 2.557 * √H m/s.
+const critical_flow = 1.705
+const critical_speed = 2.557
+
 // A drained cell stores nothing, but the solver needs a storage above zero.
 const drained_storage = 1e-9
 
@@ -36,8 +41,12 @@ pub type Flow {
 // The streams that one step worked out, and the depths from which it began.
 pub spec type Snapshot { streams: List<Stream>, depths: List<F64> }
 
-// The water in one link.
-data Stream { speed: F64 = 0.0, depth: F64 = 0.0 }
+// The water in one link. A culvert that's held to critical flow also has a `critical_speed`, since
+// its water is drawn down to less than `depth` as it leaves.
+data Stream { speed: F64 = 0.0, depth: F64 = 0.0, critical_speed: F64 = 0.0 }
+
+// How fast the water leaves a culvert.
+fn Stream.jet(self) -> F64 { max(@speed.abs(), @critical_speed) }
 
 pub fn Flow.new(cells: [Cell], links: [Link], cell_size: F64, bed_roughness: F64) -> Flow {
   claim identical(result.links, links) and result.history.is_empty()
@@ -67,7 +76,7 @@ fn current(links: [Link], streams: [Stream], cell: Size, depth: F64) -> F64 {
   // A mooring where a culvert opens feels its full speed.
   claim every index, link in links {
     if link.kind is :culvert(_) and (link.from == cell or link.to == cell) {
-      not streams[index].speed.abs() > result
+      not streams[index].speed.abs() > result and not streams[index].critical_speed > result
     }
   }
 
@@ -75,13 +84,13 @@ fn current(links: [Link], streams: [Stream], cell: Size, depth: F64) -> F64 {
   for index, link in links {
     invariant every i, done in links[..index] {
       if done.kind is :culvert(_) and (done.from == cell or done.to == cell) {
-        jet.is_nan() or not streams[i].speed.abs() > jet
+        jet.is_nan() or not (streams[i].speed.abs() > jet or streams[i].critical_speed > jet)
       }
     }
 
     if link.from != cell and link.to != cell { continue }
     match link.kind {
-      :culvert(_) => jet = max(jet, streams[index].speed.abs())
+      :culvert(_) => jet = max(jet, streams[index].jet())
       :side => {
         speed = streams[index].speed_in(depth).abs()
         east = max(east, speed * link.east)
@@ -138,12 +147,15 @@ fn Flow.inflows(self, depths: [F64]) -> List<Inflow> {
   velocities = @velocities(depths)
   var inflows = List.filled(@cells.size, Inflow {})
   for index, link in @links {
-    Stream { speed, depth } = @streams[index]
+    Stream { speed, depth, .. } = @streams[index]
     (source, target) = if speed > 0.0 { (link.from, link.to) } else { (link.to, link.from) }
     if @cells[target] is :sea { continue }
     carried = match link.kind {
       :side => velocities[source]
-      :culvert(_) => Velocity { east: speed * link.east, south: speed * link.south }
+      :culvert(_) => {
+        jet = @streams[index].jet().copysign(speed)
+        Velocity { east: jet * link.east, south: jet * link.south }
+      }
     }
 
     rate = speed.abs() * depth * link.width
@@ -177,7 +189,19 @@ pub data Sea { before: F64, after: F64 }
 
 // A link's momentum equation for one step. Its new speed is
 // `speed + per_metre * (the rise of its dock cell at from - the rise at to)`.
-data Response { speed: F64 = 0.0, per_metre: F64 = 0.0, depth: F64 = 0.0 }
+data Response {
+  speed: F64 = 0.0,
+  per_metre: F64 = 0.0,
+  depth: F64 = 0.0,
+  cover: F64 = 0.0,  // The height of the higher water over the sill.
+}
+
+fn Response.speed_at(self, link: Link, rises: [F64]) -> F64 {
+  @speed + @per_metre * (rises[link.from] - rises[link.to])
+}
+
+// The speed at which a stream of this depth carries critical flow.
+fn Response.top_speed(self) -> F64 { critical_flow * @cover * @cover.sqrt() / @depth }
 
 fn Flow.responses(self, depths: [F64], sea: Sea, seconds: F64) -> List<Response> {
   inflows = @inflows(depths)
@@ -220,6 +244,7 @@ fn Flow.responses(self, depths: [F64], sea: Sea, seconds: F64) -> List<Response>
       speed: (unresisted + per_metre * sea_end * sea_rise) / resistance,
       per_metre: per_metre / resistance,
       depth,
+      cover,
     }
   })
 }
@@ -262,19 +287,57 @@ fn Flow.rises(self, depths: [F64], responses: [Response], seconds: F64) -> List<
   }
 }
 
+// Solves a step for every link's stream. A culvert that would pass more than critical flow is held
+// to that, and the step is solved again, so that the other links carry only what really arrives.
+fn Flow.solve(self, depths: [F64], sea: Sea, seconds: F64) -> List<Stream> {
+  claim result.size == @links.size
+
+  free = @responses(depths, sea, seconds)
+  var responses = copy free, held = Set<Size>(), let_go = Set<Size>()
+  loop {
+    rises = @rises(depths, responses, seconds)
+    var is_settled = true
+    for index, link in @links {
+      if link.kind is :side or free[index].depth == 0.0 { continue }
+      (speed, top_speed) = (free[index].speed_at(link, rises), free[index].top_speed())
+      if held.has(index) {
+        // Holding one culvert back can leave the next with less than its limit to carry. Each is
+        // let go only once, so that this ends.
+        if speed / responses[index].speed >= 1.0 or let_go.has(index) { continue }
+        responses[index] = free[index]
+        held.swap_remove(index)
+        let_go.add(index)
+        is_settled = false
+      } else if speed.abs() > top_speed {
+        responses[index].speed = top_speed.copysign(speed)
+        responses[index].per_metre = 0.0
+        held.add(index)
+        is_settled = false
+      }
+    }
+
+    if not is_settled { continue }
+    var streams = List.filled_by(@links.size, index => {
+      Stream {
+        speed: responses[index].speed_at(@links[index], rises),
+        depth: responses[index].depth,
+      }
+    })
+
+    for index in held {
+      streams[index].critical_speed = critical_speed * free[index].cover.sqrt()
+    }
+
+    return streams
+  }
+}
+
 // Advances the currents, given the depth of water in each dock cell and 0 for the others. Returns
 // the water that passes along each link, as metres of depth over one cell.
 pub fn Flow.step(edit self, depths: [F64], sea: Sea, seconds: F64) -> List<F64> {
   claim identical(@history, old @history + [Snapshot { streams: @streams, depths }])
 
-  responses = @responses(depths, sea, seconds)
-  rises = @rises(depths, responses, seconds)
-  @streams = List.filled_by(@links.size, index => {
-    (link, response) = (@links[index], responses[index])
-    speed = response.speed + response.per_metre * (rises[link.from] - rises[link.to])
-    Stream { speed, depth: response.depth }
-  })
-
+  @streams = @solve(depths, sea, seconds)
   @history = proof_only(@history + [Snapshot { streams: @streams, depths }])
   List.filled_by(@links.size, index => {
     @streams[index].speed * @passed(@links[index], @streams[index].depth, seconds)

@@ -184,3 +184,19 @@ test "no culvert passes more than critical flow, and one that's held to it has i
     }
   }
 }
+
+// Its floor is at level 0, which the dock's water starts at.
+const spout = Barrel { width: 10, height: 20, length: 5, floor: 20, is_reversed: false }
+
+test "a dock shares out only the water that a held culvert lets in" {
+  var rig = Rig("~ # 3 3", 30.0, 0.025, [spout.between(0, 2)])
+  _ = rig.step(60.0, Sea { before: 1.0, after: 1.0 })
+  for depth in rig.depths[2..] { expect depth.is_near(3.0 + 1.705 * 60.0 / 1800.0, 1e-3) }
+}
+
+test "a culvert behind a held one isn't made to carry its own limit" {
+  inner = Barrel { ..spout, width: 20, floor: 15 }
+  var rig = Rig("~ # 3 # 3", 30.0, 0.025, [spout.between(0, 2), inner.between(2, 4)])
+  flows = rig.step(60.0, Sea { before: 1.0, after: 1.0 })
+  expect flows[0].is_near(1.705, 1e-9) and 0.0 < flows[1] < flows[0] / 2.0
+}

@@ -66,6 +66,7 @@ type FewDays = Int where 1 <= it <= 20
 fn high_opening(name: plan.Name, cost: plan.Cost, floor: Height) -> Opening {
   var high = opening(name, cost, 0, 2, 2.0)
   high.culvert.floor_depth = basin.Depth(F64(-floor) / 10.0)
+  high.culvert.length = 600.0  // At critical flow, its worst would just be the highest tide.
   high
 }
 
