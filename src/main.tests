@@ -640,3 +640,12 @@ test "a high culvert misses a target that only an impossible flow would meet" wi
       == CommandResult { stdout: high_and_low_report.utf8_lossy() }
   })
 }
+
+const drying_slip: [u8] = embed "../test/drying-slip.json"
+const drying_slip_report: [u8] = embed "../test/drying-slip.txt"
+
+test "a layout that's too fast at a drying berth is refused" with scenarios {
+  with_tool(() => {
+    expect run_on(drying_slip, "") == CommandResult { stdout: drying_slip_report.utf8_lossy() }
+  })
+}

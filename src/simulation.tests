@@ -311,3 +311,14 @@ test "a pond behind a high culvert clears when a separate model of critical flow
   :cleared(time) = outcome(pond, [high]).clearings[2] else panic("it clears")
   expect (time - 186 * tide.hour).abs() <= tide.hour
 }
+
+// A pond lags behind the tide through a small pipe, until the sea tops the berth beside it.
+test "the tide's rush over a dry berth is as fast as a step of one second finds" {
+  var dock = Plan { ..plan_of(["~ # 3 -1 ~"]), cell_size: 30.0, moorings: [berth(3)] }
+  dock.tide = tide.Tide { constituents: [wave(2.0, 12.42)] }
+  dock.model = plan.Model { days: 1 }
+  var pipe = opening(0, 2)
+  pipe.culvert.width = 0.3
+  pipe.culvert.height = 0.3
+  expect outcome(dock, [pipe]).peaks[0].is_near(0.8, 0.08)
+}
