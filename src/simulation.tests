@@ -322,3 +322,34 @@ test "the tide's rush over a dry berth is as fast as a step of one second finds"
   pipe.culvert.height = 0.3
   expect outcome(dock, [pipe]).peaks[0].is_near(0.8, 0.08)
 }
+
+// The peak at the first mooring, from a high water until after the next.
+fn peak_of_one_tide(take dock: Plan, culvert: network.Culvert, step_s: plan.Step) -> F64 {
+  dock.model.step_s = step_s
+  var run = Run.warmed_up(dock, network.links(dock.basin, dock.cell_size, [culvert], 9.0), 0)
+  run.run_until(13 * tide.hour)
+  run.peaks[0]
+}
+
+type CellSize = Int where 5 <= it <= 100
+type Few = Int where 1 <= it <= 3
+
+test "wherever the tide rushes over a dry berth, the default step finds its peak within 10%" (
+  cell_size: CellSize,
+  bed: Height,
+  pond_cells: Few,
+  flat_cells: Few,
+  pipe_size: Few,
+  berth_choice: u8,
+) {
+  set_time_limit(120s)
+  row = "~ #" + " 3".repeat(pond_cells) + " {depth_of(bed)}".repeat(flat_cells) + " ~"
+  var dock = Plan { ..plan_of([row]), cell_size: plan.Metres(F64(cell_size)) }
+  dock.tide = tide.Tide { constituents: [wave(2.0, 12.42)] }
+  dock.moorings = [berth(2 + pond_cells + Int(berth_choice) % flat_cells)]
+  bore = F64(pipe_size * cell_size) / 300.0
+  pipe = network.Culvert { ..opening(0, 2).culvert, width: bore, height: bore }
+
+  fine = peak_of_one_tide(dock, pipe, 1)
+  expect peak_of_one_tide(dock, pipe, plan.Model {}.step_s).is_near(fine, 0.1 * fine)
+}
