@@ -2,6 +2,7 @@
 
 ## Open questions
 - What should be recommended if nothing else qualifies, and the promised culvert alone is too fast for a mooring? The ticket for `--promised` says to recommend it alone, but SPEC.md says that such a layout is never recommended (rule 5). The rule wins: the culvert gets the long check like any other, and if it's too fast, nothing is recommended.
+- Should still water show a peak of 0.000 m/s at every mooring? Rounding errors of about 1e-16 m/s can print as 0.001, since peaks are rounded up. The owner's case of a walled-in drying berth shows 0.000, but other docks are to keep their answers. So for now it's 0.000 only where the bed is above the lowest possible tide.
 
 ## Rules that must always hold
 1. No water or dye appears or vanishes: what a cell holds is what it began with, plus what came in, less what went out. The openings account for all that the dock gains or loses, and no cell holds more dye than water.
@@ -42,6 +43,7 @@
 - Only one culvert can be promised. If `--promised` is repeated, the last one counts.
 - A promised culvert that's recommended alone without improving the dock keeps its rank, and has no cost per hour. A lower rank may then have failed the long check, though the report's second line gives only the study's days for lower ranks.
 - A mooring's peak covers the whole run, and also the days around the fastest, the highest and the lowest tide of the year after the release. The peak may equal the limit.
+- Once a mooring that the sea can reach has had under 10 cm of water, the rest of that run takes steps of at most 5 s, or 1 s for each 5 m of a cell's side. So adding such a mooring can shift clearing times and accounts a little.
 - A mooring's peak includes a pond's first draining, since a run starts with the dock full.
 - A mooring in the cell where a culvert opens feels the culvert's full speed.
 - Sides that face the sea are one entrance if they belong to one dock cell, or if both their dock cells and their sea cells touch.

@@ -4,7 +4,8 @@ import ./chart
 import ./clearing { Clearing }
 import ./contents
 import ./frontage
-import ./plan { Plan }
+import ./network
+import ./plan { Mooring, Plan }
 import ./simulation { Outcome }
 import ./study { Study, Trial, needs_no_opening }
 import ./tide
@@ -13,6 +14,16 @@ fn hours(seconds: F64) -> Text { "{(seconds / F64(tide.hour)).to_fixed(1)} h" }
 
 // Rounds up, so that a current over its limit never looks equal to it.
 fn speed(peak: F64) -> Text { ((peak * 1000.0).ceil() / 1000.0).to_fixed(3) }
+
+// Rounding errors stir still water by far less than this many m/s.
+const stir = 1e-9
+
+// Still water shows no current at a berth that a low tide could leave dry. NOTES.md asks whether
+// the same should go for deeper ones.
+fn peak_at(plan: Plan, mooring: Mooring, peak: F64) -> Text {
+  could_dry = network.bed(plan.basin.cells[mooring.cell]) > plan.tide.lowest_possible()
+  speed(if could_dry and peak <= min(stir, mooring.limit) { 0.0 } else { peak })
+}
 
 // Rounds up, so that a miss never looks like no time at all.
 fn hours_over(seconds: Size) -> Text {
@@ -128,7 +139,8 @@ fn mooring_table(study: Study, outcome: Outcome) -> Text {
   exceeded = study.exceeded_moorings(outcome)
   var rows: List<List<Text>> = [["Mooring", "Peak m/s", "Limit"]]
   for index, mooring in study.plan.moorings {
-    var row: List<Text> = [mooring.name, speed(outcome.peaks[index]), "{mooring.limit}"]
+    peak = peak_at(study.plan, mooring, outcome.peaks[index])
+    var row: List<Text> = [mooring.name, peak, "{mooring.limit}"]
     if exceeded.has(mooring.name) { row.push("too fast") }
     rows.push(row)
   }

@@ -15,6 +15,19 @@ test "each mooring is shown with its own peak, and only those over their limits 
     == ["Barge", "Skiff"]
 }
 
+test "still water shows no current at a berth that could dry, unless that's over its limit" {
+  dock = Plan {
+    cell_size: 10.0,
+    basin: basin.parse(["0.9 1.1"]),
+    tide: tide.Tide { constituents: [tide.Constituent { amplitude_m: 1.0, period_h: 12.0 }] },
+  }
+
+  slip = Mooring { name: "Slip", cell: 0, limit: 0.5 }
+  expect peak_at(dock, slip, 1e-16) == "0.000" and peak_at(dock, slip, 1e-6) == "0.001"
+  expect peak_at(dock, Mooring { ..slip, limit: 0.0 }, 1e-16) == "0.001"
+  expect peak_at(dock, Mooring { ..slip, cell: 1 }, 1e-16) == "0.001"
+}
+
 // Reads "row 2, column 3" or "row 2, columns 3 to 5" as cells of a grid with four columns.
 fn cells_named(line: Str) -> List<Size> {
   numbers = line.replace(",", "").words().filter_map(word => word.to_int())

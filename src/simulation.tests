@@ -353,3 +353,10 @@ test "wherever the tide rushes over a dry berth, the default step finds its peak
   fine = peak_of_one_tide(dock, pipe, 1)
   expect peak_of_one_tide(dock, pipe, plan.Model {}.step_s).is_near(fine, 0.1 * fine)
 }
+
+test "a berth that stays wet, or that no tide reaches, changes no step" {
+  // The first is held wet by a sill, the second is too high, and the third is walled in.
+  dock = plan_of(["~ 0 0.2 -1.1 # -0.95"])
+  moored = Plan { ..dock, moorings: [berth(each(2, 3, 5))] }
+  expect Outcome { ..outcome(moored, []), peaks: [] } == outcome(dock, [])
+}

@@ -37,6 +37,11 @@ pub fn Tide.level(self, time: F64) -> F64 {
   level
 }
 
+// The sea is never lower than this.
+pub fn Tide.lowest_possible(self) -> F64 {
+  @mean_level_m - @constituents.sum(wave => F64(wave.amplitude_m))
+}
+
 // The most that the sea's rise can speed up or slow down, in m/s².
 fn Tide.greatest_acceleration(self) -> F64 {
   var total = 0.0
