@@ -649,3 +649,22 @@ test "a layout that's too fast at a drying berth is refused" with scenarios {
     expect run_on(drying_slip, "") == CommandResult { stdout: drying_slip_report.utf8_lossy() }
   })
 }
+
+const slip_and_basin: [u8] = embed "../test/slip-and-basin.json"
+const slip_and_basin_report: [u8] = embed "../test/slip-and-basin.txt"
+
+test "a bank doesn't wait for a basin across the sea" with scenarios {
+  with_tool(() => {
+    expect run_on(slip_and_basin, "")
+      == CommandResult { stdout: slip_and_basin_report.utf8_lossy() }
+  })
+}
+
+const bank_and_pond: [u8] = embed "../test/bank-and-pond.json"
+const bank_and_pond_report: [u8] = embed "../test/bank-and-pond.txt"
+
+test "a bank doesn't wait for a pond beyond dry ground" with scenarios {
+  with_tool(() => {
+    expect run_on(bank_and_pond, "") == CommandResult { stdout: bank_and_pond_report.utf8_lossy() }
+  })
+}
