@@ -28,9 +28,64 @@ pub fn Watch.observe(edit self, time: Time, depth: F64, is_dyed: Bool) {
   if is_dyed { @last_stale = time }
 }
 
+// Whether the ground at one end of a link has to wait for the water at the other. The sea is never
+// wet to a Watch, and nor is a cell that's mapped as dry.
+spec fn waits_for(watches: [Watch], ground: Int, beside: Int) -> Bool {
+  watches.get(ground) is some(one)
+    and watches.get(beside) is some(other)
+    and one.was_wet
+    and not one.is_rinsed
+    and other.was_wet
+}
+
+// Whether these cells include all that any of them waits for.
+spec fn is_closed(group: [Size], watches: [Watch], links: [Link]) -> Bool {
+  every link in links {
+    (if group.has(link.from) and waits_for(watches, link.from, link.to) { group.has(link.to) })
+      and (if group.has(link.to) and waits_for(watches, link.to, link.from) {
+        group.has(link.from)
+      })
+  }
+}
+
+spec fn is_done_by(time: Int, group: [Size], watches: [Watch]) -> Bool {
+  every cell, watch in watches {
+    if group.has(cell) { watch.last_stale <= time }
+  }
+}
+
+// No cell is held up beyond the slowest of those that it waits for, directly or in turn.
+spec fn waits_no_further(before: [Watch], after: [Watch], links: [Link]) -> Bool {
+  every group: List<Size> {
+    every time: Size {
+      if is_closed(group, before, links) and is_done_by(time, group, before) {
+        is_done_by(time, group, after)
+      }
+    }
+  }
+}
+
+// If either end of this link waits for the other, it's stale for at least as long.
+spec fn has_waited(watches: [Watch], link: Link) -> Bool {
+  every (ground, beside) in [(link.from, link.to), (link.to, link.from)] {
+    if waits_for(watches, ground, beside) {
+      watches[ground].last_stale >= watches[beside].last_stale
+    }
+  }
+}
+
 // Drying out isn't flushing. Ground that hasn't been rinsed is stale for as long as the water
 // beside it, which is what the next high tide would cover it with.
 pub fn extend_to_dry_ground(edit watches: [Watch], links: [Link]) {
+  claim waits_no_further(old watches, watches, links)
+  claim every link in links { has_waited(watches, link) }
+
+  // All that changes is that some cells are stale for longer.
+  claim every cell, before in old watches {
+    watches[cell] == Watch { ..before, last_stale: watches[cell].last_stale }
+      and watches[cell].last_stale >= before.last_stale
+  }
+
   loop {
     var has_spread = false
     for link in links {
