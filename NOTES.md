@@ -17,6 +17,7 @@
 10. The ranking has exactly the layouts of 1 to `--together` culverts. With `--promised`, it has exactly those of them that include the promised one.
 11. `--promised` changes no layout's cost, clearing times, saving, cut-off list or accounts.
 12. No culvert passes more than 1.705 × width × H^1.5 m³/s, where H is the higher water's height over its floor. Water that's held to that runs at 2.557 × √H m/s or more, which a mooring at either mouth feels.
+13. A cell that dries out while it's stale, and isn't covered again in the run, clears when the dock cells joined to it do, by a side or a culvert. It waits for nothing else, and never across the sea or a cell that's mapped as dry.
 
 ## Other rules
 - The grid's edge is a wall, and cells that touch only at a corner aren't joined.
@@ -29,7 +30,6 @@
 - A run starts at rest, at the highest water of the 25 hours before the release, with every cell filled to that level. A pond that only higher tides reach starts full to its sill.
 - A cell clears at the last time that it's stale. The run goes on for 25 hours past the study's days to see that the dye stays away, and the accounts cover those hours too.
 - Water under 10 cm deep is never stale. A cell that's never deeper is mapped as dry, even if it's cut off, and isn't compared.
-- A cell that dries out while it's stale, and isn't covered again in the run, clears only when the water beside it does.
 - A cell that's cut off or never clears counts as taking the whole study.
 - Improvement is the fall in the average clearing time, with every cell weighed alike. A cell that's dry before or after is left out, so a layout isn't charged for flooding a dry hollow with water that goes stale.
 - Without frontages, the best value that's safe is recommended, even where a costlier layout would clear more water.

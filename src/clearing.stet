@@ -75,7 +75,8 @@ spec fn has_waited(watches: [Watch], link: Link) -> Bool {
 }
 
 // Drying out isn't flushing. Ground that hasn't been rinsed is stale for as long as the water
-// beside it, which is what the next high tide would cover it with.
+// beside it, which is what the next high tide would cover it with. No wait crosses the sea,
+// which takes all dye away, or a cell that never holds water.
 pub fn extend_to_dry_ground(edit watches: [Watch], links: [Link]) {
   claim waits_no_further(old watches, watches, links)
   claim every link in links { has_waited(watches, link) }
@@ -89,6 +90,7 @@ pub fn extend_to_dry_ground(edit watches: [Watch], links: [Link]) {
   loop {
     var has_spread = false
     for link in links {
+      if not watches[link.from].was_wet or not watches[link.to].was_wet { continue }
       for (ground, beside) in [(link.from, link.to), (link.to, link.from)] {
         time = watches[beside].last_stale
         if watches[ground].is_rinsed or watches[ground].last_stale >= time { continue }
