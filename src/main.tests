@@ -668,3 +668,22 @@ test "a bank doesn't wait for a pond beyond dry ground" with scenarios {
     expect run_on(bank_and_pond, "") == CommandResult { stdout: bank_and_pond_report.utf8_lossy() }
   })
 }
+
+const sluice: [u8] = embed "../test/sluice.json"
+const sluice_report: [u8] = embed "../test/sluice.txt"
+
+test "a sluice isn't refused for a peak that it never has" with scenarios {
+  with_tool(() => {
+    expect run_on(sluice, "") == CommandResult { stdout: sluice_report.utf8_lossy() }
+  })
+}
+
+test "a sluice's peak is the one that shorter steps give" with scenarios {
+  with_tool(() => {
+    // In the deeper dock, the limit of critical flow is too high to clip a false peak.
+    output = run_on(sluice, "--json", [("2 2 2 2", each("2 2 2 2", "6 6 6 6"))]).stdout
+    layout = json.parse(output).at("layouts").item(0)
+    peak = layout.at("flushing").at("moorings").item(0).at("peak_m_s").float()
+    expect peak.is_near(5.69, 0.02 * 5.69)
+  })
+}
