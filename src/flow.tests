@@ -200,3 +200,35 @@ test "a culvert behind a held one isn't made to carry its own limit" {
   flows = rig.step(60.0, Sea { before: 1.0, after: 1.0 })
   expect flows[0].is_near(1.705, 1e-9) and 0.0 < flows[1] < flows[0] / 2.0
 }
+
+type Centimetres = Int where 1 <= it <= 1000
+type Seconds = Int where 10 <= it <= 60
+
+test "however short a culvert is, its peak is what the tide's greatest head can drive" (
+  length: Centimetres,
+  amplitude: Tenths,
+  seconds: Seconds,
+  lead: Seconds?,
+) {
+  set_time_limit(120s)
+  (metres, head, step) = (F64(length) / 100.0, F64(amplitude) / 10.0, F64(seconds))
+  sluice = network.Culvert {
+    from: 0,
+    to: 2,
+    width: 2.0,
+    height: 2.0,
+    length: metres,
+    floor_depth: none,
+  }
+
+  // The pond is too large to move, and the sea passes its level at the start or soon after.
+  var rig = Rig("~ # 9", 100_000.0, 0.025, [sluice]), peak = 0.0
+  while rig.time < 25_000.0 {
+    rig.run(1, step, time => head * (tau * (time - F64(lead else 0)) / 45_000.0).sin())
+    peak = max(peak, rig.flow.current(2, 9.0))
+  }
+
+  wall_loss = 2.0 * 9.81 * 0.015 * 0.015 * metres / (0.5).pow(4.0 / 3.0)
+  driven = (2.0 * 9.81 * head / (1.5 + wall_loss)).sqrt()
+  expect peak.is_near(driven, 0.02 * driven)
+}
