@@ -22,6 +22,10 @@ const culvert_roughness = 0.015
 const critical_flow = 1.705
 const critical_speed = 2.557
 
+// A culvert's friction is taken again if it turns out to be this many times too low. With less of
+// a slip, the speed near slack water stays well below the tide's real peak.
+const friction_slip = 5.0
+
 // A drained cell stores nothing, but the solver needs a storage above zero.
 const drained_storage = 1e-9
 
@@ -193,7 +197,8 @@ data Response {
   speed: F64 = 0.0,
   per_metre: F64 = 0.0,
   depth: F64 = 0.0,
-  cover: F64 = 0.0,  // The height of the higher water over the sill.
+  cover: F64 = 0.0,       // The height of the higher water over the sill.
+  resistance: F64 = 1.0,  // What friction has divided `speed` and `per_metre` by.
 }
 
 fn Response.speed_at(self, link: Link, rises: [F64]) -> F64 {
@@ -202,6 +207,12 @@ fn Response.speed_at(self, link: Link, rises: [F64]) -> F64 {
 
 // The speed at which a stream of this depth carries critical flow.
 fn Response.top_speed(self) -> F64 { critical_flow * @cover * @cover.sqrt() / @depth }
+
+// Solves u * (1 + renewal + friction * |u|) = unresisted, and returns unresisted / u.
+fn resistance_to(unresisted: F64, renewal: F64, friction: F64) -> F64 {
+  half = 0.5 * (1.0 + renewal)
+  half + (half * half + friction * unresisted.abs()).sqrt()
+}
 
 fn Flow.responses(self, depths: [F64], sea: Sea, seconds: F64) -> List<Response> {
   inflows = @inflows(depths)
@@ -233,10 +244,9 @@ fn Flow.responses(self, depths: [F64], sea: Sea, seconds: F64) -> List<Response>
     per_metre = gravity * seconds / link.length
     unresisted = @streams[index].speed * (1.0 - replaced) + pull + per_metre * (at_from - at_to)
 
-    // Friction is taken at the speed that the present slope would give, by solving
-    // u * (1 + renewal + drag * seconds * |u|) = unresisted. At the old speed, it would oscillate.
-    half = 0.5 * (1.0 + renewal)
-    resistance = half + (half * half + @drag(link, depth) * seconds * unresisted.abs()).sqrt()
+    // Friction is taken at the speed that the present slope would give. At the old speed, it would
+    // oscillate.
+    resistance = resistance_to(unresisted, renewal, @drag(link, depth) * seconds)
 
     sea_rise = max(sea.after, link.sill) - max(sea.before, link.sill)
     sea_end = F64(Int(@cells[link.from] is :sea) - Int(@cells[link.to] is :sea))
@@ -245,8 +255,31 @@ fn Flow.responses(self, depths: [F64], sea: Sea, seconds: F64) -> List<Response>
       per_metre: per_metre / resistance,
       depth,
       cover,
+      resistance,
     }
   })
+}
+
+// A step that begins at slack water takes almost no friction, and the head that builds up during
+// it would race the water through a short culvert. If that's how the culvert came to this speed,
+// this returns its response with the friction of that head.
+fn Flow.with_more_friction(
+  self,
+  link: Link,
+  response: Response,
+  speed: F64,
+  seconds: F64,
+) -> Response? {
+  friction = @drag(link, response.depth) * seconds
+  resistance = resistance_to(speed * response.resistance, 0.0, friction)
+  if not resistance > friction_slip * response.resistance { return none }
+  share = response.resistance / resistance
+  Response {
+    ..response,
+    speed: share * response.speed,
+    per_metre: share * response.per_metre,
+    resistance,
+  }
 }
 
 // The depth over one cell that a link passes in this time, for each m/s of its speed.
@@ -292,7 +325,7 @@ fn Flow.rises(self, depths: [F64], responses: [Response], seconds: F64) -> List<
 fn Flow.solve(self, depths: [F64], sea: Sea, seconds: F64) -> List<Stream> {
   claim result.size == @links.size
 
-  free = @responses(depths, sea, seconds)
+  var free = @responses(depths, sea, seconds)
   var responses = copy free, held = Set<Size>(), let_go = Set<Size>()
   loop {
     rises = @rises(depths, responses, seconds)
@@ -307,6 +340,9 @@ fn Flow.solve(self, depths: [F64], sea: Sea, seconds: F64) -> List<Stream> {
         responses[index] = free[index]
         held.swap_remove(index)
         let_go.add(index)
+        is_settled = false
+      } else if @with_more_friction(link, free[index], speed, seconds) is some(slower) {
+        (free[index], responses[index]) = (slower, slower)
         is_settled = false
       } else if speed.abs() > top_speed {
         responses[index].speed = top_speed.copysign(speed)
