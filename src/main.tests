@@ -687,3 +687,12 @@ test "a sluice's peak is the one that shorter steps give" with scenarios {
     expect peak.is_near(5.69, 0.02 * 5.69)
   })
 }
+
+const slight_loss: [u8] = embed "../test/slight-loss.json"
+const slight_loss_report: [u8] = embed "../test/slight-loss.txt"
+
+test "a loss that rounds to nothing has no sign" with scenarios {
+  with_tool(() => {
+    expect run_on(slight_loss, "") == CommandResult { stdout: slight_loss_report.utf8_lossy() }
+  })
+}

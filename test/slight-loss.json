@@ -1,0 +1,9 @@
+{
+  "cell_size_m": 40,
+  "basin": ["~ # 4 4 # 3", "~ # 4 4 # #", "~ 4 4 4 4 4", "~ # # # # #", "~ ~ ~ ~ ~ ~"],
+  "tide": {"constituents": [{"amplitude_m": 1.2, "period_h": 12.42}]},
+  "culverts": [
+    {"name": "North Cut", "cost": 80000, "from": {"row": 1, "column": 1}, "to": {"row": 1, "column": 3}, "width_m": 3, "height_m": 2}
+  ],
+  "model": {"days": 5}
+}
