@@ -56,3 +56,9 @@ test "the printed list names exactly the cells that are cut off" (is_cut_off: [B
 
 expect [0, 1, 360, 361, 36_000].map(seconds => hours_over(seconds))
   == ["0.0 h", "0.1 h", "0.1 h", "0.2 h", "10.0 h"]
+
+test "a time shows a sign just when it rounds to less than zero" (tenths_of_seconds: i16) {
+  seconds = F64(tenths_of_seconds) / 10.0
+  size = hours(seconds.abs())
+  expect hours(seconds) == if seconds < 0.0 and size != "0.0 h" { "-{size}" } else { size }
+}
