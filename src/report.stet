@@ -10,7 +10,11 @@ import ./simulation { Outcome }
 import ./study { Study, Trial, needs_no_opening }
 import ./tide
 
-fn hours(seconds: F64) -> Text { "{(seconds / F64(tide.hour)).to_fixed(1)} h" }
+// What rounds to zero has no sign. `round_to` would drop it too, but rounds some ties another way.
+fn hours(seconds: F64) -> Text {
+  digits = (seconds / F64(tide.hour)).to_fixed(1)
+  if digits == "-0.0" { "0.0 h" } else { "{digits} h" }
+}
 
 // Rounds up, so that a current over its limit never looks equal to it.
 fn speed(peak: F64) -> Text { ((peak * 1000.0).ceil() / 1000.0).to_fixed(3) }
