@@ -1,7 +1,6 @@
 # Notes
 
 ## Open questions
-- What should be recommended if nothing else qualifies, and the promised culvert alone is too fast for a mooring? The ticket for `--promised` says to recommend it alone, but SPEC.md says that such a layout is never recommended (rule 5). The rule wins: the culvert gets the long check like any other, and if it's too fast, nothing is recommended.
 - Should still water show a peak of 0.000 m/s at every mooring? Rounding errors of about 1e-16 m/s can print as 0.001, since peaks are rounded up. The owner's case of a walled-in drying berth shows 0.000, but other docks are to keep their answers. So for now it's 0.000 only where the bed is above the lowest possible tide.
 
 ## Rules that must always hold
@@ -9,7 +8,7 @@
 2. Neither water nor dye crosses a wall or an island, except through a culvert that the layout has.
 3. The cells listed as cut off are exactly those with no way to the sea below the highest tide.
 4. A cell that's cut off is never credited with flushing.
-5. A layout that exceeds the current limit at a mooring is never recommended. A recommended layout keeps every mooring's limit at every step of the long check.
+5. A layout that exceeds the current limit at a mooring is never recommended, even if it's a promised culvert. A recommended layout keeps every mooring's limit at every step of the long check.
 6. Without frontages: of the layouts that are ranked, none that improves the dock and would pass the long check is better value than the recommended one. One is recommended if any qualifies. If none does, a promised culvert is recommended alone, so long as it passes the long check.
 7. With frontages, a recommended layout clears every frontage's water within its target. Water that's cut off never meets a target.
 8. With frontages, no cheaper layout in the ranking would both meet every target and pass the long check. One is recommended if any would, unless the dock already meets every target and no culvert is promised, and then none is.
@@ -29,9 +28,9 @@
 - A culvert's limit for a step comes from the levels as that step begins.
 - A run starts at rest, at the highest water of the 25 hours before the release, with every cell filled to that level. A pond that only higher tides reach starts full to its sill.
 - A cell clears at the last time that it's stale. The run goes on for 25 hours past the study's days to see that the dye stays away, and the accounts cover those hours too.
-- Water under 10 cm deep is never stale. A cell that's never deeper is mapped as dry, even if it's cut off, and isn't compared.
+- Water under 10 cm deep is never stale. A cell that's never deeper is mapped as dry, even if it's cut off.
 - A cell that's cut off or never clears counts as taking the whole study.
-- Improvement is the fall in the average clearing time, with every cell weighed alike. A cell that's dry before or after is left out, so a layout isn't charged for flooding a dry hollow with water that goes stale.
+- Improvement is the fall in the average clearing time, over the cells that aren't dry today, all weighed alike. One that a layout leaves dry still counts, and saves nothing. A layout isn't charged for flooding a dry hollow with water that goes stale.
 - Without frontages, the best value that's safe is recommended, even where a costlier layout would clear more water.
 - A layout improves the dock only if the average cell clears at least 0.1 h sooner. A tie in value goes to the cheaper layout.
 - A frontage leaves out a cell that's mapped as dry, even if it's cut off. So a layout can meet a target by leaving a frontage dry, or miss one by flooding it.
@@ -47,5 +46,6 @@
 - A mooring's peak includes a pond's first draining, since a run starts with the dock full.
 - A mooring in the cell where a culvert opens feels the culvert's full speed.
 - Sides that face the sea are one entrance if they belong to one dock cell, or if both their dock cells and their sea cells touch.
+- A time that rounds to zero is printed with no sign.
 - Dye is reported as the volume of the dock's original water. For a culvert within the dock, "in" runs from `from` to `to`.
 - Up to eight corners are listed, slowest first, leaving out any that's cut off or within two cells of a listed one.

@@ -696,3 +696,22 @@ test "a loss that rounds to nothing has no sign" with scenarios {
     expect run_on(slight_loss, "") == CommandResult { stdout: slight_loss_report.utf8_lossy() }
   })
 }
+
+const left_dry: [u8] = embed "../test/left-dry.json"
+const left_dry_report: [u8] = embed "../test/left-dry.txt"
+
+test "a cell that a layout leaves dry counts in the average, and saves nothing" with scenarios {
+  with_tool(() => {
+    expect run_on(left_dry, "") == CommandResult { stdout: left_dry_report.utf8_lossy() }
+  })
+}
+
+const fast_promise: [u8] = embed "../test/fast-promise.json"
+const fast_promise_report: [u8] = embed "../test/fast-promise.txt"
+
+test "a promised culvert that's too fast as its pond first drains is refused" with scenarios {
+  with_tool(() => {
+    expect run_on(fast_promise, "--promised Cut")
+      == CommandResult { stdout: fast_promise_report.utf8_lossy() }
+  })
+}
