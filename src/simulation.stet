@@ -108,6 +108,7 @@ fn Run.mixing(self, link: Link, levels: [F64]) -> F64 {
 
 fn Run.step(edit self, seconds: Int) {
   proved require 1 <= seconds <= @plan.model.step_s
+  claim if succeeds { @time == old @time + seconds }
 
   sea = flow.Sea {
     before: @plan.tide.level(F64(@time)),
