@@ -32,6 +32,7 @@ const drained_storage = 1e-9
 pub type Flow {
   cells: List<Cell>,
   pub readonly links: List<Link>,
+  culverts: List<Size>,  // Their positions in `links`.
   cell_area: F64,
   bed_roughness: F64,
   solver: sparse.Solver,
@@ -58,6 +59,7 @@ pub fn Flow.new(cells: [Cell], links: [Link], cell_size: F64, bed_roughness: F64
   Flow {
     cells,
     links,
+    culverts: List.filled_by(links.size, i => Size(i)).filter(i => links[i].kind is :culvert(_)),
     cell_area: cell_size * cell_size,
     bed_roughness,
     solver: sparse.Solver(cells.size, links.map(link => (link.from, link.to))),
@@ -172,8 +174,8 @@ fn Flow.inflows(self, depths: [F64]) -> List<Inflow> {
   inflows
 }
 
-// Friction slows the water in a link by `drag * speed²`, in m/s².
-fn Flow.drag(self, link: Link, depth: F64) -> F64 {
+// Friction slows the water in a link by `drag * speed²`, in m/s². As a call, it slows a whole run.
+inline fn Flow.drag(self, link: Link, depth: F64) -> F64 {
   match link.kind {
     :side => manning_drag(@bed_roughness, depth)
     :culvert(_) => {
@@ -320,48 +322,49 @@ fn Flow.rises(self, depths: [F64], responses: [Response], seconds: F64) -> List<
   }
 }
 
-// Solves a step for every link's stream. A culvert that would pass more than critical flow is held
-// to that, and the step is solved again, so that the other links carry only what really arrives.
+// Solves a step for every link's stream. If a culvert has to be slowed, by more friction or to
+// critical flow, the step is solved again, so that the other links carry only what really arrives.
 fn Flow.solve(self, depths: [F64], sea: Sea, seconds: F64) -> List<Stream> {
   claim result.size == @links.size
 
-  var free = @responses(depths, sea, seconds)
-  var responses = copy free, held = Set<Size>(), let_go = Set<Size>()
+  var responses = @responses(depths, sea, seconds)
+  var held = Map<Size, Response>()  // With the response that each would have if it were free.
+  var let_go = Set<Size>()
   loop {
     rises = @rises(depths, responses, seconds)
     var is_settled = true
-    for index, link in @links {
-      if link.kind is :side or free[index].depth == 0.0 { continue }
-      (speed, top_speed) = (free[index].speed_at(link, rises), free[index].top_speed())
-      if held.has(index) {
+    for index in @culverts {
+      (link, response) = (@links[index], responses[index])
+      if response.depth == 0.0 { continue }
+      speed = response.speed_at(link, rises)
+      if held.get(index) is some(free) {
         // Holding one culvert back can leave the next with less than its limit to carry. Each is
         // let go only once, so that this ends.
-        if speed / responses[index].speed >= 1.0 or let_go.has(index) { continue }
-        responses[index] = free[index]
+        if free.speed_at(link, rises) / speed >= 1.0 or let_go.has(index) { continue }
+        responses[index] = free
         held.swap_remove(index)
         let_go.add(index)
-        is_settled = false
-      } else if @with_more_friction(link, free[index], speed, seconds) is some(slower) {
-        (free[index], responses[index]) = (slower, slower)
-        is_settled = false
-      } else if speed.abs() > top_speed {
-        responses[index].speed = top_speed.copysign(speed)
+      } else if @with_more_friction(link, response, speed, seconds) is some(slower) {
+        responses[index] = slower
+      } else if speed.abs() > response.top_speed() {
+        held[index] = response
+        responses[index].speed = response.top_speed().copysign(speed)
         responses[index].per_metre = 0.0
-        held.add(index)
-        is_settled = false
+      } else {
+        continue
       }
+
+      is_settled = false
     }
 
     if not is_settled { continue }
     var streams = List.filled_by(@links.size, index => {
-      Stream {
-        speed: responses[index].speed_at(@links[index], rises),
-        depth: responses[index].depth,
-      }
+      response = responses[index]
+      Stream { speed: response.speed_at(@links[index], rises), depth: response.depth }
     })
 
-    for index in held {
-      streams[index].critical_speed = critical_speed * free[index].cover.sqrt()
+    for index, free in held {
+      streams[index].critical_speed = critical_speed * free.cover.sqrt()
     }
 
     return streams
