@@ -42,7 +42,7 @@
 - Only one culvert can be promised. If `--promised` is repeated, the last one counts.
 - A promised culvert that's recommended alone without improving the dock keeps its rank, and has no cost per hour. A lower rank may then have failed the long check, though the report's second line gives only the study's days for lower ranks.
 - A mooring's peak covers the whole run, and also the days around the fastest, the highest and the lowest tide of the year after the release. The peak may equal the limit.
-- Once a mooring that the sea can reach has had under 10 cm of water, the rest of that run takes steps of at most 5 s, or 1 s for each 5 m of a cell's side. So adding such a mooring can shift clearing times and accounts a little.
+- A mooring that dries shortens the step for the whole dock, so adding one can shift clearing times and accounts a little.
 - A mooring's peak includes a pond's first draining, since a run starts with the dock full.
 - A mooring in the cell where a culvert opens feels the culvert's full speed.
 - Sides that face the sea are one entrance if they belong to one dock cell, or if both their dock cells and their sea cells touch.

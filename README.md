@@ -99,7 +99,17 @@ The promised culvert counts towards `--together`, and its cost is part of each l
 
 It solves the shallow water equations semi-implicitly on a staggered grid, with advection, bed friction, culvert losses, and wetting and drying. The example's 11 layouts take about 10 s on four cores, before the long check. A dock of 100 by 100 cells takes about 40 s for each simulated day of each layout, with a layout on each core. Strong dispersion in small cells is far slower, since the work of mixing grows with `dispersion_m2_s` over a cell's area.
 
-It's for comparing options, and hasn't been calibrated against a real dock. It has no wind, salinity layers or Coriolis force, and dye that reaches the sea never returns. Coarse cells smear both the dye and narrow jets, so leave a margin in the current limits, and rerun a close call with smaller cells.
+It's for comparing options, and hasn't been calibrated against a real dock. It has no wind, salinity layers or Coriolis force, and dye that reaches the sea never returns. It has these limits too:
+- Coarse cells smear both the dye and narrow jets, so leave a margin in the current limits, and rerun a close call with smaller cells.
+- Rerun a close call with a shorter `step_s` too. It can raise or lower a peak, and in a small dock one cell can make a saving of 0.1 h.
+- A culvert holds no water of its own, which flatters a long one.
+- Every `~` is open sea, even behind an island, so draw approach channels with depths.
+- At neaps, high ponds and flats may be mapped as dry, and then meet any target and count in no saving. Rerun those at springs.
+- Spare walls and sea cost time, so crop the drawing.
+
+With the higher water H metres over its floor, a culvert passes at most 1.705 × width × H^1.5 m³/s, which is critical flow. Water that's held to that runs at 2.557 × √H m/s, and a mooring at the mouth feels at least that.
+
+The tide can rush over a berth that has dried. So once a mooring that the sea can reach has had under 10 cm of water, the run takes steps of 5 s, or down to 1 s in cells under 25 m. **Such a plan takes 12 to 60 times as long,** and so does its long check. A berth in a hollow that keeps 10 cm gets no such steps, so shorten `step_s` for it yourself.
 
 A cell is cut off if it has no way to the sea below the highest tide. That's the highest level that the sea really reaches in a year, or in `days` or `mooring_days` if either is longer. So `mooring_days` changes no saving, rank, clearing time or account while it's 365 or less, but a longer one may find a higher tide that opens a way.
 
@@ -120,7 +130,7 @@ The check runs on one core, for one layout after another. With the defaults, it 
 These hold for every plan whose study finishes. They're about the figures that the program works out, and not about how well those match a real dock.
 
 Several rules rest on two things that are only tested:
-- **When each cell clears, and whether it counts as dry.** Savings and frontages are judged from those. [REVIEWS.md](REVIEWS.md) has a case where a drying cell gets the wrong time.
+- **When each cell clears, and whether it counts as dry.** Savings and frontages are judged from those.
 - **The level of the highest tide.** It decides which ways are open, and so which cells are cut off.
 
 **The plan.** Each culvert, mooring and frontage is kept, where the plan puts it and with its own cost, limit or target. No part of an island is left as dock or sea. Decoding the JSON, reading the drawing and refusing bad plans are only tested.
@@ -133,6 +143,8 @@ Several rules rest on two things that are only tested:
 - Only tested: that the accounts cover the whole run from the dye's release, how much moves in each step, and which sides are grouped as one entrance.
 
 **Cut-off cells.** A layout's list has exactly the dock cells that no chain of its open ways joins to the sea. A listed cell never counts as cleared, and adds nothing to the time that the layout saves.
+
+**Ground that dries out stale** waits for the dock cells joined to it, and for what they wait for, and no longer. It never waits across the sea or a dry cell. Which cells were wet, and when each was last stale, are only tested.
 
 **Moorings.**
 - In the recommended layout, the computed current in each mooring's cell is within its limit at every step. That covers the study, the long check, and the day around each of the year's harshest tides.
@@ -159,6 +171,8 @@ Several rules rest on two things that are only tested:
 
 - That a study finishes, and doesn't diverge.
 - The hydraulics, against still water, the tidal prism, a seiche, a standing tide, Manning's formula and a culvert's head loss.
+- That no culvert passes more than critical flow, and that a sluice has no false peak.
+- The peak at a berth that dries, against a step of one second.
 - The water that a run starts with, against a dock that has been through the highest tides.
 - Carrying the dye, against a plain model.
 - The command line, with refusing a promise of an unknown culvert, and all that's printed: the text, the maps and the JSON. The proofs stop at the study that these are printed from.
