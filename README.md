@@ -107,9 +107,9 @@ It's for comparing options, and hasn't been calibrated against a real dock. It h
 - At neaps, high ponds and flats may be mapped as dry, and then meet any target and count in no saving. Rerun those at springs.
 - Spare walls and sea cost time, so crop the drawing.
 
-With the higher water H metres over its floor, a culvert passes at most 1.705 × width × H^1.5 m³/s, which is critical flow. Water that's held to that runs at 2.557 × √H m/s, and a mooring at the mouth feels at least that.
+With the higher water H metres over its floor, a culvert passes at most 1.705 × width × H^1.5 m³/s, which is critical flow. Water that's held to that runs at 2.557 × √H m/s, and a mooring at the mouth feels at least that. A step in which a culvert is held takes about twice as long.
 
-The tide can rush over a berth that has dried. So once a mooring that the sea can reach has had under 10 cm of water, the run takes steps of 5 s, or down to 1 s in cells under 25 m. **Such a plan takes 12 to 60 times as long,** and so does its long check. A berth in a hollow that keeps 10 cm gets no such steps, so shorten `step_s` for it yourself.
+The tide can rush over a berth that has dried. So once a mooring that the sea can reach has had under 10 cm of water, the run takes steps of 5 s, or down to 1 s in cells under 25 m. **Such a plan can take 12 to 60 times as long,** and so can its long check. A berth in a hollow that keeps 10 cm gets no such steps, so shorten `step_s` for it yourself.
 
 A cell is cut off if it has no way to the sea below the highest tide. That's the highest level that the sea really reaches in a year, or in `days` or `mooring_days` if either is longer. So `mooring_days` changes no saving, rank, clearing time or account while it's 365 or less, but a longer one may find a higher tide that opens a way.
 
