@@ -1,8 +1,5 @@
 # Notes
 
-## Open questions
-- Should still water show a peak of 0.000 m/s at every mooring? Rounding errors of about 1e-16 m/s can print as 0.001, since peaks are rounded up. The owner's case of a walled-in drying berth shows 0.000, but other docks are to keep their answers. So for now it's 0.000 only where the bed is above the lowest possible tide.
-
 ## Rules that must always hold
 1. No water or dye appears or vanishes: what a cell holds is what it began with, plus what came in, less what went out. The openings account for all that the dock gains or loses, and no cell holds more dye than water.
 2. Neither water nor dye crosses a wall or an island, except through a culvert that the layout has.

@@ -17,6 +17,8 @@ The report begins with the ranking:
 
 Then, with no new opening and with the recommended layout, it gives a map of clearing times, the slowest corners, the cells cut off from the sea, the peak current at each mooring, and the water and dye through each opening.
 
+Peaks are rounded up, so still water may show as 0.001 m/s, except at a berth that could dry.
+
 | Option | |
 |-|-|
 | `--together N` | Try up to N culverts in one layout (2 by default). |

@@ -22,8 +22,8 @@ fn speed(peak: F64) -> Text { ((peak * 1000.0).ceil() / 1000.0).to_fixed(3) }
 // Rounding errors stir still water by far less than this many m/s.
 const stir = 1e-9
 
-// Still water shows no current at a berth that a low tide could leave dry. NOTES.md asks whether
-// the same should go for deeper ones.
+// Rounding up makes even that stir 0.001. A berth that a low tide could leave dry may hold no water
+// to have a current, so there it shows as none, unless it's over the limit.
 fn peak_at(plan: Plan, mooring: Mooring, peak: F64) -> Text {
   could_dry = network.bed(plan.basin.cells[mooring.cell]) > plan.tide.lowest_possible()
   speed(if could_dry and peak <= min(stir, mooring.limit) { 0.0 } else { peak })
