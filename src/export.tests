@@ -65,10 +65,8 @@ test "the JSON has each layout's own figures" {
   }
 }
 
-const east_flats: [u8] = embed "../test/east-flats.json"
-
 test "each layout has its own frontages, and hours over that aren't rounded" {
-  found = Study(plan.parse(east_flats), 1)
+  found = Study(plan.parse(samples.plan_file("east-flats")), 1)
   layouts = json.decode<Document>(text(found)).layouts
   expect layouts.map(layout => layout.flushing.frontages[0].met) == [true, false]
   expect layouts.map(layout => layout.flushing.hours_over) == [0.0, 9.05]  // The table shows 9.1.

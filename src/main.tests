@@ -1,17 +1,23 @@
 // These tests run the real main on a simulated machine.
 import json
 import server/scenarios { CommandResult, run_command }
+import ./samples
 
-const small_dock: [u8] = embed "../test/small-dock.json"
-const small_report: [u8] = embed "../test/small-dock.txt"
-const high_cut: [u8] = embed "../test/high-cut.json"
-const east_flats: [u8] = embed "../test/east-flats.json"
-const east_flats_report: [u8] = embed "../test/east-flats.txt"
-const every_state: [u8] = embed "../test/every-state.json"
-const every_state_report: [u8] = embed "../test/every-state.txt"
+pub fn with_tool(scene: fn()) { scenarios.run(main, autostart: false, scene) }
+
+// Runs the command on test/plans/NAME.json.
+pub fn run_on(name: Str, options: Str = "") -> CommandResult {
+  scenarios.write_file("plan.json", samples.plan_file(name))
+  run_command("plan.json {options}")
+}
+
+// A run that succeeds, and prints just test/reports/NAME.txt.
+pub fn printed(name: Str) -> CommandResult {
+  CommandResult { stdout: samples.report_file(name).utf8_lossy() }
+}
 
 // Runs the command on a plan, with each of these parts of it replaced.
-fn run_on(original: [u8], options: Str, changes: [(Str, Str)] = []) -> CommandResult {
+fn run_changed(original: [u8], options: Str, changes: [(Str, Str)] = []) -> CommandResult {
   var source = original.utf8_lossy()
   for (part, replacement) in changes { source = source.replace(part, replacement) }
   scenarios.write_file("plan.json", source)
@@ -19,15 +25,11 @@ fn run_on(original: [u8], options: Str, changes: [(Str, Str)] = []) -> CommandRe
 }
 
 fn run_with(options: Str, changes: [(Str, Str)] = []) -> CommandResult {
-  run_on(small_dock, options, changes)
+  run_changed(samples.plan_file("small-dock"), options, changes)
 }
 
-fn with_tool(scene: fn()) { scenarios.run(main, autostart: false, scene) }
-
 test "the whole report on a small dock" with scenarios {
-  with_tool(() => {
-    expect run_with("") == CommandResult { stdout: small_report.utf8_lossy() }
-  })
+  with_tool(() => { expect run_with("") == printed("small-dock") })
 }
 
 test "a layout that's too fast is ranked, but not recommended" with scenarios {
@@ -140,18 +142,22 @@ test "a layout that's too fast on one of the year's other tides isn't recommende
     """
 
   with_tool(() => {
-    expect run_on(high_cut, "--all") == CommandResult { stdout: expected }
+    expect run_on("high-cut", "--all") == CommandResult { stdout: expected }
   })
 }
 
 const deep_cut = `{"name": "Deep Cut", "cost": 300000, "from": {"row": 1, "column": 1}, "to": {"row": 1, "column": 3}, "width_m": 2, "height_m": 2}`
 
 fn run_with_deep_cut(options: Str) -> CommandResult {
-  run_on(high_cut, options, [(`"culverts": [`, `"culverts": [` + deep_cut + ",")])
+  run_changed(samples.plan_file("high-cut"), options, [
+    (`"culverts": [`, `"culverts": [` + deep_cut + ","),
+  ])
 }
 
 fn run_with_mooring_days(days: Int) -> CommandResult {
-  run_on(high_cut, "", [(`"moorings"`, `"model": {"mooring_days": ` + "{days}" + `}, "moorings"`)])
+  run_changed(samples.plan_file("high-cut"), "", [
+    (`"moorings"`, `"model": {"mooring_days": ` + "{days}" + `}, "moorings"`),
+  ])
 }
 
 test "a layout that fails the long check keeps its rank, and the next is recommended"
@@ -326,7 +332,7 @@ test "a bank that no tide really tops is cut off, and so is the pond behind it" 
     """
 
   with_tool(() => {
-    expect run_on(source, "") == CommandResult { stdout: expected }
+    expect run_changed(source, "") == CommandResult { stdout: expected }
   })
 }
 
@@ -375,7 +381,7 @@ test "a culvert whose floor no tide really reaches leaves its pond cut off" with
     """
 
   with_tool(() => {
-    expect run_on(source, "--all") == CommandResult { stdout: expected }
+    expect run_changed(source, "--all") == CommandResult { stdout: expected }
   })
 }
 
@@ -410,14 +416,12 @@ test "a pond that only another season's tides reach isn't cut off" with scenario
     """
 
   with_tool(() => {
-    expect run_on(source, "") == CommandResult { stdout: expected }
+    expect run_changed(source, "") == CommandResult { stdout: expected }
   })
 }
 
 test "a map is followed by each frontage's slowest cell" with scenarios {
-  with_tool(() => {
-    expect run_on(every_state, "") == CommandResult { stdout: every_state_report.utf8_lossy() }
-  })
+  with_tool(() => { expect run_on("every-state") == printed("every-state") })
 }
 
 const east_rectangle =
@@ -427,13 +431,18 @@ test "a frontage with no dock cell, or a target as long as the study, is bad inp
   terrace = `"Terrace", "from": {"row": 1, "column": 4}, "to": {"row": 2, "column": 5}`
   island = `"islands": [{"name": "Reed bed", "from": {"row": 1, "column": 4}, "to": {"row": 2, "column": 4}}], "frontages"`
   with_tool(() => {
-    expect run_on(east_flats, "", [(east_rectangle, terrace), (`"frontages"`, island)])
+    expect run_changed(samples.plan_file("east-flats"), "", [
+      (east_rectangle, terrace),
+      (`"frontages"`, island),
+    ])
       == CommandResult {
         exit_code: 2,
         stderr: "dockflush: frontage \"Terrace\": its rectangle has no dock cell\n",
       }
 
-    expect run_on(east_flats, "", [(`"frontages"`, `"model": {"days": 2}, "frontages"`)])
+    expect run_changed(samples.plan_file("east-flats"), "", [
+      (`"frontages"`, `"model": {"days": 2}, "frontages"`),
+    ])
       == CommandResult {
         exit_code: 2,
         stderr: "dockflush: frontage \"East flats\": clear_within_h must be less than the study's 48 h\n",
@@ -442,61 +451,48 @@ test "a frontage with no dock cell, or a target as long as the study, is bad inp
 }
 
 test "the cheapest layout that meets the target is recommended over the best value" with scenarios {
-  with_tool(() => {
-    expect run_on(east_flats, "") == CommandResult { stdout: east_flats_report.utf8_lossy() }
-  })
+  with_tool(() => { expect run_on("east-flats") == printed("east-flats") })
 }
-
-const pond_houses_report: [u8] = embed "../test/pond-houses.txt"
 
 test "if every layout misses a target, they're ranked by hours over" with scenarios {
   houses = `48}, {"name": "Pond houses", "from": {"row": 2, "column": 6}, "to": {"row": 1, "column": 5}, "clear_within_h": 60}`
   with_tool(() => {
-    expect run_on(east_flats, "--together 1", [("48}", houses)])
-      == CommandResult { stdout: pond_houses_report.utf8_lossy() }
+    expect run_changed(samples.plan_file("east-flats"), "--together 1", [("48}", houses)])
+      == printed("east-flats-pond-houses.together-1")
   })
 }
 
-const already_met_report: [u8] = embed "../test/already-met.txt"
-
 test "nothing is recommended if the dock already meets every target" with scenarios {
   with_tool(() => {
-    expect run_on(east_flats, "", [("48}", "50}")])
-      == CommandResult { stdout: already_met_report.utf8_lossy() }
+    expect run_changed(samples.plan_file("east-flats"), "", [("48}", "50}")])
+      == printed("east-flats-50-h")
 
     // That's said even if the plan has no culverts.
     met = `{"cell_size_m": 20, "basin": ["~ 3"], `
       + locked_tide
       + `, "frontages": [{"name": "Quay", "from": {"row": 1, "column": 1}, "to": {"row": 1, "column": 2}, "clear_within_h": 6}]}`
-    expect run_on(met, "").stdout
+    expect run_changed(met, "").stdout
       .starts_with("Nothing is recommended: the dock already meets every target.\n\nEach")
   })
 }
 
-const lofts_report: [u8] = embed "../test/lofts.txt"
-
 test "a layout that meets the target but fails the long check is passed over" with scenarios {
   lofts = `"frontages": [{"name": "Lofts", "from": {"row": 1, "column": 1}, "to": {"row": 1, "column": 4}, "clear_within_h": 200}], "moorings"`
   with_tool(() => {
-    expect run_on(high_cut, "--together 1", [
+    expect run_changed(samples.plan_file("high-cut"), "--together 1", [
       (`"culverts": [`, `"culverts": [` + deep_cut + ","),
       (`"moorings"`, lofts),
-    ]) == CommandResult { stdout: lofts_report.utf8_lossy() }
+    ]) == printed("high-and-deep-lofts.together-1")
   })
 }
 
-const north_flats: [u8] = embed "../test/north-flats.json"
-const north_flats_report: [u8] = embed "../test/north-flats.txt"
-
 test "a layout that meets the target needn't improve the average cell" with scenarios {
-  with_tool(() => {
-    expect run_on(north_flats, "") == CommandResult { stdout: north_flats_report.utf8_lossy() }
-  })
+  with_tool(() => { expect run_on("north-flats") == printed("north-flats") })
 }
 
 test "the JSON gives each frontage's state, with nulls for what it lacks" with scenarios {
   with_tool(() => {
-    baseline = json.parse(run_on(every_state, "--json").stdout).at("baseline")
+    baseline = json.parse(run_on("every-state", "--json").stdout).at("baseline")
     expect baseline.at("hours_over").float() == 2.0
     expect baseline.at("frontages").items().map(each => each.json()) == [
       `{"name":"Quay","state":"cleared","slowest":{"row":1,"column":2},"clearing_h":`
@@ -509,37 +505,30 @@ test "the JSON gives each frontage's state, with nulls for what it lacks" with s
   })
 }
 
-const inner_cut: [u8] = embed "../test/inner-cut.json"
-const north_cut: [u8] = embed "../test/north-cut.json"
-const promised_east_report: [u8] = embed "../test/promised-east.txt"
-const promised_east_all_report: [u8] = embed "../test/promised-east-all.txt"
-const promised_inner_report: [u8] = embed "../test/promised-inner.txt"
-const promised_north_report: [u8] = embed "../test/promised-north.txt"
-
 test "only layouts with the promised culvert are ranked, and the best is recommended"
     with scenarios {
   barges = `5, "mooring_days": 5}, "moorings": [{"name": "Barges", "at": {"row": 2, "column": 4}, "limit_m_s": 0.3}]`
   with_tool(() => {
-    expect run_on(inner_cut, `--promised "East Cut"`, [(`"days": 5}`, `"days": ` + barges)])
-      == CommandResult { stdout: promised_east_report.utf8_lossy() }
-    expect run_on(north_cut, `--promised "North Cut"`)
-      == CommandResult { stdout: promised_north_report.utf8_lossy() }
+    expect run_changed(samples.plan_file("inner-cut"), `--promised "East Cut"`, [
+      (`"days": 5}`, `"days": ` + barges),
+    ]) == printed("inner-cut-barges.promised-east")
+    expect run_on("north-cut", `--promised "North Cut"`) == printed("north-cut.promised-north")
   })
 }
 
 test "the promised culvert counts towards --together" with scenarios {
   with_tool(() => {
-    expect run_on(inner_cut, `--promised "Inner Cut" --together 1`)
-      == CommandResult { stdout: promised_inner_report.utf8_lossy() }
-    expect run_on(inner_cut, `--promised "East Cut" --together 3 --all`)
-      == CommandResult { stdout: promised_east_all_report.utf8_lossy() }
+    expect run_on("inner-cut", `--promised "Inner Cut" --together 1`)
+      == printed("inner-cut.promised-inner.together-1")
+    expect run_on("inner-cut", `--promised "East Cut" --together 3 --all`)
+      == printed("inner-cut.promised-east.together-3.all")
   })
 }
 
 test "a promise that isn't exactly a culvert's name is bad input" with scenarios {
   with_tool(() => {
     for name in ["east cut", "East", "East Cut ", "Pond Cut + East Cut", ""] {
-      expect run_on(north_cut, "--promised \"{name}\"") == CommandResult {
+      expect run_changed(samples.plan_file("north-cut"), "--promised \"{name}\"") == CommandResult {
         exit_code: 2,
         stderr: "dockflush: --promised: the plan has no culvert named \"{name}\"\n",
       }
@@ -547,20 +536,17 @@ test "a promise that isn't exactly a culvert's name is bad input" with scenarios
   })
 }
 
-const promised_pond_report: [u8] = embed "../test/promised-pond.txt"
-const promised_pond_missed_report: [u8] = embed "../test/promised-pond-missed.txt"
-
 // With no new opening, these flats clear in 49.6 hours.
 fn run_with_flats(options: Str, target_h: Int) -> CommandResult {
   flats = `"frontages": [{"name": ` + east_rectangle + `, "clear_within_h": ` + "{target_h}" + "}]"
-  run_on(inner_cut, options, [(`"model"`, flats + `, "model"`)])
+  run_changed(samples.plan_file("inner-cut"), options, [(`"model"`, flats + `, "model"`)])
 }
 
 test "with a promise, it makes no difference that the dock already meets every target"
     with scenarios {
   with_tool(() => {
     expect run_with_flats(`--promised "Pond Cut"`, 50)
-      == CommandResult { stdout: promised_pond_report.utf8_lossy() }
+      == printed("inner-cut-flats-50-h.promised-pond")
     expect run_with_flats(`--promised "Pond Cut" --together 1`, 50).stdout
       .starts_with("Nothing is recommended: no layout both meets every target and keeps")
     expect run_with_flats(`--promised "Inner Cut"`, 50).stdout
@@ -571,18 +557,16 @@ test "with a promise, it makes no difference that the dock already meets every t
 test "a promised culvert isn't recommended if it misses a target" with scenarios {
   with_tool(() => {
     expect run_with_flats(`--promised "Pond Cut"`, 40)
-      == CommandResult { stdout: promised_pond_missed_report.utf8_lossy() }
+      == printed("inner-cut-flats-40-h.promised-pond")
   })
 }
 
-const promised_north_alone_report: [u8] = embed "../test/promised-north-alone.txt"
-
 test "if no layout is worth building, the promised culvert is recommended alone" with scenarios {
   with_tool(() => {
-    expect run_on(north_cut, `--promised "North Cut" --together 1`)
-      == CommandResult { stdout: promised_north_alone_report.utf8_lossy() }
+    expect run_on("north-cut", `--promised "North Cut" --together 1`)
+      == printed("north-cut.promised-north.together-1")
 
-    output = run_on(north_cut, `--promised "North Cut" --together 1 --json`).stdout
+    output = run_on("north-cut", `--promised "North Cut" --together 1 --json`).stdout
     expect json.parse(output).at("recommended").json() == `["North Cut"]`
   })
 }
@@ -594,7 +578,7 @@ fn run_with_limits(barges: F64, skiffs: F64) -> CommandResult {
     + `}, {"name": "Skiffs", "at": {"row": 3, "column": 6}, "limit_m_s": `
     + "{skiffs}"
     + `}], "model": {"mooring_days": 9, `
-  run_on(north_cut, `--promised "North Cut"`, [(`"model": {`, moorings)])
+  run_changed(samples.plan_file("north-cut"), `--promised "North Cut"`, [(`"model": {`, moorings)])
 }
 
 test "the promised culvert alone is recommended over better layouts that are too fast"
@@ -631,87 +615,50 @@ test "a promised culvert that's too fast for a mooring is never recommended" wit
   })
 }
 
-const high_and_low: [u8] = embed "../test/high-and-low.json"
-const high_and_low_report: [u8] = embed "../test/high-and-low.txt"
-
 test "a high culvert misses a target that only an impossible flow would meet" with scenarios {
   with_tool(() => {
-    expect run_on(high_and_low, "--together 1")
-      == CommandResult { stdout: high_and_low_report.utf8_lossy() }
+    expect run_on("high-and-low", "--together 1") == printed("high-and-low.together-1")
   })
 }
-
-const drying_slip: [u8] = embed "../test/drying-slip.json"
-const drying_slip_report: [u8] = embed "../test/drying-slip.txt"
 
 test "a layout that's too fast at a drying berth is refused" with scenarios {
-  with_tool(() => {
-    expect run_on(drying_slip, "") == CommandResult { stdout: drying_slip_report.utf8_lossy() }
-  })
+  with_tool(() => { expect run_on("drying-slip") == printed("drying-slip") })
 }
-
-const slip_and_basin: [u8] = embed "../test/slip-and-basin.json"
-const slip_and_basin_report: [u8] = embed "../test/slip-and-basin.txt"
 
 test "a bank doesn't wait for a basin across the sea" with scenarios {
-  with_tool(() => {
-    expect run_on(slip_and_basin, "")
-      == CommandResult { stdout: slip_and_basin_report.utf8_lossy() }
-  })
+  with_tool(() => { expect run_on("slip-and-basin") == printed("slip-and-basin") })
 }
-
-const bank_and_pond: [u8] = embed "../test/bank-and-pond.json"
-const bank_and_pond_report: [u8] = embed "../test/bank-and-pond.txt"
 
 test "a bank doesn't wait for a pond beyond dry ground" with scenarios {
-  with_tool(() => {
-    expect run_on(bank_and_pond, "") == CommandResult { stdout: bank_and_pond_report.utf8_lossy() }
-  })
+  with_tool(() => { expect run_on("bank-and-pond") == printed("bank-and-pond") })
 }
 
-const sluice: [u8] = embed "../test/sluice.json"
-const sluice_report: [u8] = embed "../test/sluice.txt"
-
 test "a sluice isn't refused for a peak that it never has" with scenarios {
-  with_tool(() => {
-    expect run_on(sluice, "") == CommandResult { stdout: sluice_report.utf8_lossy() }
-  })
+  with_tool(() => { expect run_on("sluice") == printed("sluice") })
 }
 
 test "a sluice's peak is the one that shorter steps give" with scenarios {
   with_tool(() => {
     // In the deeper dock, the limit of critical flow is too high to clip a false peak.
-    output = run_on(sluice, "--json", [("2 2 2 2", each("2 2 2 2", "6 6 6 6"))]).stdout
+    output = run_changed(samples.plan_file("sluice"), "--json", [
+      ("2 2 2 2", each("2 2 2 2", "6 6 6 6")),
+    ]).stdout
     layout = json.parse(output).at("layouts").item(0)
     peak = layout.at("flushing").at("moorings").item(0).at("peak_m_s").float()
     expect peak.is_near(5.69, 0.02 * 5.69)
   })
 }
 
-const slight_loss: [u8] = embed "../test/slight-loss.json"
-const slight_loss_report: [u8] = embed "../test/slight-loss.txt"
-
 test "a loss that rounds to nothing has no sign" with scenarios {
-  with_tool(() => {
-    expect run_on(slight_loss, "") == CommandResult { stdout: slight_loss_report.utf8_lossy() }
-  })
+  with_tool(() => { expect run_on("slight-loss") == printed("slight-loss") })
 }
-
-const left_dry: [u8] = embed "../test/left-dry.json"
-const left_dry_report: [u8] = embed "../test/left-dry.txt"
 
 test "a cell that a layout leaves dry counts in the average, and saves nothing" with scenarios {
-  with_tool(() => {
-    expect run_on(left_dry, "") == CommandResult { stdout: left_dry_report.utf8_lossy() }
-  })
+  with_tool(() => { expect run_on("left-dry") == printed("left-dry") })
 }
-
-const fast_promise: [u8] = embed "../test/fast-promise.json"
-const fast_promise_report: [u8] = embed "../test/fast-promise.txt"
 
 test "a promised culvert that's too fast as its pond first drains is refused" with scenarios {
   with_tool(() => {
-    expect run_on(fast_promise, "--promised Cut")
-      == CommandResult { stdout: fast_promise_report.utf8_lossy() }
+    expect run_on("fast-promise", "--promised Cut") == printed("fast-promise.promised-cut")
   })
 }
