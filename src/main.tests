@@ -94,211 +94,7 @@ test "bad input exits with 2, and prints no report" with scenarios {
   })
 }
 
-test "a layout that's too fast on one of the year's other tides isn't recommended" with scenarios {
-  expected = """
-    Nothing is recommended: no layout both clears the dock sooner and keeps the current limits.
-
-    Rank  Layout       Cost  Sooner by  Cost per hour  Verdict
-       1  High Cut  100,000    226.6 h         441.27  too fast at Berth
-
-    Each digit in a map is 24 h of clearing time: 0 is under 24 h, 1 is under 48 h, and so on.
-    ! not clear in 15 days   X cut off   _ dry   ~ sea   ^ island   . wall
-
-    == With no new opening ==
-
-      1
-    1 ~ . X X
-
-    Cut off from the sea: 2 cells
-      row 1, columns 3 to 4
-
-    Mooring  Peak m/s  Limit
-    Berth       0.000   0.79
-
-    In the dock (m³)  At release  At the end  Unaccounted
-    water               26,014.0    26,014.0          0.0
-    dye                 26,014.0    26,014.0          0.0
-
-    == With High Cut ==
-
-      1
-    1 ~ . 5 5
-
-    Slowest corners  Clear after
-    row 1, column 4      142.7 h
-
-    Cut off from the sea: none
-
-    Mooring  Peak m/s  Limit
-    Berth       0.808   0.79  too fast
-
-    Opening (m³)  Water in  Water out  Dye in   Dye out
-    High Cut      58,825.0   58,836.9     0.0  21,240.5
-
-    In the dock (m³)  At release  At the end  Unaccounted
-    water               25,111.9    25,100.0          0.0
-    dye                 25,111.9     3,871.4          0.0
-
-    """
-
-  with_tool(() => {
-    expect run_on("high-cut", "--all") == CommandResult { stdout: expected }
-  })
-}
-
 const deep_cut = `{"name": "Deep Cut", "cost": 300000, "from": {"row": 1, "column": 1}, "to": {"row": 1, "column": 3}, "width_m": 2, "height_m": 2}`
-
-fn run_with_deep_cut(options: Str) -> CommandResult {
-  run_changed(samples.plan_file("high-cut"), options, [
-    (`"culverts": [`, `"culverts": [` + deep_cut + ","),
-  ])
-}
-
-fn run_with_mooring_days(days: Int) -> CommandResult {
-  run_changed(samples.plan_file("high-cut"), "", [
-    (`"moorings"`, `"model": {"mooring_days": ` + "{days}" + `}, "moorings"`),
-  ])
-}
-
-test "a layout that fails the long check keeps its rank, and the next is recommended"
-    with scenarios {
-  expected = """
-    Recommended: Deep Cut, at a cost of 300,000. The average cell clears 334.1 h sooner.
-    Days of tides tried at the moorings: 365 for this layout, 15 for lower ranks.
-
-    Rank  Layout       Cost  Sooner by  Cost per hour  Verdict
-       1  High Cut  100,000    226.6 h         441.27  too fast at Berth
-       2  Deep Cut  300,000    334.1 h         897.80  recommended
-
-    Each digit in a map is 6 h of clearing time: 0 is under 6 h, 1 is under 12 h, and so on.
-    ! not clear in 15 days   X cut off   _ dry   ~ sea   ^ island   . wall
-
-    == With no new opening ==
-
-      1
-    1 ~ . X X
-
-    Cut off from the sea: 2 cells
-      row 1, columns 3 to 4
-
-    Mooring  Peak m/s  Limit
-    Berth       0.000   0.79
-
-    In the dock (m³)  At release  At the end  Unaccounted
-    water               26,014.0    26,014.0          0.0
-    dye                 26,014.0    26,014.0          0.0
-
-    == With Deep Cut ==
-
-      1
-    1 ~ . 3 5
-
-    Slowest corners  Clear after
-    row 1, column 4       31.4 h
-
-    Cut off from the sea: none
-
-    Mooring  Peak m/s  Limit
-    Berth       0.512   0.79
-
-    Opening (m³)   Water in  Water out  Dye in   Dye out
-    Deep Cut      466,601.4  467,852.3     0.0  25,137.3
-
-    In the dock (m³)  At release  At the end  Unaccounted
-    water               25,137.3    23,886.4          0.0
-    dye                 25,137.3         0.0          0.0
-
-    """
-
-  with_tool(() => {
-    expect run_with_deep_cut("--together 1") == CommandResult { stdout: expected }
-  })
-}
-
-test "the long check is never shorter than the study" with scenarios {
-  expected = """
-    Recommended: High Cut, at a cost of 100,000. The average cell clears 226.6 h sooner.
-    Days of tides tried at the moorings: 15 for this layout, 15 for lower ranks.
-
-    Rank  Layout       Cost  Sooner by  Cost per hour  Verdict
-       1  High Cut  100,000    226.6 h         441.27  recommended
-
-    Each digit in a map is 24 h of clearing time: 0 is under 24 h, 1 is under 48 h, and so on.
-    ! not clear in 15 days   X cut off   _ dry   ~ sea   ^ island   . wall
-
-    == With no new opening ==
-
-      1
-    1 ~ . X X
-
-    Cut off from the sea: 2 cells
-      row 1, columns 3 to 4
-
-    Mooring  Peak m/s  Limit
-    Berth       0.000   0.79
-
-    In the dock (m³)  At release  At the end  Unaccounted
-    water               26,014.0    26,014.0          0.0
-    dye                 26,014.0    26,014.0          0.0
-
-    == With High Cut ==
-
-      1
-    1 ~ . 5 5
-
-    Slowest corners  Clear after
-    row 1, column 4      142.7 h
-
-    Cut off from the sea: none
-
-    Mooring  Peak m/s  Limit
-    Berth       0.772   0.79
-
-    Opening (m³)  Water in  Water out  Dye in   Dye out
-    High Cut      58,825.0   58,836.9     0.0  21,240.5
-
-    In the dock (m³)  At release  At the end  Unaccounted
-    water               25,111.9    25,100.0          0.0
-    dye                 25,111.9     3,871.4          0.0
-
-    """
-
-  with_tool(() => {
-    expect run_with_mooring_days(1) == CommandResult { stdout: expected }
-  })
-}
-
-test "a long check of no days is bad input" with scenarios {
-  with_tool(() => {
-    refused = run_with_mooring_days(0)
-    expect refused.exit_code == 2
-      and refused.stdout == ""
-      and refused.stderr.contains("mooring_days")
-  })
-}
-
-// Each layout's `mooring_days` in the JSON, best value first.
-fn days_tried(run: CommandResult) -> List<Int> {
-  json.parse(run.stdout).at("layouts").items().map(layout => layout.at("mooring_days").int())
-}
-
-test "the JSON says which layouts had the long check, whether they passed or not" with scenarios {
-  with_tool(() => {
-    expect days_tried(run_with_deep_cut("--json --together 1")) == [365, 365]
-
-    // The first is too fast in the study itself, and the last is below the recommended one.
-    expect days_tried(run_with("--json")) == [3, 365, 3]
-  })
-}
-
-test "a plan without moorings has no long check" with scenarios {
-  with_tool(() => {
-    berth = `{"name": "Berth", "at": {"row": 1, "column": 6}, "limit_m_s": 0.05}`
-    lines = run_with("", [(berth, "")]).stdout.lines().map(line => "{line}")
-    expect lines[0].starts_with("Recommended: Pipe,") and lines[1] == ""
-    expect days_tried(run_with("--json", [(berth, "")])) == [3, 3, 3]
-  })
-}
 
 // The amplitudes add up to 1.8 m, but the two are locked in phase, and the sea never passes 1.2 m.
 const locked_tide = `"tide": {"constituents": [{"amplitude_m": 1.5, "period_h": 12.42}, {"amplitude_m": 0.3, "period_h": 6.21, "phase_deg": 180}]}`

@@ -1,0 +1,42 @@
+Nothing is recommended: no layout both clears the dock sooner and keeps the current limits.
+
+Rank  Layout       Cost  Sooner by  Cost per hour  Verdict
+   1  High Cut  100,000    226.6 h         441.27  too fast at Berth
+
+Each digit in a map is 24 h of clearing time: 0 is under 24 h, 1 is under 48 h, and so on.
+! not clear in 15 days   X cut off   _ dry   ~ sea   ^ island   . wall
+
+== With no new opening ==
+
+  1
+1 ~ . X X
+
+Cut off from the sea: 2 cells
+  row 1, columns 3 to 4
+
+Mooring  Peak m/s  Limit
+Berth       0.000   0.79
+
+In the dock (m³)  At release  At the end  Unaccounted
+water               26,014.0    26,014.0          0.0
+dye                 26,014.0    26,014.0          0.0
+
+== With High Cut ==
+
+  1
+1 ~ . 5 5
+
+Slowest corners  Clear after
+row 1, column 4      142.7 h
+
+Cut off from the sea: none
+
+Mooring  Peak m/s  Limit
+Berth       0.808   0.79  too fast
+
+Opening (m³)  Water in  Water out  Dye in   Dye out
+High Cut      58,825.0   58,836.9     0.0  21,240.5
+
+In the dock (m³)  At release  At the end  Unaccounted
+water               25,111.9    25,100.0          0.0
+dye                 25,111.9     3,871.4          0.0
