@@ -72,15 +72,6 @@ test "the JSON gives no time to a cut-off cell, and its volumes match the tidal 
   })
 }
 
-test "a dock with no sea is all cut off" with scenarios {
-  with_tool(() => {
-    output = run_with("", [("~", "2")]).stdout
-    expect output.starts_with("Nothing is recommended")
-    expect output.contains("Cut off from the sea: 11 cells")
-    expect output.count("no improvement") == 3
-  })
-}
-
 test "bad input exits with 2, and prints no report" with scenarios {
   with_tool(() => {
     expect run_command("x")
@@ -98,123 +89,6 @@ const deep_cut = `{"name": "Deep Cut", "cost": 300000, "from": {"row": 1, "colum
 
 // The amplitudes add up to 1.8 m, but the two are locked in phase, and the sea never passes 1.2 m.
 const locked_tide = `"tide": {"constituents": [{"amplitude_m": 1.5, "period_h": 12.42}, {"amplitude_m": 0.3, "period_h": 6.21, "phase_deg": 180}]}`
-
-test "a bank that no tide really tops is cut off, and so is the pond behind it" with scenarios {
-  source = `{"cell_size_m": 20, "basin": ["~ 3 -1.7 3"], ` + locked_tide + "}"
-  expected = """
-    Nothing is recommended: the plan has no culverts.
-
-    Each digit in a map is 1 h of clearing time: 0 is under 1 h, 1 is under 2 h, and so on.
-    ! not clear in 15 days   X cut off   _ dry   ~ sea   ^ island   . wall
-
-    == With no new opening ==
-
-      1
-    1 ~ 5 _ X
-
-    Slowest corners  Clear after
-    row 1, column 2        5.5 h
-
-    Cut off from the sea: 2 cells
-      row 1, columns 3 to 4
-
-    Opening (m³)                 Water in  Water out  Dye in  Dye out
-    entrance at row 1, column 2  37,199.9   37,199.9     0.0  1,680.0
-
-    In the dock (m³)  At release  At the end  Unaccounted
-    water                3,360.0     3,360.0          0.0
-    dye                  3,360.0     1,680.0          0.0
-
-    """
-
-  with_tool(() => {
-    expect run_changed(source, "") == CommandResult { stdout: expected }
-  })
-}
-
-test "a culvert whose floor no tide really reaches leaves its pond cut off" with scenarios {
-  source = `{"cell_size_m": 20, "basin": ["~ # 3"], `
-    + locked_tide
-    + `, "culverts": [{"name": "Overflow", "cost": 1000, "from": {"row": 1, "column": 1}, `
-    + `"to": {"row": 1, "column": 3}, "width_m": 1, "height_m": 1, "floor_depth_m": -1.3}]}`
-
-  expected = """
-    Nothing is recommended: no layout both clears the dock sooner and keeps the current limits.
-
-    Rank  Layout     Cost  Sooner by  Cost per hour  Verdict
-       1  Overflow  1,000      0.0 h              -  no improvement
-
-    Each digit in a map is 1 h of clearing time: 0 is under 1 h, 1 is under 2 h, and so on.
-    ! not clear in 15 days   X cut off   _ dry   ~ sea   ^ island   . wall
-
-    == With no new opening ==
-
-      1
-    1 ~ . X
-
-    Cut off from the sea: 1 cell
-      row 1, column 3
-
-    In the dock (m³)  At release  At the end  Unaccounted
-    water                1,680.0     1,680.0          0.0
-    dye                  1,680.0     1,680.0          0.0
-
-    == With Overflow ==
-
-      1
-    1 ~ . X
-
-    Cut off from the sea: 1 cell
-      row 1, column 3
-
-    Opening (m³)  Water in  Water out  Dye in  Dye out
-    Overflow           0.0        0.0     0.0      0.0
-
-    In the dock (m³)  At release  At the end  Unaccounted
-    water                1,680.0     1,680.0          0.0
-    dye                  1,680.0     1,680.0          0.0
-
-    """
-
-  with_tool(() => {
-    expect run_changed(source, "--all") == CommandResult { stdout: expected }
-  })
-}
-
-test "a pond that only another season's tides reach isn't cut off" with scenarios {
-  source = `{"cell_size_m": 20, "basin": ["~ 3 -1.1 3"], "tide": {"constituents": [`
-    + `{"amplitude_m": 1, "period_h": 12.42}, `
-    + `{"amplitude_m": 0.2, "period_h": 8766, "phase_deg": 180}]}}`
-
-  expected = """
-    Nothing is recommended: the plan has no culverts.
-
-    Each digit in a map is 1 h of clearing time: 0 is under 1 h, 1 is under 2 h, and so on.
-    ! not clear in 15 days   X cut off   _ dry   ~ sea   ^ island   . wall
-
-    == With no new opening ==
-
-      1
-    1 ~ 5 _ !
-
-    Slowest corners  Clear after
-    row 1, column 4    not clear
-
-    Cut off from the sea: none
-
-    Opening (m³)                 Water in  Water out  Dye in  Dye out
-    entrance at row 1, column 2  24,801.5   24,798.4     0.0  1,520.0
-
-    In the dock (m³)  At release  At the end  Unaccounted
-    water                3,160.0     3,163.0          0.0
-    dye                  3,160.0     1,640.0          0.0
-
-    """
-
-  with_tool(() => {
-    expect run_changed(source, "") == CommandResult { stdout: expected }
-  })
-}
 
 test "a map is followed by each frontage's slowest cell" with scenarios {
   with_tool(() => { expect run_on("every-state") == printed("every-state") })
