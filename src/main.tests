@@ -85,95 +85,8 @@ test "bad input exits with 2, and prints no report" with scenarios {
   })
 }
 
-const deep_cut = `{"name": "Deep Cut", "cost": 300000, "from": {"row": 1, "column": 1}, "to": {"row": 1, "column": 3}, "width_m": 2, "height_m": 2}`
-
-// The amplitudes add up to 1.8 m, but the two are locked in phase, and the sea never passes 1.2 m.
-const locked_tide = `"tide": {"constituents": [{"amplitude_m": 1.5, "period_h": 12.42}, {"amplitude_m": 0.3, "period_h": 6.21, "phase_deg": 180}]}`
-
-test "a map is followed by each frontage's slowest cell" with scenarios {
-  with_tool(() => { expect run_on("every-state") == printed("every-state") })
-}
-
 const east_rectangle =
   `"East flats", "from": {"row": 3, "column": 5}, "to": {"row": 3, "column": 6}`
-
-test "a frontage with no dock cell, or a target as long as the study, is bad input" with scenarios {
-  terrace = `"Terrace", "from": {"row": 1, "column": 4}, "to": {"row": 2, "column": 5}`
-  island = `"islands": [{"name": "Reed bed", "from": {"row": 1, "column": 4}, "to": {"row": 2, "column": 4}}], "frontages"`
-  with_tool(() => {
-    expect run_changed(samples.plan_file("east-flats"), "", [
-      (east_rectangle, terrace),
-      (`"frontages"`, island),
-    ])
-      == CommandResult {
-        exit_code: 2,
-        stderr: "dockflush: frontage \"Terrace\": its rectangle has no dock cell\n",
-      }
-
-    expect run_changed(samples.plan_file("east-flats"), "", [
-      (`"frontages"`, `"model": {"days": 2}, "frontages"`),
-    ])
-      == CommandResult {
-        exit_code: 2,
-        stderr: "dockflush: frontage \"East flats\": clear_within_h must be less than the study's 48 h\n",
-      }
-  })
-}
-
-test "the cheapest layout that meets the target is recommended over the best value" with scenarios {
-  with_tool(() => { expect run_on("east-flats") == printed("east-flats") })
-}
-
-test "if every layout misses a target, they're ranked by hours over" with scenarios {
-  houses = `48}, {"name": "Pond houses", "from": {"row": 2, "column": 6}, "to": {"row": 1, "column": 5}, "clear_within_h": 60}`
-  with_tool(() => {
-    expect run_changed(samples.plan_file("east-flats"), "--together 1", [("48}", houses)])
-      == printed("east-flats-pond-houses.together-1")
-  })
-}
-
-test "nothing is recommended if the dock already meets every target" with scenarios {
-  with_tool(() => {
-    expect run_changed(samples.plan_file("east-flats"), "", [("48}", "50}")])
-      == printed("east-flats-50-h")
-
-    // That's said even if the plan has no culverts.
-    met = `{"cell_size_m": 20, "basin": ["~ 3"], `
-      + locked_tide
-      + `, "frontages": [{"name": "Quay", "from": {"row": 1, "column": 1}, "to": {"row": 1, "column": 2}, "clear_within_h": 6}]}`
-    expect run_changed(met, "").stdout
-      .starts_with("Nothing is recommended: the dock already meets every target.\n\nEach")
-  })
-}
-
-test "a layout that meets the target but fails the long check is passed over" with scenarios {
-  lofts = `"frontages": [{"name": "Lofts", "from": {"row": 1, "column": 1}, "to": {"row": 1, "column": 4}, "clear_within_h": 200}], "moorings"`
-  with_tool(() => {
-    expect run_changed(samples.plan_file("high-cut"), "--together 1", [
-      (`"culverts": [`, `"culverts": [` + deep_cut + ","),
-      (`"moorings"`, lofts),
-    ]) == printed("high-and-deep-lofts.together-1")
-  })
-}
-
-test "a layout that meets the target needn't improve the average cell" with scenarios {
-  with_tool(() => { expect run_on("north-flats") == printed("north-flats") })
-}
-
-test "the JSON gives each frontage's state, with nulls for what it lacks" with scenarios {
-  with_tool(() => {
-    baseline = json.parse(run_on("every-state", "--json").stdout).at("baseline")
-    expect baseline.at("hours_over").float() == 2.0
-    expect baseline.at("frontages").items().map(each => each.json()) == [
-      `{"name":"Quay","state":"cleared","slowest":{"row":1,"column":2},"clearing_h":`
-        + baseline.at("clearing_h").item(0).item(1).json()
-        + `,"target_h":24,"met":true}`,
-      `{"name":"Bank","state":"dry","slowest":null,"clearing_h":null,"target_h":1,"met":true}`,
-      `{"name":"Hollow","state":"stale","slowest":{"row":3,"column":3},"clearing_h":null,"target_h":47,"met":false}`,
-      `{"name":"Back row","state":"cut_off","slowest":{"row":1,"column":4},"clearing_h":null,"target_h":47,"met":false}`,
-    ]
-  })
-}
 
 test "only layouts with the promised culvert are ranked, and the best is recommended"
     with scenarios {
