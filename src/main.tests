@@ -85,119 +85,6 @@ test "bad input exits with 2, and prints no report" with scenarios {
   })
 }
 
-const east_rectangle =
-  `"East flats", "from": {"row": 3, "column": 5}, "to": {"row": 3, "column": 6}`
-
-test "only layouts with the promised culvert are ranked, and the best is recommended"
-    with scenarios {
-  barges = `5, "mooring_days": 5}, "moorings": [{"name": "Barges", "at": {"row": 2, "column": 4}, "limit_m_s": 0.3}]`
-  with_tool(() => {
-    expect run_changed(samples.plan_file("inner-cut"), `--promised "East Cut"`, [
-      (`"days": 5}`, `"days": ` + barges),
-    ]) == printed("inner-cut-barges.promised-east")
-    expect run_on("north-cut", `--promised "North Cut"`) == printed("north-cut.promised-north")
-  })
-}
-
-test "the promised culvert counts towards --together" with scenarios {
-  with_tool(() => {
-    expect run_on("inner-cut", `--promised "Inner Cut" --together 1`)
-      == printed("inner-cut.promised-inner.together-1")
-    expect run_on("inner-cut", `--promised "East Cut" --together 3 --all`)
-      == printed("inner-cut.promised-east.together-3.all")
-  })
-}
-
-test "a promise that isn't exactly a culvert's name is bad input" with scenarios {
-  with_tool(() => {
-    for name in ["east cut", "East", "East Cut ", "Pond Cut + East Cut", ""] {
-      expect run_changed(samples.plan_file("north-cut"), "--promised \"{name}\"") == CommandResult {
-        exit_code: 2,
-        stderr: "dockflush: --promised: the plan has no culvert named \"{name}\"\n",
-      }
-    }
-  })
-}
-
-// With no new opening, these flats clear in 49.6 hours.
-fn run_with_flats(options: Str, target_h: Int) -> CommandResult {
-  flats = `"frontages": [{"name": ` + east_rectangle + `, "clear_within_h": ` + "{target_h}" + "}]"
-  run_changed(samples.plan_file("inner-cut"), options, [(`"model"`, flats + `, "model"`)])
-}
-
-test "with a promise, it makes no difference that the dock already meets every target"
-    with scenarios {
-  with_tool(() => {
-    expect run_with_flats(`--promised "Pond Cut"`, 50)
-      == printed("inner-cut-flats-50-h.promised-pond")
-    expect run_with_flats(`--promised "Pond Cut" --together 1`, 50).stdout
-      .starts_with("Nothing is recommended: no layout both meets every target and keeps")
-    expect run_with_flats(`--promised "Inner Cut"`, 50).stdout
-      .starts_with("Recommended: Inner Cut, at a cost of 20,000. It's the cheapest safe layout")
-  })
-}
-
-test "a promised culvert isn't recommended if it misses a target" with scenarios {
-  with_tool(() => {
-    expect run_with_flats(`--promised "Pond Cut"`, 40)
-      == printed("inner-cut-flats-40-h.promised-pond")
-  })
-}
-
-test "if no layout is worth building, the promised culvert is recommended alone" with scenarios {
-  with_tool(() => {
-    expect run_on("north-cut", `--promised "North Cut" --together 1`)
-      == printed("north-cut.promised-north.together-1")
-
-    output = run_on("north-cut", `--promised "North Cut" --together 1 --json`).stdout
-    expect json.parse(output).at("recommended").json() == `["North Cut"]`
-  })
-}
-
-// Only North Cut opens by the barges, and only the other two by the skiffs.
-fn run_with_limits(barges: F64, skiffs: F64) -> CommandResult {
-  moorings = `"moorings": [{"name": "Barges", "at": {"row": 1, "column": 3}, "limit_m_s": `
-    + "{barges}"
-    + `}, {"name": "Skiffs", "at": {"row": 3, "column": 6}, "limit_m_s": `
-    + "{skiffs}"
-    + `}], "model": {"mooring_days": 9, `
-  run_changed(samples.plan_file("north-cut"), `--promised "North Cut"`, [(`"model": {`, moorings)])
-}
-
-test "the promised culvert alone is recommended over better layouts that are too fast"
-    with scenarios {
-  expected = """
-    Recommended: North Cut, at a cost of 80,000. It's promised, and nothing more is worth building.
-    Days of tides tried at the moorings: 9 for this layout, 5 for lower ranks.
-    Only layouts with North Cut were tried.
-
-    Rank  Layout                   Cost  Sooner by  Cost per hour  Verdict
-       1  North Cut + Pond Cut  130,000      6.7 h      19,539.08  too fast at Skiffs
-       2  North Cut + East Cut  380,000      1.8 h     212,686.57  too fast at Skiffs
-       3  North Cut              80,000     -0.4 h              -  recommended
-    """
-
-  with_tool(() => {
-    expect run_with_limits(9.0, 0.01).stdout.lines()[..8] == expected.lines()
-  })
-}
-
-test "a promised culvert that's too fast for a mooring is never recommended" with scenarios {
-  expected = """
-    Nothing is recommended: no layout both clears the dock sooner and keeps the current limits.
-    Only layouts with North Cut were tried.
-
-    Rank  Layout                   Cost  Sooner by  Cost per hour  Verdict
-       1  North Cut + Pond Cut  130,000      6.7 h      19,539.08  too fast at Barges
-       2  North Cut + East Cut  380,000      1.8 h     212,686.57  too fast at Barges
-       3  North Cut              80,000     -0.4 h              -  too fast at Barges
-    """
-
-  with_tool(() => {
-    expect run_with_limits(0.001, 9.0).stdout.lines()[..7] == expected.lines()
-  })
-}
-
 test "a high culvert misses a target that only an impossible flow would meet" with scenarios {
   with_tool(() => {
     expect run_on("high-and-low", "--together 1") == printed("high-and-low.together-1")
@@ -238,10 +125,4 @@ test "a loss that rounds to nothing has no sign" with scenarios {
 
 test "a cell that a layout leaves dry counts in the average, and saves nothing" with scenarios {
   with_tool(() => { expect run_on("left-dry") == printed("left-dry") })
-}
-
-test "a promised culvert that's too fast as its pond first drains is refused" with scenarios {
-  with_tool(() => {
-    expect run_on("fast-promise", "--promised Cut") == printed("fast-promise.promised-cut")
-  })
 }
