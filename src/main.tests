@@ -29,6 +29,12 @@ test "the options choose which layouts are tried and detailed" with scenarios {
   })
 }
 
+test "the whole JSON on a still pond" with scenarios {
+  with_tool(() => {
+    expect run_on("still-pond", "--json") == printed("still-pond.json")
+  })
+}
+
 test "the JSON gives no time to a cut-off cell, and its volumes match the tidal prism"
     with scenarios {
   with_tool(() => {
@@ -63,5 +69,21 @@ test "bad input exits with 2, and prints no report" with scenarios {
     }
 
     expect run_on("small-dock", "--together 0").exit_code == 2
+  })
+}
+
+test "a misspelled key is bad input" with scenarios {
+  with_tool(() => {
+    refused = run_on("misspelled-moorings")
+    expect refused.exit_code == 2 and refused.stdout == "" and refused.stderr.contains("mooring")
+  })
+}
+
+test "a culvert that ends on an island is bad input" with scenarios {
+  with_tool(() => {
+    expect run_on("culvert-to-island") == CommandResult {
+      exit_code: 2,
+      stderr: "dockflush: culvert \"Under\": row 1, column 3 is a wall or an island\n",
+    }
   })
 }

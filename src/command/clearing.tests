@@ -9,3 +9,7 @@ test "a bank doesn't wait for a basin across the sea" with scenarios {
 test "a bank doesn't wait for a pond beyond dry ground" with scenarios {
   with_tool(() => { expect run_on("bank-and-pond") == printed("bank-and-pond") })
 }
+
+test "with no tide, mixing alone clears a cell" with scenarios {
+  with_tool(() => { expect run_on("no-tide") == printed("no-tide") })
+}

@@ -28,3 +28,13 @@ test "a culvert whose floor no tide really reaches leaves its pond cut off" with
 test "a pond that only another season's tides reach isn't cut off" with scenarios {
   with_tool(() => { expect run_on("seasonal-pond") == printed("seasonal-pond") })
 }
+
+test "an island dams a channel, and a culvert passes under it" with scenarios {
+  with_tool(() => { expect run_on("island-dam") == printed("island-dam") })
+}
+
+test "a high mean level deepens the dock, but a corner still joins nothing" with scenarios {
+  with_tool(() => {
+    expect run_on("high-mean-level") == printed("high-mean-level")
+  })
+}

@@ -32,6 +32,13 @@ test "a promise that isn't exactly a culvert's name is bad input" with scenarios
   })
 }
 
+test "if the promise is repeated, the last one counts" with scenarios {
+  with_tool(() => {
+    expect run_on("twin-cuts", "--promised First --promised Second --together 1")
+      == printed("twin-cuts.promised-first.promised-second.together-1")
+  })
+}
+
 // With no new opening, these flats clear in 49.6 hours.
 test "with a promise, it makes no difference that the dock already meets every target"
     with scenarios {
