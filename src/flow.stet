@@ -19,8 +19,8 @@ const culvert_roughness = 0.015
 
 // Critical flow, which is the most that can cross a floor with H metres of water behind it. It's
 // 1.705 * H^1.5 m³/s for each metre of width, and it runs at 2.557 * √H m/s.
-const critical_flow = 1.705
-const critical_speed = 2.557
+const critical_flow_coefficient = 1.705
+const critical_speed_coefficient = 2.557
 
 // A culvert's friction is taken again if it turns out to be this many times too low. With less of
 // a slip, the speed near slack water stays well below the tide's real peak.
@@ -46,12 +46,11 @@ pub type Flow {
 // The streams that one step worked out, and the depths from which it began.
 pub spec type Snapshot { streams: List<Stream>, depths: List<F64> }
 
-// The water in one link. A culvert that's held to critical flow also has a `critical_speed`, since
-// its water is drawn down to less than `depth` as it leaves.
-data Stream { speed: F64 = 0.0, depth: F64 = 0.0, critical_speed: F64 = 0.0 }
+// The water in one link. Only a culvert that's held to critical flow has a `drawn_down_speed`.
+data Stream { speed: F64 = 0.0, depth: F64 = 0.0, drawn_down_speed: F64 = 0.0 }
 
 // How fast the water leaves a culvert.
-fn Stream.jet(self) -> F64 { max(@speed.abs(), @critical_speed) }
+fn Stream.jet(self) -> F64 { max(@speed.abs(), @drawn_down_speed) }
 
 pub fn Flow.new(cells: [Cell], links: [Link], cell_size: F64, bed_roughness: F64) -> Flow {
   claim identical(result.links, links) and result.history.is_empty()
@@ -82,7 +81,7 @@ fn current(links: [Link], streams: [Stream], cell: Size, depth: F64) -> F64 {
   // A mooring where a culvert opens feels its full speed.
   claim every index, link in links {
     if link.kind is :culvert(_) and (link.from == cell or link.to == cell) {
-      not streams[index].speed.abs() > result and not streams[index].critical_speed > result
+      not streams[index].speed.abs() > result and not streams[index].drawn_down_speed > result
     }
   }
 
@@ -90,7 +89,7 @@ fn current(links: [Link], streams: [Stream], cell: Size, depth: F64) -> F64 {
   for index, link in links {
     invariant every i, done in links[..index] {
       if done.kind is :culvert(_) and (done.from == cell or done.to == cell) {
-        jet.is_nan() or not (streams[i].speed.abs() > jet or streams[i].critical_speed > jet)
+        jet.is_nan() or not (streams[i].speed.abs() > jet or streams[i].drawn_down_speed > jet)
       }
     }
 
@@ -207,8 +206,11 @@ fn Response.speed_at(self, link: Link, rises: [F64]) -> F64 {
   @speed + @per_metre * (rises[link.from] - rises[link.to])
 }
 
-// The speed at which a stream of this depth carries critical flow.
-fn Response.top_speed(self) -> F64 { critical_flow * @cover * @cover.sqrt() / @depth }
+// The speed at which a culvert carries critical flow, spread over the whole of `depth`.
+fn Response.held_speed(self) -> F64 { critical_flow_coefficient * @cover * @cover.sqrt() / @depth }
+
+// The speed of that same flow as it leaves, where its surface is drawn down.
+fn Response.drawn_down_speed(self) -> F64 { critical_speed_coefficient * @cover.sqrt() }
 
 // Solves u * (1 + renewal + friction * |u|) = unresisted, and returns unresisted / u.
 fn resistance_to(unresisted: F64, renewal: F64, friction: F64) -> F64 {
@@ -346,9 +348,9 @@ fn Flow.solve(self, depths: [F64], sea: Sea, seconds: F64) -> List<Stream> {
         let_go.add(index)
       } else if @with_more_friction(link, response, speed, seconds) is some(slower) {
         responses[index] = slower
-      } else if speed.abs() > response.top_speed() {
+      } else if speed.abs() > response.held_speed() {
         held[index] = response
-        responses[index].speed = response.top_speed().copysign(speed)
+        responses[index].speed = response.held_speed().copysign(speed)
         responses[index].per_metre = 0.0
       } else {
         continue
@@ -363,9 +365,7 @@ fn Flow.solve(self, depths: [F64], sea: Sea, seconds: F64) -> List<Stream> {
       Stream { speed: response.speed_at(@links[index], rises), depth: response.depth }
     })
 
-    for index, free in held {
-      streams[index].critical_speed = critical_speed * free.cover.sqrt()
-    }
+    for index, free in held { streams[index].drawn_down_speed = free.drawn_down_speed() }
 
     return streams
   }
