@@ -324,50 +324,85 @@ fn Flow.rises(self, depths: [F64], responses: [Response], seconds: F64) -> List<
   }
 }
 
-// Solves a step for every link's stream. If a culvert has to be slowed, by more friction or to
-// critical flow, the step is solved again, so that the other links carry only what really arrives.
+// Where a culvert stands against critical flow while a step is solved. It only moves down this
+// list. A held one keeps the response that it would have if it were free.
+type CulvertState =
+  | free
+  | held(Response)
+  | let_go  // Holding another culvert back left this one with less than its limit to carry.
+  | held_for_good(Response)
+
+// What a culvert has to change to, now that the cells rise by `rises`. It's none if they suit it.
+fn Flow.revised(
+  self,
+  link: Link,
+  state: CulvertState,
+  response: Response,
+  rises: [F64],
+  seconds: F64,
+) -> (CulvertState, Response)? {
+  if response.depth == 0.0 { return none }
+  speed = response.speed_at(link, rises)
+  match state {
+    :free | :let_go => {
+      if @with_more_friction(link, response, speed, seconds) is some(slower) {
+        return (state, slower)
+      }
+
+      if not speed.abs() > response.held_speed() { return none }
+      held = Response { ..response, speed: response.held_speed().copysign(speed), per_metre: 0.0 }
+      (if state is :free { :held(response) } else { :held_for_good(response) }, held)
+    }
+    :held(free) => if free.speed_at(link, rises) / speed >= 1.0 { none } else { (:let_go, free) }
+    :held_for_good(_) => none
+  }
+}
+
+// As a call, this slows a whole run a little.
+inline fn Flow.streams_from(
+  self,
+  responses: [Response],
+  states: Map<Size, CulvertState>,
+  rises: [F64],
+) -> List<Stream> {
+  var streams = List.filled_by(@links.size, index => {
+    response = responses[index]
+    Stream { speed: response.speed_at(@links[index], rises), depth: response.depth }
+  })
+
+  for index, state in states {
+    if state is :held(free) | :held_for_good(free) {
+      streams[index].drawn_down_speed = free.drawn_down_speed()
+    }
+  }
+
+  streams
+}
+
+// Solves a step for every link's stream. If any culvert has to be revised, the step is solved
+// again, so that the other links carry only what really arrives.
+//
+// That ends, since each revision does one of two things. It moves a culvert to a later state, which
+// can happen three times. Or it multiplies its resistance by over `friction_slip`, which soon
+// catches up with any head that the step can build.
 fn Flow.solve(self, depths: [F64], sea: Sea, seconds: F64) -> List<Stream> {
   claim result.size == @links.size
 
   var responses = @responses(depths, sea, seconds)
-  var held = Map<Size, Response>()  // With the response that each would have if it were free.
-  var let_go = Set<Size>()
+  var states = Map<Size, CulvertState>()  // By link. Most steps revise none, and all start free.
   loop {
     rises = @rises(depths, responses, seconds)
     var is_settled = true
     for index in @culverts {
-      (link, response) = (@links[index], responses[index])
-      if response.depth == 0.0 { continue }
-      speed = response.speed_at(link, rises)
-      if held.get(index) is some(free) {
-        // Holding one culvert back can leave the next with less than its limit to carry. Each is
-        // let go only once, so that this ends.
-        if free.speed_at(link, rises) / speed >= 1.0 or let_go.has(index) { continue }
-        responses[index] = free
-        held.swap_remove(index)
-        let_go.add(index)
-      } else if @with_more_friction(link, response, speed, seconds) is some(slower) {
-        responses[index] = slower
-      } else if speed.abs() > response.held_speed() {
-        held[index] = response
-        responses[index].speed = response.held_speed().copysign(speed)
-        responses[index].per_metre = 0.0
-      } else {
-        continue
-      }
-
+      state = states.get(index) else :free
+      (next, response) =
+        @revised(@links[index], state, responses[index], rises, seconds) else continue
+      states[index] = next
+      responses[index] = response
       is_settled = false
     }
 
-    if not is_settled { continue }
-    var streams = List.filled_by(@links.size, index => {
-      response = responses[index]
-      Stream { speed: response.speed_at(@links[index], rises), depth: response.depth }
-    })
-
-    for index, free in held { streams[index].drawn_down_speed = free.drawn_down_speed() }
-
-    return streams
+    if is_settled { return @streams_from(responses, states, rises) }
   }
 }
 
