@@ -3,7 +3,7 @@ import graph
 import ./basin { Basin, Place }
 import ./ledger { Ledger }
 import ./network { Link }
-import ./plan { Opening }
+import ./plan { Candidate }
 
 part proofs/accounts
 
@@ -108,22 +108,22 @@ fn entrances(basin: Basin, links: [Link]) -> List<Gate> {
   found.values()
 }
 
-pub fn gates(basin: Basin, links: [Link], openings: [Opening]) -> List<Gate> {
+pub fn gates(basin: Basin, links: [Link], candidates: [Candidate]) -> List<Gate> {
   proved require network.all_enter_dock(links, basin)
-  proved require network.has_each_once(links, openings.map(opening => opening.culvert))
+  proved require network.has_each_once(links, candidates.map(candidate => candidate.culvert))
   claim cover(result, basin, links)
 
   // The last gates are the culverts, each under its own name and with its own link.
-  claim result.size >= openings.size
-  claim every index, opening in openings {
-    gate = result[result.size - openings.size + index]
-    gate.label == :culvert(opening.name)
+  claim result.size >= candidates.size
+  claim every index, candidate in candidates {
+    gate = result[result.size - candidates.size + index]
+    gate.label == :culvert(candidate.name)
       and every i, link in links { gate.links.has(i) == (link.kind == :culvert(index)) }
   }
 
   var found = entrances(basin, links)
   spec first = found.size
-  for index, opening in openings {
+  for index, candidate in candidates {
     invariant found.size == first + index
     invariant every i, each in links {
       listings(found, i) == match each.kind {
@@ -139,14 +139,14 @@ pub fn gates(basin: Basin, links: [Link], openings: [Opening]) -> List<Gate> {
     }
 
     invariant every k in 0..index {
-      found[first + k].label == :culvert(openings[k].name)
+      found[first + k].label == :culvert(candidates[k].name)
         and every i, each in links { found[first + k].links.has(i) == (each.kind == :culvert(k)) }
     }
 
     link = links.find_where(each => each.kind == :culvert(index))
-    ends = [opening.culvert.from, opening.culvert.to]
+    ends = [candidate.culvert.from, candidate.culvert.to]
     found.push(Gate {
-      label: :culvert(opening.name),
+      label: :culvert(candidate.name),
       is_to_sea: ends.any(cell => basin.cells[cell] is :sea),
       links: if link is some(open) { [open] } else { [] },
     })

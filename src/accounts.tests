@@ -1,15 +1,15 @@
-fn opening(name: plan.Name, from: Size, to: Size, floor_depth: basin.Depth? = none) -> Opening {
+fn candidate(name: plan.Name, from: Size, to: Size, floor_depth: basin.Depth? = none) -> Candidate {
   culvert = network.Culvert { from, to, width: 1.0, height: 1.0, length: none, floor_depth }
-  Opening { name, cost: 1, culvert }
+  Candidate { name, cost: 1, culvert }
 }
 
 // Each dock cell starts with 100 units.
 fn sample() -> (List<Gate>, Ledger) {
   drawn = basin.parse(["~ 2 2 2 ~", "~ 2 # 2 #"])
-  openings = [opening("High", 0, 8, -5.0), opening("Outer", 8, 4), opening("Inner", 6, 8)]
-  links = network.links(drawn, 10.0, openings.map(each => each.culvert), 1.0)
+  candidates = [candidate("High", 0, 8, -5.0), candidate("Outer", 8, 4), candidate("Inner", 6, 8)]
+  links = network.links(drawn, 10.0, candidates.map(each => each.culvert), 1.0)
   start = drawn.cells.map(cell => if cell is :dock(_) { 100 } else { 0 })
-  (gates(drawn, links, openings), Ledger(drawn.cells, links, start))
+  (gates(drawn, links, candidates), Ledger(drawn.cells, links, start))
 }
 
 test "each entrance and each culvert has a gate" {

@@ -128,7 +128,7 @@ fn flushing(study: Study, outcome: Outcome) -> Flushing {
   }
 }
 
-fn names(trial: study.Trial) -> List<Text> { trial.built.map(opening => "{opening.name}") }
+fn names(trial: study.Trial) -> List<Text> { trial.built.map(candidate => "{candidate.name}") }
 
 pub fn text(study: Study) -> Text {
   document = Document {

@@ -27,7 +27,7 @@ fn main() -> u8 {
   options = cli.read<Options>("dockflush") catch e { return cli.report(e) }
   source = io.read(options.plan.path()) catch e { return report_error(2, "{e}") }
   proposal = plan.parse(source) catch e { return report_error(2, e.reason) }
-  if options.promised is some(name) and not proposal.openings.any(each => each.name == name) {
+  if options.promised is some(name) and not proposal.candidates.any(each => each.name == name) {
     return report_error(2, "--promised: the plan has no culvert named \"{name}\"")
   }
 

@@ -27,7 +27,9 @@ pub data Model {
   step_s: Step = 60,
 }
 
-pub data Opening { name: Name, cost: Cost, culvert: Culvert }
+// A culvert that a layout may build.
+pub data Candidate { name: Name, cost: Cost, culvert: Culvert }
+
 pub data Mooring { name: Name, cell: Size, limit: Speed }
 pub data Frontage { name: Name, from: Place, to: Place, target_h: Hours }
 
@@ -36,7 +38,7 @@ pub data Plan {
   cell_size: Metres,
   basin: Basin,
   tide: Tide,
-  openings: List<Opening> = [],
+  candidates: List<Candidate> = [],
   moorings: List<Mooring> = [],
   frontages: List<Frontage> = [],
   model: Model = Model {},
@@ -99,7 +101,7 @@ fn read_basin(file: File) -> Basin {
   drawn
 }
 
-fn read_opening(drawn: Basin, entry: CulvertEntry) -> Opening {
+fn read_candidate(drawn: Basin, entry: CulvertEntry) -> Candidate {
   claim if succeeds { result.is_as_entered(entry, drawn) }
 
   subject = "culvert \"{entry.name}\""
@@ -127,7 +129,7 @@ fn read_opening(drawn: Basin, entry: CulvertEntry) -> Opening {
     floor_depth: entry.floor_depth_m,
   }
 
-  Opening { name: entry.name, cost: entry.cost, culvert }
+  Candidate { name: entry.name, cost: entry.cost, culvert }
 }
 
 fn read_mooring(drawn: Basin, entry: MooringEntry) -> Mooring {
@@ -166,7 +168,7 @@ fn check_distinct(names: [Name], things: Str) {
   }
 }
 
-spec fn Opening.is_as_entered(self, entry: CulvertEntry, drawn: Basin) -> Bool {
+spec fn Candidate.is_as_entered(self, entry: CulvertEntry, drawn: Basin) -> Bool {
   @name == entry.name
     and @cost == entry.cost
     and drawn.place(@culvert.from) == entry.from
@@ -201,8 +203,9 @@ fn Plan.of(file: File) -> Plan {
 
   // No culvert or mooring is dropped or moved, and each keeps its own cost or limit.
   claim if succeeds {
-    result.openings.size == file.culverts.size
-      and every i, entry in file.culverts { result.openings[i].is_as_entered(entry, result.basin) }
+    result.candidates.size == file.culverts.size and every i, entry in file.culverts {
+      result.candidates[i].is_as_entered(entry, result.basin)
+    }
   }
 
   claim if succeeds {
@@ -224,7 +227,7 @@ fn Plan.of(file: File) -> Plan {
     cell_size: file.cell_size_m,
     basin: drawn,
     tide: file.tide,
-    openings: file.culverts.map(entry => read_opening(drawn, entry)),
+    candidates: file.culverts.map(entry => read_candidate(drawn, entry)),
     moorings: file.moorings.map(entry => read_mooring(drawn, entry)),
     frontages: file.frontages.map(entry => read_frontage(drawn, file.model.days, entry)),
     model: file.model,

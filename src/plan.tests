@@ -23,7 +23,7 @@ test "a plan is read, with its islands filled in" {
   expect plan.basin.cells[3] == :island and plan.basin.cells[7] == :island
   expect plan.moorings == [Mooring { name: "Berth", cell: 1, limit: 0.3 }]
   culvert = Culvert { from: 4, to: 6, width: 2.0, height: 1.0, length: none, floor_depth: none }
-  expect plan.openings == [Opening { name: "Cut", cost: 5, culvert }]
+  expect plan.candidates == [Candidate { name: "Cut", cost: 5, culvert }]
   (from, to) = (Place { row: 2, column: 3 }, Place { row: 1, column: 1 })
   expect plan.frontages == [Frontage { name: "Flats", from, to, target_h: 48 }]
   expect plan.model == Model {}

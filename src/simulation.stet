@@ -4,7 +4,7 @@ import ./clearing { Clearing, Time, Watch }
 import ./contents { Contents, Transfer }
 import ./flow { Flow }
 import ./network { Link }
-import ./plan { Days, Mooring, Opening, Plan }
+import ./plan { Days, Mooring, Candidate, Plan }
 import ./reach
 import ./tide
 import ./basin
@@ -226,7 +226,7 @@ fn lengthened(plan: Plan) -> Plan {
 
 // Whether the current in a mooring's cell keeps its limit at every step of one unbroken run, which
 // covers both `days` and `mooring_days`.
-pub spec fn keeps_limit_throughout(plan: Plan, built: [Opening], mooring: Mooring) -> Bool {
+pub spec fn keeps_limit_throughout(plan: Plan, built: [Candidate], mooring: Mooring) -> Bool {
   study_run(lengthened(plan), links_of(plan, built)) returns (run, _)
     and run.spans(0, plan.model.days * tide.day)
     and run.spans(0, plan.model.mooring_days * tide.day)
@@ -246,36 +246,36 @@ pub data Outcome {
 // A bed or a culvert's floor that's this high passes nothing.
 fn highest_tide(plan: Plan) -> F64 { plan.tide.highest(long_check_days(plan)) }
 
-pub spec fn is_cut_off(plan: Plan, built: [Opening], cell: Int) -> Bool {
-  culverts = built.map(opening => opening.culvert)
+pub spec fn is_cut_off(plan: Plan, built: [Candidate], cell: Int) -> Bool {
+  culverts = built.map(candidate => candidate.culvert)
   plan.basin.cells.get(cell) is some(:dock(_))
     and not reach.has_way_to_sea(plan.basin, culverts, highest_tide(plan), cell)
 }
 
 // A limit that a mooring's peak keeps was kept at every step of the long check.
-pub spec fn Outcome.covers_long_check(self, plan: Plan, built: [Opening]) -> Bool {
+pub spec fn Outcome.covers_long_check(self, plan: Plan, built: [Candidate]) -> Bool {
   @peaks.size == plan.moorings.size and every i, mooring in plan.moorings {
     if @peaks[i] <= mooring.limit { keeps_limit_throughout(plan, built, mooring) }
   }
 }
 
-pub spec fn is_outcome(found: Outcome, plan: Plan, built: [Opening]) -> Bool {
+pub spec fn is_outcome(found: Outcome, plan: Plan, built: [Candidate]) -> Bool {
   outcome(plan, built) returns expected and identical(found, expected)
 }
 
-fn links_of(plan: Plan, built: [Opening]) -> List<Link> {
+fn links_of(plan: Plan, built: [Candidate]) -> List<Link> {
   claim network.are_the_ways(
     result,
     plan.basin,
-    built.map(opening => opening.culvert),
+    built.map(candidate => candidate.culvert),
     highest_tide(plan),
   )
 
-  culverts = built.map(opening => opening.culvert)
+  culverts = built.map(candidate => candidate.culvert)
   network.links(plan.basin, plan.cell_size, culverts, highest_tide(plan))
 }
 
-pub fn outcome(plan: Plan, built: [Opening]) -> Outcome {
+pub fn outcome(plan: Plan, built: [Candidate]) -> Outcome {
   // The list has exactly the dock cells that this basin and these culverts don't join to the sea.
   claim if succeeds {
     every cell: Size { result.cut_off.has(cell) == is_cut_off(plan, built, cell) }
@@ -322,7 +322,12 @@ pub fn outcome(plan: Plan, built: [Opening]) -> Outcome {
   cells = plan.basin.cells
   links = links_of(plan, built)
   reached = reach.from_sea(cells, links)
-  proof reach.is_exact(plan.basin, built.map(opening => opening.culvert), highest_tide(plan), links)
+  proof reach.is_exact(
+    plan.basin,
+    built.map(candidate => candidate.culvert),
+    highest_tide(plan),
+    links,
+  )
 
   (run, watches) = study_run(plan, links)
   gates = accounts.gates(plan.basin, links, built)
@@ -349,7 +354,7 @@ pub fn Outcome.needs_long_check(self, plan: Plan) -> Bool {
 
 // Tries the moorings on every tide of the long check. The study's peaks already cover the harshest
 // tides, so the new ones are those that a study of that length would give.
-pub fn long_check(plan: Plan, built: [Opening], studied: Outcome) -> Outcome {
+pub fn long_check(plan: Plan, built: [Candidate], studied: Outcome) -> Outcome {
   // It changes no clearing time or account.
   claim if succeeds {
     days = max(plan.model.days, plan.model.mooring_days)
@@ -373,14 +378,14 @@ pub fn long_check(plan: Plan, built: [Opening], studied: Outcome) -> Outcome {
   }
 }
 
-pub spec fn is_checked_outcome(found: Outcome, plan: Plan, built: [Opening]) -> Bool {
+pub spec fn is_checked_outcome(found: Outcome, plan: Plan, built: [Candidate]) -> Bool {
   outcome(plan, built) returns studied
     and long_check(plan, built, studied) returns expected
     and identical(found, expected)
 }
 
 // Whether this is the layout's own outcome, from before or after its long check.
-pub spec fn Outcome.is_of(self, plan: Plan, built: [Opening]) -> Bool {
+pub spec fn Outcome.is_of(self, plan: Plan, built: [Candidate]) -> Bool {
   if @needs_long_check(plan) { return is_outcome(self, plan, built) }
   @covers_long_check(plan, built)
     and (is_outcome(self, plan, built) or is_checked_outcome(self, plan, built))

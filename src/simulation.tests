@@ -19,9 +19,9 @@ fn plan_of(rows: [Text]) -> Plan {
   }
 }
 
-fn opening(from: Size, to: Size) -> Opening {
+fn candidate(from: Size, to: Size) -> Candidate {
   culvert = network.Culvert { from, to, width: 1.0, height: 1.0, length: none, floor_depth: none }
-  Opening { name: "Cut", cost: 1, culvert }
+  Candidate { name: "Cut", cost: 1, culvert }
 }
 
 fn berth(cell: Size) -> plan.Mooring { plan.Mooring { name: "Berth", cell, limit: 1.0 } }
@@ -59,7 +59,7 @@ test "a pond keeps its dye until a culvert joins it to the sea" {
   expect walled.cut_off == [3] and walled.clearings[3] == :cut_off
   expect walled.dye.end >= 4_000_000_000
 
-  opened = outcome(pond, [opening(0, 3)])
+  opened = outcome(pond, [candidate(0, 3)])
   expect opened.cut_off.is_empty() and opened.clearings[3] is :cleared(_)
 }
 
@@ -92,7 +92,7 @@ fn from_small_tides(rows: [Text]) -> Plan {
 test "a pond that only the highest tides top up isn't flushed by them" {
   expect outcome(from_small_tides(["~ -1.9 -1"]), []).clearings[2] == :stale
 
-  var high = opening(0, 2)
+  var high = candidate(0, 2)
   high.culvert.floor_depth = -1.9
   expect outcome(from_small_tides(["~ # -0.55"]), [high]).clearings[2] == :stale
 }
@@ -106,7 +106,7 @@ test "a study of neaps still finds a mooring's current at springs" {
 
   // The culvert's 1 m² has to fill 400 m² at the fastest rise of both constituents together.
   fastest_rise = math.tau / 3600.0 * (1.0 / 12.42 + 0.9 / 12.0)
-  expect outcome(neaps, [opening(0, 2)]).peaks[0].is_near(400.0 * fastest_rise, 1e-3)
+  expect outcome(neaps, [candidate(0, 2)]).peaks[0].is_near(400.0 * fastest_rise, 1e-3)
 }
 
 // The sea's level also swings over 20 days, and the fastest tides come when it's near its middle.
@@ -117,7 +117,7 @@ fn with_seasons(rows: [Text], mooring: Size) -> Plan {
 
 // The peak that a study of one day finds, and the one in a run through the whole cycle. That starts
 // at the highest tide, or a pond would begin lower than it can ever drain.
-fn short_and_full_peaks(take dock: Plan, built: [Opening]) -> (F64, F64) {
+fn short_and_full_peaks(take dock: Plan, built: [Candidate]) -> (F64, F64) {
   dock.model.days = 1
   links = links_of(dock, built)
   var full = Run.warmed_up(dock, links, 5 * tide.day)
@@ -126,14 +126,14 @@ fn short_and_full_peaks(take dock: Plan, built: [Opening]) -> (F64, F64) {
 }
 
 test "a culvert that only the highest tides reach is tried on them" {
-  var high = opening(0, 2)
+  var high = candidate(0, 2)
   high.culvert.floor_depth = -1.3
   (short, full) = short_and_full_peaks(with_seasons(["~ # 5"], 2), [high])
   expect full > 0.05 and short.is_near(full, 0.02 * full)
 }
 
 test "a culvert that the study's tides only just miss is tried on the year's highest" {
-  var high = opening(0, 2)
+  var high = candidate(0, 2)
   high.culvert.floor_depth = -0.99
   dock = Plan {
     ..plan_of(["~ # 5"]),
@@ -201,7 +201,7 @@ test "any dock's books balance, and its currents stay sane" (tiles: [Tile; 9], h
     if cell is :dock(_) { dock.moorings.push(berth(index)) }
   }
 
-  built: List<Opening> = if has_culvert { [opening(0, 11)] } else { [] }
+  built: List<Candidate> = if has_culvert { [candidate(0, 11)] } else { [] }
   found = outcome(dock, built)
 
   expect found.water.unaccounted == 0 and found.dye.unaccounted == 0
@@ -224,7 +224,7 @@ test "the dye is released into the water that earlier, higher tides would have l
 ) {
   set_time_limit(120s)
   dock = from_small_tides(["{row_of(beds[..2])} ~", "{row_of(beds[2..])} #"])
-  var pipe = opening(2, 3)
+  var pipe = candidate(2, 3)
   pipe.culvert.floor_depth = floor.map(height => basin.Depth(depth_of(height)))
   pipe.culvert.width = 10.0
   pipe.culvert.height = 5.0
@@ -286,7 +286,7 @@ test "a pond is cut off just when the sea never tops its bank, or its culvert's 
   var dock = Plan { ..plan_of(["3 {-sill} ~ # 3"]), tide: sea }
   dock.model.days = 1
   dock.model.mooring_days = mooring_days
-  var pipe = opening(2, 4)
+  var pipe = candidate(2, 4)
   pipe.culvert.floor_depth = basin.Depth(-sill)
 
   expected: List<Size> = if is_topped { [] } else { [0, 1, 4] }
@@ -305,7 +305,7 @@ test "a study of over a year counts its own later tides in what's cut off" {
 test "a pond behind a high culvert clears when a separate model of critical flow says" {
   var pond = Plan { ..plan_of(["~ # 3"]), cell_size: 200.0, model: plan.Model { days: 9 } }
   pond.tide = tide.Tide { constituents: [wave(1.3, 12.42)] }
-  var high = opening(0, 2)
+  var high = candidate(0, 2)
   high.culvert.length = 10.0
   high.culvert.floor_depth = -0.5
   :cleared(time) = outcome(pond, [high]).clearings[2] else panic("it clears")
@@ -317,7 +317,7 @@ test "the tide's rush over a dry berth is as fast as a step of one second finds"
   var dock = Plan { ..plan_of(["~ # 3 -1 ~"]), cell_size: 30.0, moorings: [berth(3)] }
   dock.tide = tide.Tide { constituents: [wave(2.0, 12.42)] }
   dock.model = plan.Model { days: 1 }
-  var pipe = opening(0, 2)
+  var pipe = candidate(0, 2)
   pipe.culvert.width = 0.3
   pipe.culvert.height = 0.3
   expect outcome(dock, [pipe]).peaks[0].is_near(0.8, 0.08)
@@ -348,7 +348,7 @@ test "wherever the tide rushes over a dry berth, the default step finds its peak
   dock.tide = tide.Tide { constituents: [wave(2.0, 12.42)] }
   dock.moorings = [berth(2 + pond_cells + Int(berth_choice) % flat_cells)]
   bore = F64(pipe_size * cell_size) / 300.0
-  pipe = network.Culvert { ..opening(0, 2).culvert, width: bore, height: bore }
+  pipe = network.Culvert { ..candidate(0, 2).culvert, width: bore, height: bore }
 
   fine = peak_of_one_tide(dock, pipe, 1)
   expect peak_of_one_tide(dock, pipe, plan.Model {}.step_s).is_near(fine, 0.1 * fine)

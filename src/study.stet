@@ -2,7 +2,7 @@
 import parallel
 import ./clearing
 import ./frontage
-import ./plan { Opening, Plan }
+import ./plan { Candidate, Plan }
 import ./ranking { Goal, Score }
 import ./simulation { Outcome }
 
@@ -10,13 +10,13 @@ import ./simulation { Outcome }
 const least_average_saving = 360
 
 pub type Trial {
-  pub readonly built: List<Opening>,
+  pub readonly built: List<Candidate>,
   pub readonly outcome: Outcome,
   pub readonly score: Score,
 }
   // A layout is judged by its own currents.
   claim identical(@score.peaks, @outcome.peaks)
-  claim @score.cost == @built.sum(opening => opening.cost)
+  claim @score.cost == @built.sum(candidate => candidate.cost)
 
 // Whether these are the results of simulating the culverts that this trial names, in this plan.
 spec fn Trial.is_of(self, plan: Plan, baseline: Outcome) -> Bool {
@@ -46,7 +46,7 @@ spec fn Trial.leaves_no_frontage_cut_off(self, plan: Plan) -> Bool {
   }
 }
 
-pub fn Trial.name(self) -> Text { @built.map(opening => opening.name).join(" + ") }
+pub fn Trial.name(self) -> Text { @built.map(candidate => candidate.name).join(" + ") }
 
 pub type Study {
   pub readonly plan: Plan,
@@ -189,30 +189,39 @@ fn choices<T: Copy + Owned>(items: [T], most: Int) -> List<List<T>> {
   found
 }
 
-spec fn has_promised(layout: [Opening], promised: Text?) -> Bool {
+spec fn has_promised(layout: [Candidate], promised: Text?) -> Bool {
   if promised is some(name) {
-    any opening in layout { opening.name == name }
+    any candidate in layout { candidate.name == name }
   }
 }
 
-// A choice of 1 to `together` openings, which includes the promised one if there is one.
-spec fn is_wanted(layout: [Opening], openings: [Opening], together: Int, promised: Text?) -> Bool {
-  1 <= layout.size <= together and is_choice(layout, openings) and has_promised(layout, promised)
+// A choice of 1 to `together` candidates, which includes the promised one if there is one.
+spec fn is_wanted(
+  layout: [Candidate],
+  candidates: [Candidate],
+  together: Int,
+  promised: Text?,
+) -> Bool {
+  1 <= layout.size <= together and is_choice(layout, candidates) and has_promised(layout, promised)
 }
 
 // The dock with no new opening comes first, whatever is promised.
-fn layouts_to_try(openings: [Opening], together: Int, promised: Text?) -> List<List<Opening>> {
+fn layouts_to_try(
+  candidates: [Candidate],
+  together: Int,
+  promised: Text?,
+) -> List<List<Candidate>> {
   claim result.size > 0 and result[0].is_empty()
-  claim every i in 1..result.size { is_wanted(result[i], openings, together, promised) }
-  claim every layout: List<Opening> {
-    if is_wanted(layout, openings, together, promised) {
+  claim every i in 1..result.size { is_wanted(result[i], candidates, together, promised) }
+  claim every layout: List<Candidate> {
+    if is_wanted(layout, candidates, together, promised) {
       any each in result { identical(each, layout) }
     }
   }
 
-  var layouts = choices(openings, together)
+  var layouts = choices(candidates, together)
   if promised is some(name) {
-    layouts.retain(built => built.is_empty() or built.any(opening => opening.name == name))
+    layouts.retain(built => built.is_empty() or built.any(candidate => candidate.name == name))
   }
 
   layouts
@@ -238,7 +247,7 @@ pub fn needs_no_opening(plan: Plan, promised: Text?, baseline: Outcome) -> Bool 
 
 fn Trial.new(
   plan: Plan,
-  take built: List<Opening>,
+  take built: List<Candidate>,
   take outcome: Outcome,
   baseline: Outcome,
 ) -> Trial {
@@ -248,7 +257,7 @@ fn Trial.new(
   claim (result.score.overrun == 0) == frontage.meets_every_target(plan, outcome.clearings)
 
   score = Score {
-    cost: built.sum(opening => opening.cost),
+    cost: built.sum(candidate => candidate.cost),
     saving: clearing.total_saving(baseline.clearings, outcome.clearings, simulation.horizon(plan)),
     overrun: frontage.total_overrun(plan, outcome.clearings),
     peaks: outcome.peaks,
@@ -269,24 +278,24 @@ fn Trial.give_long_check(edit self, plan: Plan) {
   @outcome = checked
 }
 
-// Tries each layout of up to `together` openings, or just those that include the promised one.
+// Tries each layout of up to `together` candidates, or just those that include the promised one.
 pub fn Study.new(take plan: Plan, together: Int, take promised: Text? = none) -> Study {
   claim if succeeds { identical(result.plan, plan) and result.promised == promised }
 
   // The layouts that are ranked are exactly those that are wanted.
   claim if succeeds {
-    every trial in result.ranked { is_wanted(trial.built, plan.openings, together, promised) }
+    every trial in result.ranked { is_wanted(trial.built, plan.candidates, together, promised) }
   }
 
   claim if succeeds {
-    every layout: List<Opening> {
-      if is_wanted(layout, plan.openings, together, promised) {
+    every layout: List<Candidate> {
+      if is_wanted(layout, plan.candidates, together, promised) {
         any trial in result.ranked { identical(trial.built, layout) }
       }
     }
   }
 
-  layouts = layouts_to_try(plan.openings, together, promised)
+  layouts = layouts_to_try(plan.candidates, together, promised)
   outcomes = parallel.map(layouts, built => simulation.outcome(plan, built))
   prove every i, built in layouts { simulation.is_outcome(outcomes[i], plan, built) }
   prove every i, built in layouts { outcomes[i].is_of(plan, built) }
@@ -323,10 +332,10 @@ pub fn Study.new(take plan: Plan, together: Int, take promised: Text? = none) ->
     any trial in ranked { identical(trial.built, layouts[i]) }
   }
 
-  prove every trial in ranked { is_wanted(trial.built, plan.openings, together, promised) }
+  prove every trial in ranked { is_wanted(trial.built, plan.candidates, together, promised) }
 
-  prove every layout: List<Opening> {
-    if is_wanted(layout, plan.openings, together, promised) {
+  prove every layout: List<Candidate> {
+    if is_wanted(layout, plan.candidates, together, promised) {
       any trial in ranked { identical(trial.built, layout) }
     }
   }

@@ -5,33 +5,34 @@ import ./tide
 expect choices([1, 2, 3], 2) == [[], [1], [2], [1, 2], [3], [1, 3], [2, 3]]
 expect choices([1, 2, 3], 9).size == 8
 
-fn opening(name: plan.Name, cost: plan.Cost, from: Size, to: Size, width: F64) -> Opening {
+fn candidate(name: plan.Name, cost: plan.Cost, from: Size, to: Size, width: F64) -> Candidate {
   culvert = network.Culvert { from, to, width, height: 1.0, length: none, floor_depth: none }
-  Opening { name, cost, culvert }
+  Candidate { name, cost, culvert }
 }
 
 // Two ponds, with a boat in the nearer one.
-fn ponds(openings: [Opening], limit: plan.Speed) -> Plan {
+fn ponds(candidates: [Candidate], limit: plan.Speed) -> Plan {
   Plan {
     cell_size: 20.0,
     basin: basin.parse(["~ # 3 # 3"]),
     tide: tide.Tide { constituents: [tide.Constituent { amplitude_m: 1.0, period_h: 12.0 }] },
-    openings,
+    candidates,
     moorings: [plan.Mooring { name: "Berth", cell: 2, limit }],
     model: plan.Model { days: 2, step_s: 300 },
   }
 }
 
 test "the best value is passed over if it's too fast for a mooring" {
-  openings = [opening("Wide", 200, 0, 2, 2.0), opening("Narrow", 100, 0, 2, 0.2)]
+  candidates = [candidate("Wide", 200, 0, 2, 2.0), candidate("Narrow", 100, 0, 2, 0.2)]
   (limit, recommended) = each((0.5, some(0)), (0.1, some(1)), (0.01, none))
-  found = Study(ponds(openings, limit), 1)
+  found = Study(ponds(candidates, limit), 1)
   expect found.ranked.map(trial => trial.name()) == ["Narrow", "Wide"]
   expect found.recommended == recommended
 }
 
 test "a culvert between two ponds earns nothing until one of them is opened" {
-  found = Study(ponds([opening("Inner", 1, 2, 4, 1.0), opening("Outer", 100, 0, 2, 1.0)], 1.0), 2)
+  found =
+    Study(ponds([candidate("Inner", 1, 2, 4, 1.0), candidate("Outer", 100, 0, 2, 1.0)], 1.0), 2)
   expect found.ranked.map(trial => trial.name()) == ["Inner + Outer", "Outer", "Inner"]
   expect found.ranked.map(trial => trial.outcome.cut_off) == [[], [4], [2, 4]]
   expect found.ranked[0].score.cost == 101 and found.ranked[2].score.saving == 0
@@ -39,7 +40,7 @@ test "a culvert between two ponds earns nothing until one of them is opened" {
 }
 
 test "a pipe that only lowers a stale pond earns nothing for the margin that it leaves dry" {
-  var pond = ponds([opening("Straw", 1, 0, 2, 0.01), opening("Wide", 1000, 0, 2, 2.0)], 9.0)
+  var pond = ponds([candidate("Straw", 1, 0, 2, 0.01), candidate("Wide", 1000, 0, 2, 2.0)], 9.0)
   pond.basin = basin.parse(["~ # 3 3 -0.85 -0.85"])
   pond.cell_size = 40.0
   found = Study(pond, 1)
@@ -63,8 +64,8 @@ fn mixed_tide(phase_deg: tide.Phase) -> tide.Tide {
 type Height = Int where 0 <= it <= 10
 type FewDays = Int where 1 <= it <= 20
 
-fn high_opening(name: plan.Name, cost: plan.Cost, floor: Height) -> Opening {
-  var high = opening(name, cost, 0, 2, 2.0)
+fn high_candidate(name: plan.Name, cost: plan.Cost, floor: Height) -> Candidate {
+  var high = candidate(name, cost, 0, 2, 2.0)
   high.culvert.floor_depth = basin.Depth(F64(-floor) / 10.0)
   high.culvert.length = 600.0  // At critical flow, its worst would just be the highest tide.
   high
@@ -81,14 +82,15 @@ test "going down the ranking, layouts get a long study's peaks until one of them
   limit_choice: u8,
 ) {
   set_time_limit(120s)
-  var dock = ponds([high_opening("Cheap", 1, floors[0]), high_opening("Dear", 9, floors[1])], 0.0)
+  var dock =
+    ponds([high_candidate("Cheap", 1, floors[0]), high_candidate("Dear", 9, floors[1])], 0.0)
   dock.tide = mixed_tide(tide.Phase(F64(phase_deg)))
   dock.cell_size = 50.0
   dock.model.clear_below = 0.9  // So that even a high culvert improves the dock in two days.
   dock.model.mooring_days = mooring_days
   long_days = max(dock.model.days, mooring_days)
-  short = dock.openings.map(each => simulation.outcome(dock, [each]))
-  long = dock.openings.map(each => simulation.outcome(lasting(dock, long_days), [each]))
+  short = dock.candidates.map(each => simulation.outcome(dock, [each]))
+  long = dock.candidates.map(each => simulation.outcome(lasting(dock, long_days), [each]))
 
   // The limit is one of the four peaks, so that it's always a close call.
   limit = (short + long)[Int(limit_choice) % 4].peaks[0]
@@ -114,7 +116,7 @@ test "going down the ranking, layouts get a long study's peaks until one of them
 
 test "up to a year, mooring_days changes no rank, saving, clearing time or account" {
   // Only the tides around the middle of the year reach High.
-  var dock = ponds([high_opening("High", 1, 10), high_opening("Low", 9, 0)], 9.0)
+  var dock = ponds([high_candidate("High", 1, 10), high_candidate("Low", 9, 0)], 9.0)
   dock.tide.constituents.push(tide.Constituent {
     amplitude_m: 0.2,
     period_h: 8766.0,
@@ -144,13 +146,13 @@ fn frontage_at(name: plan.Name, column: Int, target_h: plan.Hours) -> plan.Front
 
 // Either of two high culverts opens the near pond, and a third culvert joins it to the far one.
 fn high_ponds(floors: [Height; 2], costs: [Price; 3]) -> Plan {
-  openings = [
-    high_opening("First", costs[0], floors[0]),
-    high_opening("Second", costs[1], floors[1]),
-    opening("Inner", costs[2], 2, 4, 1.0),
+  candidates = [
+    high_candidate("First", costs[0], floors[0]),
+    high_candidate("Second", costs[1], floors[1]),
+    candidate("Inner", costs[2], 2, 4, 1.0),
   ]
 
-  var dock = ponds(openings, 9.0)
+  var dock = ponds(candidates, 9.0)
   dock.tide = mixed_tide(180.0)
   dock.cell_size = 50.0
   dock.model.clear_below = 0.9
@@ -174,8 +176,8 @@ test "with frontages, the long check goes only to layouts that meet every target
   if has_far_frontage { dock.frontages.push(frontage_at("Far", 5, targets[1])) }
 
   // The limit is a peak of a layout that opens the frontages, so that it's often a close call.
-  var built: List<Opening> = [dock.openings[Int(limit_choice) % 2]]
-  if has_far_frontage { built.push(dock.openings[2]) }
+  var built: List<Candidate> = [dock.candidates[Int(limit_choice) % 2]]
+  if has_far_frontage { built.push(dock.candidates[2]) }
   limit =
     simulation.outcome(lasting(dock, if limit_choice % 4 < 2 { 2 } else { 9 }), built).peaks[0]
   dock.moorings[0].limit = plan.Speed(limit)
@@ -213,7 +215,7 @@ test "a layout that misses a target gets no long check, even if nothing else is 
 }
 
 test "if the dock already meets every target, no layout gets the long check" {
-  var dock = ponds([opening("Inner", 1, 2, 4, 1.0)], each(0.0, 9.0))
+  var dock = ponds([candidate("Inner", 1, 2, 4, 1.0)], each(0.0, 9.0))
   dock.basin = basin.parse(["~ 1 1 # 1"])
   dock.frontages = [frontage_at("Near", 3, 47)]
   found = Study(dock, 1)
@@ -259,7 +261,7 @@ test "a promise drops the layouts without it, and changes no other's order or re
   set_time_limit(120s)
   var dock = high_ponds(floors, costs)
   if target is some(hours) { dock.frontages = [frontage_at("Near", 3, hours)] }
-  name = dock.openings[promised].name
+  name = dock.candidates[promised].name
   without = Study(dock, together)
   found = Study(dock, together, name)
 
@@ -279,7 +281,7 @@ test "a promise drops the layouts without it, and changes no other's order or re
 
 test "a promised culvert gets the long check, even if the dock already meets every target" {
   (limit, recommended, days_tried) = each((9.0, some(0), 9), (0.0, none, 2))
-  var dock = ponds([opening("Inner", 1, 2, 4, 1.0)], limit)
+  var dock = ponds([candidate("Inner", 1, 2, 4, 1.0)], limit)
   dock.basin = basin.parse(["~ 1 1 # 1"])
   dock.frontages = [frontage_at("Near", 3, 47)]
   dock.model.mooring_days = 9
@@ -290,7 +292,7 @@ test "a promised culvert gets the long check, even if the dock already meets eve
 test "a promised culvert that's no improvement still has to pass the long check" {
   var dock = high_ponds([10, 10], [1, 1, 1])
   dock.model.clear_below = 0.01
-  built = [dock.openings[0]]
+  built = [dock.candidates[0]]
   short = simulation.outcome(dock, built).peaks[0]
   long = simulation.outcome(lasting(dock, 9), built).peaks[0]
   expect 0.0 < short < long
@@ -313,10 +315,10 @@ test "layouts that improve the dock get the long check first, and then the promi
   set_time_limit(120s)
   var dock = high_ponds(floors, costs)
   if is_hard_to_clear { dock.model.clear_below = 0.3 }
-  name = dock.openings[promised].name
+  name = dock.candidates[promised].name
 
   // The limit is a peak of one of the layouts, so that it's always a close call.
-  layouts = choices(dock.openings, 2).filter(built => built.any(each => each.name == name))
+  layouts = choices(dock.candidates, 2).filter(built => built.any(each => each.name == name))
   days: plan.Days = if limit_choice % 2 == 0 { 2 } else { 9 }
   limit = simulation.outcome(lasting(dock, days), layouts[Int(limit_choice) % 3]).peaks[0]
   dock.moorings[0].limit = plan.Speed(limit)
