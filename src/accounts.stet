@@ -19,27 +19,29 @@ pub Label is Shown {
   }
 }
 
-// A culvert between two parts of the dock isn't to the sea, so it leaves the dock's total alone.
-pub data Gate { label: Label, is_to_sea: Bool, links: List<Size> }
+// An entrance or a culvert. A culvert between two parts of the dock isn't to the sea, so it leaves
+// the dock's total alone.
+pub data Opening { label: Label, is_to_sea: Bool, links: List<Size> }
 
-// How many times this link is listed, in all of the gates.
-spec fn listings(gates: [Gate], link: Int) -> Int {
-  gates.sum(gate => gate.links.count(each => each == link))
+// How many times this link is listed, in all of the openings.
+spec fn listings(openings: [Opening], link: Int) -> Int {
+  openings.sum(opening => opening.links.count(each => each == link))
 }
 
 spec fn touches_sea(basin: Basin, link: Link) -> Bool {
   basin.cells.get(link.from) is some(:sea) or basin.cells.get(link.to) is some(:sea)
 }
 
-// Each culvert's link, and each link between the sea and the dock, is in exactly one gate. No other
-// link is in any.
-pub spec fn cover(gates: [Gate], basin: Basin, links: [Link]) -> Bool {
+// Each culvert's link, and each link between the sea and the dock, is in exactly one opening. No
+// other link is in any.
+pub spec fn cover(openings: [Opening], basin: Basin, links: [Link]) -> Bool {
   (every i, link in links {
-    listings(gates, i) == if link.kind is :culvert(_) or touches_sea(basin, link) { 1 } else { 0 }
+    listings(openings, i)
+      == if link.kind is :culvert(_) or touches_sea(basin, link) { 1 } else { 0 }
   })
-    and every gate in gates {
-      every i in gate.links {
-        i < links.size and gate.is_to_sea == touches_sea(basin, links[i])
+    and every opening in openings {
+      every i in opening.links {
+        i < links.size and opening.is_to_sea == touches_sea(basin, links[i])
       }
     }
 }
@@ -52,14 +54,14 @@ fn Mouth.is_one_entrance_with(self, other: Mouth) -> Bool {
   @dock == other.dock or (@dock.steps_to(other.dock) <= 1 and @sea.steps_to(other.sea) <= 1)
 }
 
-fn entrances(basin: Basin, links: [Link]) -> List<Gate> {
+fn entrances(basin: Basin, links: [Link]) -> List<Opening> {
   proved require network.all_enter_dock(links, basin)
   claim every i, link in links {
     listings(result, i) == if link.kind is :side and touches_sea(basin, link) { 1 } else { 0 }
   }
 
-  claim every gate in result {
-    gate.label is :entrance(_) and gate.is_to_sea and every i in gate.links {
+  claim every opening in result {
+    opening.label is :entrance(_) and opening.is_to_sea and every i in opening.links {
       i < links.size and links[i].kind is :side and touches_sea(basin, links[i])
     }
   }
@@ -89,36 +91,36 @@ fn entrances(basin: Basin, links: [Link]) -> List<Gate> {
     }
   }
 
-  var found = Map<Size, Gate>()
+  var found = Map<Size, Opening>()
   for i, next in mouths {
     invariant every k in 0..links.size {
       listings(found.values(), k) == mouths[..i].count(mouth => mouth.link == k)
     }
 
-    invariant every _, gate in found {
-      gate.label is :entrance(_) and gate.is_to_sea and every k in gate.links {
+    invariant every _, opening in found {
+      opening.label is :entrance(_) and opening.is_to_sea and every k in opening.links {
         k < links.size and links[k].kind is :side and touches_sea(basin, links[k])
       }
     }
 
-    empty = Gate { label: :entrance(next.dock), is_to_sea: true, links: [] }
+    empty = Opening { label: :entrance(next.dock), is_to_sea: true, links: [] }
     found.get_or_insert(groups.find(i), empty).links.push(next.link)
   }
 
   found.values()
 }
 
-pub fn gates(basin: Basin, links: [Link], candidates: [Candidate]) -> List<Gate> {
+pub fn openings(basin: Basin, links: [Link], candidates: [Candidate]) -> List<Opening> {
   proved require network.all_enter_dock(links, basin)
   proved require network.has_each_once(links, candidates.map(candidate => candidate.culvert))
   claim cover(result, basin, links)
 
-  // The last gates are the culverts, each under its own name and with its own link.
+  // The last openings are the culverts, each under its own name and with its own link.
   claim result.size >= candidates.size
   claim every index, candidate in candidates {
-    gate = result[result.size - candidates.size + index]
-    gate.label == :culvert(candidate.name)
-      and every i, link in links { gate.links.has(i) == (link.kind == :culvert(index)) }
+    opening = result[result.size - candidates.size + index]
+    opening.label == :culvert(candidate.name)
+      and every i, link in links { opening.links.has(i) == (link.kind == :culvert(index)) }
   }
 
   var found = entrances(basin, links)
@@ -132,9 +134,9 @@ pub fn gates(basin: Basin, links: [Link], candidates: [Candidate]) -> List<Gate>
       }
     }
 
-    invariant every gate in found {
-      every i in gate.links {
-        i < links.size and gate.is_to_sea == touches_sea(basin, links[i])
+    invariant every opening in found {
+      every i in opening.links {
+        i < links.size and opening.is_to_sea == touches_sea(basin, links[i])
       }
     }
 
@@ -145,7 +147,7 @@ pub fn gates(basin: Basin, links: [Link], candidates: [Candidate]) -> List<Gate>
 
     link = links.find_where(each => each.kind == :culvert(index))
     ends = [candidate.culvert.from, candidate.culvert.to]
-    found.push(Gate {
+    found.push(Opening {
       label: :culvert(candidate.name),
       is_to_sea: ends.any(cell => basin.cells[cell] is :sea),
       links: if link is some(open) { [open] } else { [] },
@@ -158,7 +160,7 @@ pub fn gates(basin: Basin, links: [Link], candidates: [Candidate]) -> List<Gate>
 // Inward is away from the sea, or for a culvert inside the dock, from its `from` to its `to`.
 pub data Passage { inward: Int = 0, outward: Int = 0 }
 
-// What the dock held of one substance, with a passage for each gate, in the ledger's units.
+// What the dock held of one substance, with a passage for each opening, in the ledger's units.
 pub data Account { start: Int, end: Int, passages: List<Passage>, unaccounted: Int }
 
 // All that has gone one way along a link.
@@ -168,30 +170,30 @@ spec fn tallied(books: Ledger, link: Int, is_inward: Bool) -> Int {
   if is_forward { tally.forward } else { tally.backward }
 }
 
-spec fn Passage.is_through(self, gate: Gate, books: Ledger) -> Bool {
-  @inward == gate.links.sum(link => tallied(books, link, true))
-    and @outward == gate.links.sum(link => tallied(books, link, false))
+spec fn Passage.is_through(self, opening: Opening, books: Ledger) -> Bool {
+  @inward == opening.links.sum(link => tallied(books, link, true))
+    and @outward == opening.links.sum(link => tallied(books, link, false))
 }
 
 // Whether this account's figures are those of these books.
-pub spec fn Account.is_of(self, gates: [Gate], books: Ledger) -> Bool {
+pub spec fn Account.is_of(self, openings: [Opening], books: Ledger) -> Bool {
   @start == books.in_dock(books.start)
     and @end == books.in_dock(books.held)
-    and @passages.size == gates.size
-    and every i, gate in gates { @passages[i].is_through(gate, books) }
+    and @passages.size == openings.size
+    and every i, opening in openings { @passages[i].is_through(opening, books) }
 }
 
-// The dock ends with what it began with, plus what came in at the gates to the sea, less what went
-// out.
-pub spec fn Account.balances(self, gates: [Gate]) -> Bool {
-  @passages.size == gates.size
+// The dock ends with what it began with, plus what came in at the openings to the sea, less what
+// went out.
+pub spec fn Account.balances(self, openings: [Opening]) -> Bool {
+  @passages.size == openings.size
     and @unaccounted == 0
-    and @end == @start + gained_through(gates, @passages, gates.size)
+    and @end == @start + gained_through(openings, @passages, openings.size)
 }
 
-spec fn gained_through(gates: [Gate], passages: [Passage], count: Int) -> Int {
+spec fn gained_through(openings: [Opening], passages: [Passage], count: Int) -> Int {
   range_list(0, count).sum(i => {
-    if gates.get(i) is some(gate) and gate.is_to_sea and passages.get(i) is some(passed) {
+    if openings.get(i) is some(opening) and opening.is_to_sea and passages.get(i) is some(passed) {
       passed.inward - passed.outward
     } else {
       0
@@ -199,11 +201,11 @@ spec fn gained_through(gates: [Gate], passages: [Passage], count: Int) -> Int {
   })
 }
 
-fn passage(gate: Gate, books: Ledger) -> Passage {
-  claim result.is_through(gate, books)
+fn passage(opening: Opening, books: Ledger) -> Passage {
+  claim result.is_through(opening, books)
 
   var total = Passage {}
-  for link in gate.links {
+  for link in opening.links {
     tally = books.tallies[link]
     is_reversed = books.is_sea[tally.to]
     total.inward += if is_reversed { tally.backward } else { tally.forward }
@@ -213,10 +215,10 @@ fn passage(gate: Gate, books: Ledger) -> Passage {
   total
 }
 
-pub fn Account.new(gates: [Gate], books: Ledger) -> Account {
-  claim result.is_of(gates, books)
+pub fn Account.new(openings: [Opening], books: Ledger) -> Account {
+  claim result.is_of(openings, books)
   claim result.unaccounted
-    == result.end - result.start - gained_through(gates, result.passages, gates.size)
+    == result.end - result.start - gained_through(openings, result.passages, openings.size)
 
   var start = 0, end = 0
   for cell, is_sea in books.is_sea {
@@ -228,55 +230,59 @@ pub fn Account.new(gates: [Gate], books: Ledger) -> Account {
     end += books.held[cell]
   }
 
-  passages = gates.map(gate => passage(gate, books))
+  passages = openings.map(opening => passage(opening, books))
   var gained = 0
-  for index, gate in gates {
-    if gate.is_to_sea { gained += passages[index].inward - passages[index].outward }
+  for index, opening in openings {
+    if opening.is_to_sea { gained += passages[index].inward - passages[index].outward }
   }
 
   Account { start, end, passages, unaccounted: end - start - gained }
 }
 
-// Gates that cover a layout's links leave nothing in its books unaccounted.
+// Openings that cover a layout's links leave nothing in its books unaccounted.
 pub proof fn nothing_is_missed(
   account: Account,
-  gates: [Gate],
+  openings: [Opening],
   books: Ledger,
   basin: Basin,
   links: [Link],
 ) {
-  require account.is_of(gates, books), books.is_for(basin.cells, links)
-  require cover(gates, basin, links), network.all_enter_dock(links, basin)
-  claim account.end == account.start + gained_through(gates, account.passages, gates.size)
+  require account.is_of(openings, books), books.is_for(basin.cells, links)
+  require cover(openings, basin, links), network.all_enter_dock(links, basin)
+  claim account.end == account.start + gained_through(openings, account.passages, openings.size)
 
   ledger.dock_balances(books)
   spec all = range_list(0, links.size)
-  prove every i, gate in gates {
-    gate_gain(gate, books)
-      == if gate.is_to_sea { account.passages[i].inward - account.passages[i].outward } else { 0 }
+  prove every i, opening in openings {
+    opening_gain(opening, books)
+      == if opening.is_to_sea {
+        account.passages[i].inward - account.passages[i].outward
+      } else {
+        0
+      }
   } by {
-    gate_gain_is_net(gate, books, basin, links)
+    opening_gain_is_net(opening, books, basin, links)
   }
 
-  prove gained_through(gates, account.passages, gates.size)
-    == gates.sum(gate => gate_gain(gate, books))
-  prove every gate in gates {
-    gate_gain(gate, books) == all.sum(link => listed_gain(gate.links, books, link))
+  prove gained_through(openings, account.passages, openings.size)
+    == openings.sum(opening => opening_gain(opening, books))
+  prove every opening in openings {
+    opening_gain(opening, books) == all.sum(link => listed_gain(opening.links, books, link))
   } by {
-    gain_by_links(gate.links, books, links.size)
+    gain_by_links(opening.links, books, links.size)
   }
 
   prove every link in all {
-    link_gain(books, link) == gates.sum(gate => listed_gain(gate.links, books, link))
+    link_gain(books, link) == openings.sum(opening => listed_gain(opening.links, books, link))
   } by {
-    gain_by_gates(gates, books, link)
+    gain_by_openings(openings, books, link)
   }
 
   sum_by_rows_or_columns(
-    gates,
+    openings,
     all,
-    (gate, link) => listed_gain(gate.links, books, link),
-    gate => gate_gain(gate, books),
+    (opening, link) => listed_gain(opening.links, books, link),
+    opening => opening_gain(opening, books),
     link => link_gain(books, link),
   )
   prove all.sum(link => link_gain(books, link)) == books.tallies.sum(tally => books.gain(tally))

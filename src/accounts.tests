@@ -4,17 +4,17 @@ fn candidate(name: plan.Name, from: Size, to: Size, floor_depth: basin.Depth? = 
 }
 
 // Each dock cell starts with 100 units.
-fn sample() -> (List<Gate>, Ledger) {
+fn sample() -> (List<Opening>, Ledger) {
   drawn = basin.parse(["~ 2 2 2 ~", "~ 2 # 2 #"])
   candidates = [candidate("High", 0, 8, -5.0), candidate("Outer", 8, 4), candidate("Inner", 6, 8)]
   links = network.links(drawn, 10.0, candidates.map(each => each.culvert), 1.0)
   start = drawn.cells.map(cell => if cell is :dock(_) { 100 } else { 0 })
-  (gates(drawn, links, candidates), Ledger(drawn.cells, links, start))
+  (openings(drawn, links, candidates), Ledger(drawn.cells, links, start))
 }
 
-test "each entrance and each culvert has a gate" {
+test "each entrance and each culvert has an opening" {
   (found, _) = sample()
-  expect found.map(gate => (gate.label, gate.is_to_sea, Int(gate.links.size))) == [
+  expect found.map(opening => (opening.label, opening.is_to_sea, Int(opening.links.size))) == [
     (:entrance(Place { row: 1, column: 2 }), true, 2),
     (:entrance(Place { row: 1, column: 4 }), true, 1),
     (:culvert("High"), true, 0),
@@ -25,7 +25,7 @@ test "each entrance and each culvert has a gate" {
 
 fn entrances_in(rows: [Text]) -> List<Label> {
   drawn = basin.parse(rows)
-  gates(drawn, network.links(drawn, 10.0, [], 1.0), []).map(gate => gate.label)
+  openings(drawn, network.links(drawn, 10.0, [], 1.0), []).map(opening => opening.label)
 }
 
 test "entrances that face each other across a narrow dock are kept apart" {
@@ -64,7 +64,7 @@ test "inward is away from the sea, whichever way a culvert was drawn" {
   expect (account.start, account.end) == (500, 475)
 }
 
-test "the gates account for all that the dock gains or loses" (moves: List<(u8, i8)>) {
+test "the openings account for all that the dock gains or loses" (moves: List<(u8, i8)>) {
   var (found, books) = sample()
   for (link, amount) in moves { books.move(Int(link) % books.tallies.size, amount) }
   expect Account(found, books).unaccounted == 0

@@ -117,9 +117,9 @@ fn flushing(study: Study, outcome: Outcome) -> Flushing {
     }),
     hours_over: F64(frontage.total_overrun(plan, outcome.clearings)) / F64(tide.hour),
     frontages: plan.frontages.map(each => target(plan, each, outcome)),
-    openings: List.filled_by(outcome.gates.size, i => Opening {
-      name: "{outcome.gates[i].label}",
-      to_sea: outcome.gates[i].is_to_sea,
+    openings: List.filled_by(outcome.openings.size, i => Opening {
+      name: "{outcome.openings[i].label}",
+      to_sea: outcome.openings[i].is_to_sea,
       water_m3: volumes(plan, outcome.water.passages[i]),
       dye_m3: volumes(plan, outcome.dye.passages[i]),
     }),

@@ -16,9 +16,9 @@ fn has_account(shown: Balance, account: Account) -> Bool {
 fn check(shown: Flushing, outcome: Outcome) {
   expect has_account(shown.water_m3, outcome.water) and has_account(shown.dye_m3, outcome.dye)
   expect shown.hours_over == 0.0 and shown.frontages.is_empty()
-  expect shown.openings.size == outcome.gates.size
+  expect shown.openings.size == outcome.openings.size
   for i, opening in shown.openings {
-    expect opening.name == "{outcome.gates[i].label}"
+    expect opening.name == "{outcome.openings[i].label}"
       and opening.to_sea == (opening.name != "Inner")
     expect has_passage(opening.water_m3, outcome.water.passages[i])
     expect has_passage(opening.dye_m3, outcome.dye.passages[i])

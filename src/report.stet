@@ -195,12 +195,12 @@ fn volume_row(plan: Plan, label: Str, amounts: [Int]) -> List<Text> {
   row
 }
 
-fn gate_table(plan: Plan, outcome: Outcome) -> Text {
-  if outcome.gates.is_empty() { return "" }
+fn opening_table(plan: Plan, outcome: Outcome) -> Text {
+  if outcome.openings.is_empty() { return "" }
   var rows: List<List<Text>> = [["Opening (m³)", "Water in", "Water out", "Dye in", "Dye out"]]
-  for index, gate in outcome.gates {
+  for index, opening in outcome.openings {
     (water, dye) = (outcome.water.passages[index], outcome.dye.passages[index])
-    label = if gate.is_to_sea { "{gate.label}" } else { "{gate.label} (within the dock)" }
+    label = if opening.is_to_sea { "{opening.label}" } else { "{opening.label} (within the dock)" }
     rows.push(volume_row(plan, label, [water.inward, water.outward, dye.inward, dye.outward]))
   }
 
@@ -228,7 +228,7 @@ fn layout_section(study: Study, name: Str, outcome: Outcome, band: Int) -> Text 
     corner_table(study.plan, outcome),
     cut_off_list(study.plan, outcome.cut_off),
     mooring_table(study, outcome),
-    gate_table(study.plan, outcome),
+    opening_table(study.plan, outcome),
     balance_table(study.plan, outcome),
   ])
 }

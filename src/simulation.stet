@@ -1,5 +1,5 @@
 // Runs the tides through one layout: the basin, with some of its possible culverts built.
-import ./accounts { Account, Gate }
+import ./accounts { Account, Opening }
 import ./clearing { Clearing, Time, Watch }
 import ./contents { Contents, Transfer }
 import ./flow { Flow }
@@ -238,7 +238,7 @@ pub data Outcome {
   cut_off: List<Size>,
   peaks: List<F64>,    // One for each mooring, in m/s.
   mooring_days: Days,  // The peaks cover every tide of this many days.
-  gates: List<Gate>,
+  openings: List<Opening>,
   water: Account,
   dye: Account,
 }
@@ -286,19 +286,19 @@ pub fn outcome(plan: Plan, built: [Candidate]) -> Outcome {
     every cell in result.cut_off { result.clearings.get(cell) is not some(:cleared(_)) }
   }
 
-  // The accounts are those of a run along this layout's links, and its gates cover those links.
+  // The accounts are those of a run along this layout's links, and its openings cover those links.
   claim if succeeds {
     ways = links_of(plan, built)
     (dyed, _) = study_run(plan, ways)
-    identical(result.gates, accounts.gates(plan.basin, ways, built))
-      and accounts.cover(result.gates, plan.basin, ways)
-      and result.water.is_of(result.gates, dyed.contents.water)
-      and result.dye.is_of(result.gates, dyed.contents.dye)
+    identical(result.openings, accounts.openings(plan.basin, ways, built))
+      and accounts.cover(result.openings, plan.basin, ways)
+      and result.water.is_of(result.openings, dyed.contents.water)
+      and result.dye.is_of(result.openings, dyed.contents.dye)
   }
 
   // No water or dye is unaccounted for.
   claim if succeeds {
-    result.water.balances(result.gates) and result.dye.balances(result.gates)
+    result.water.balances(result.openings) and result.dye.balances(result.openings)
   }
 
   // A limit that a mooring's peak keeps was kept in its cell at every step of the study, and of
@@ -330,10 +330,10 @@ pub fn outcome(plan: Plan, built: [Candidate]) -> Outcome {
   )
 
   (run, watches) = study_run(plan, links)
-  gates = accounts.gates(plan.basin, links, built)
-  (water, dye) = (Account(gates, run.contents.water), Account(gates, run.contents.dye))
-  proof accounts.nothing_is_missed(water, gates, run.contents.water, plan.basin, links)
-  proof accounts.nothing_is_missed(dye, gates, run.contents.dye, plan.basin, links)
+  openings = accounts.openings(plan.basin, links, built)
+  (water, dye) = (Account(openings, run.contents.water), Account(openings, run.contents.dye))
+  proof accounts.nothing_is_missed(water, openings, run.contents.water, plan.basin, links)
+  proof accounts.nothing_is_missed(dye, openings, run.contents.dye, plan.basin, links)
   Outcome {
     clearings: List.filled_by(cells.size, cell => {
       watches[cell].verdict(reached.is_reached[cell], horizon(plan))
@@ -341,7 +341,7 @@ pub fn outcome(plan: Plan, built: [Candidate]) -> Outcome {
     cut_off: reached.cut_off(cells),
     peaks: peaks_of_year(plan, links, run.peaks),
     mooring_days: plan.model.days,
-    gates,
+    openings,
     water,
     dye,
   }

@@ -4,8 +4,8 @@ spec fn link_gain(books: Ledger, link: Int) -> Int {
   if books.tallies.get(link) is some(tally) { books.gain(tally) } else { 0 }
 }
 
-spec fn gate_gain(gate: Gate, books: Ledger) -> Int {
-  gate.links.sum(link => link_gain(books, link))
+spec fn opening_gain(opening: Opening, books: Ledger) -> Int {
+  opening.links.sum(link => link_gain(books, link))
 }
 
 // A link's gain, once for each time that it's listed.
@@ -13,16 +13,16 @@ spec fn listed_gain(listed: [Size], books: Ledger, link: Int) -> Int {
   listed.sum(each => if each == link { link_gain(books, link) } else { 0 })
 }
 
-proof fn gate_gain_is_net(gate: Gate, books: Ledger, basin: Basin, links: [Link]) {
+proof fn opening_gain_is_net(opening: Opening, books: Ledger, basin: Basin, links: [Link]) {
   require books.is_for(basin.cells, links), network.all_enter_dock(links, basin)
-  require every i in gate.links {
-    i < links.size and gate.is_to_sea == touches_sea(basin, links[i])
+  require every i in opening.links {
+    i < links.size and opening.is_to_sea == touches_sea(basin, links[i])
   }
 
-  claim gate_gain(gate, books)
-    == if gate.is_to_sea {
-      gate.links.sum(link => tallied(books, link, true))
-        - gate.links.sum(link => tallied(books, link, false))
+  claim opening_gain(opening, books)
+    == if opening.is_to_sea {
+      opening.links.sum(link => tallied(books, link, true))
+        - opening.links.sum(link => tallied(books, link, false))
     } else {
       0
     }
@@ -57,9 +57,11 @@ proof fn gain_by_links(listed: [Size], books: Ledger, count: Int) {
   )
 }
 
-proof fn gain_by_gates(gates: [Gate], books: Ledger, link: Int) {
-  claim gates.sum(gate => listed_gain(gate.links, books, link))
-    == listings(gates, link) * link_gain(books, link)
+proof fn gain_by_openings(openings: [Opening], books: Ledger, link: Int) {
+  claim openings.sum(opening => listed_gain(opening.links, books, link))
+    == listings(openings, link) * link_gain(books, link)
 
-  if gates.last() is some(gate) { gain_by_gates(gates[..gates.size - 1], books, link) }
+  if openings.last() is some(opening) {
+    gain_by_openings(openings[..openings.size - 1], books, link)
+  }
 }
