@@ -1,12 +1,13 @@
-fn candidate(name: plan.Name, from: Size, to: Size, floor_depth: basin.Depth? = none) -> Candidate {
-  culvert = network.Culvert { from, to, width: 1.0, height: 1.0, length: none, floor_depth }
-  Candidate { name, cost: 1, culvert }
-}
+import ./builders { candidate, culvert }
 
 // Each dock cell starts with 100 units.
 fn sample() -> (List<Opening>, Ledger) {
   drawn = basin.parse(["~ 2 2 2 ~", "~ 2 # 2 #"])
-  candidates = [candidate("High", 0, 8, -5.0), candidate("Outer", 8, 4), candidate("Inner", 6, 8)]
+  candidates = [
+    candidate(culvert(0, 8, floor_depth: -5.0), "High"),
+    candidate(culvert(8, 4), "Outer"),
+    candidate(culvert(6, 8), "Inner"),
+  ]
   links = network.links(drawn, 10.0, candidates.map(each => each.culvert), 1.0)
   start = drawn.cells.map(cell => if cell is :dock(_) { 100 } else { 0 })
   (openings(drawn, links, candidates), Ledger(drawn.cells, links, start))

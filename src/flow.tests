@@ -1,5 +1,6 @@
 // These compare the solver with answers from textbook hydraulics.
 import math { tau }
+import ./builders { culvert }
 
 type Rig { flow: Flow, depths: List<F64>, time: F64 = 0.0 }
 
@@ -83,15 +84,7 @@ test "flow down a slope settles at Manning's speed" {
 }
 
 test "a drowned culvert loses its head to its entry, its exit and its walls" {
-  pipe = network.Culvert {
-    from: 0,
-    to: 2,
-    width: 2.0,
-    height: 2.0,
-    length: 30.0,
-    floor_depth: none,
-  }
-
+  pipe = culvert(0, 2, width: 2.0, height: 2.0, length: 30.0)
   var rig = Rig("~ # 6", 100_000.0, 0.025, [pipe])
   rig.run(20, each(10.0, 300.0), _ => 0.2)
 
@@ -212,14 +205,7 @@ test "however short a culvert is, its peak is what the tide's greatest head can 
 ) {
   set_time_limit(120s)
   (metres, head, step) = (F64(length) / 100.0, F64(amplitude) / 10.0, F64(seconds))
-  sluice = network.Culvert {
-    from: 0,
-    to: 2,
-    width: 2.0,
-    height: 2.0,
-    length: metres,
-    floor_depth: none,
-  }
+  sluice = culvert(0, 2, width: 2.0, height: 2.0, length: metres)
 
   // The pond is too large to move, and the sea passes its level at the start or soon after.
   var rig = Rig("~ # 9", 100_000.0, 0.025, [sluice]), peak = 0.0

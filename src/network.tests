@@ -1,3 +1,5 @@
+import ./builders { culvert }
+
 fn links_of(rows: [Text], culverts: [Culvert] = []) -> List<Link> {
   links(basin.parse(rows), 10.0, culverts, 1.0)
 }
@@ -15,20 +17,17 @@ test "a bank that no tide tops is as good as a wall" {
   expect links_of(["~ -0.9 2"]).map(link => link.sill) == [0.9, 0.9]
 }
 
-fn culvert_at(floor_depth: Depth?) -> Culvert {
-  Culvert { from: 2, to: 0, width: 3.0, height: 2.0, length: none, floor_depth }
-}
-
 test "a culvert passes under a wall" {
-  [link] = links_of(["~ # 4"], [culvert_at(none)]) else panic("there's one link")
+  pipe = culvert(2, 0, width: 3.0, height: 2.0)
+  [link] = links_of(["~ # 4"], [pipe]) else panic("there's one link")
   expect (link.from, link.to, link.kind) == (2, 0, :culvert(0))
   expect (link.sill, link.width, link.height, link.length) == (-4.0, 3.0, 2.0, 20.0)
   expect (link.east, link.south) == (-1.0, 0.0)
 }
 
 test "only the part of a culvert that's above the bed and below the tide counts" {
-  expect links_of(["~ # 4"], [culvert_at(4.5)]).map(link => (link.sill, link.height))
-    == [(-4.0, 1.5)]
-  expect links_of(["~ # 4"], [culvert_at(6.0)]).is_empty()
-  expect links_of(["~ # 4"], [culvert_at(-1.0)]).is_empty()
+  pipe = culvert(2, 0, width: 3.0, height: 2.0, floor_depth: 4.5)
+  expect links_of(["~ # 4"], [pipe]).map(link => (link.sill, link.height)) == [(-4.0, 1.5)]
+  expect links_of(["~ # 4"], [Culvert { ..pipe, floor_depth: 6.0 }]).is_empty()
+  expect links_of(["~ # 4"], [Culvert { ..pipe, floor_depth: -1.0 }]).is_empty()
 }

@@ -1,10 +1,8 @@
+import ./builders { culvert }
+
 fn cut_off_in(rows: [Text], culverts: [network.Culvert] = []) -> List<Size> {
   drawn = basin.parse(rows)
   from_sea(drawn.cells, network.links(drawn, 10.0, culverts, 1.0)).cut_off(drawn.cells)
-}
-
-fn culvert(from: Size, to: Size) -> network.Culvert {
-  network.Culvert { from, to, width: 1.0, height: 1.0, length: none, floor_depth: none }
 }
 
 expect cut_off_in(["~ 2 #", "# # 2"]) == [5]

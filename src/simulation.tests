@@ -1,5 +1,6 @@
 import math
 import ./basin
+import ./builders { candidate, culvert }
 
 fn wave(
   amplitude_m: tide.Amplitude,
@@ -17,11 +18,6 @@ fn plan_of(rows: [Text]) -> Plan {
     tide: tide.Tide { constituents: [wave(1.0, 12.0)] },
     model: plan.Model { days: 2, step_s: 300, dispersion_m2_s: 0.0 },
   }
-}
-
-fn candidate(from: Size, to: Size) -> Candidate {
-  culvert = network.Culvert { from, to, width: 1.0, height: 1.0, length: none, floor_depth: none }
-  Candidate { name: "Cut", cost: 1, culvert }
 }
 
 fn berth(cell: Size) -> plan.Mooring { plan.Mooring { name: "Berth", cell, limit: 1.0 } }
@@ -59,7 +55,7 @@ test "a pond keeps its dye until a culvert joins it to the sea" {
   expect walled.cut_off == [3] and walled.clearings[3] == :cut_off
   expect walled.dye.end >= 4_000_000_000
 
-  opened = outcome(pond, [candidate(0, 3)])
+  opened = outcome(pond, [candidate(culvert(0, 3))])
   expect opened.cut_off.is_empty() and opened.clearings[3] is :cleared(_)
 }
 
@@ -92,8 +88,7 @@ fn from_small_tides(rows: [Text]) -> Plan {
 test "a pond that only the highest tides top up isn't flushed by them" {
   expect outcome(from_small_tides(["~ -1.9 -1"]), []).clearings[2] == :stale
 
-  var high = candidate(0, 2)
-  high.culvert.floor_depth = -1.9
+  high = candidate(culvert(0, 2, floor_depth: -1.9))
   expect outcome(from_small_tides(["~ # -0.55"]), [high]).clearings[2] == :stale
 }
 
@@ -106,7 +101,7 @@ test "a study of neaps still finds a mooring's current at springs" {
 
   // The culvert's 1 m² has to fill 400 m² at the fastest rise of both constituents together.
   fastest_rise = math.tau / 3600.0 * (1.0 / 12.42 + 0.9 / 12.0)
-  expect outcome(neaps, [candidate(0, 2)]).peaks[0].is_near(400.0 * fastest_rise, 1e-3)
+  expect outcome(neaps, [candidate(culvert(0, 2))]).peaks[0].is_near(400.0 * fastest_rise, 1e-3)
 }
 
 // The sea's level also swings over 20 days, and the fastest tides come when it's near its middle.
@@ -126,15 +121,13 @@ fn short_and_full_peaks(take dock: Plan, built: [Candidate]) -> (F64, F64) {
 }
 
 test "a culvert that only the highest tides reach is tried on them" {
-  var high = candidate(0, 2)
-  high.culvert.floor_depth = -1.3
+  high = candidate(culvert(0, 2, floor_depth: -1.3))
   (short, full) = short_and_full_peaks(with_seasons(["~ # 5"], 2), [high])
   expect full > 0.05 and short.is_near(full, 0.02 * full)
 }
 
 test "a culvert that the study's tides only just miss is tried on the year's highest" {
-  var high = candidate(0, 2)
-  high.culvert.floor_depth = -0.99
+  high = candidate(culvert(0, 2, floor_depth: -0.99))
   dock = Plan {
     ..plan_of(["~ # 5"]),
     cell_size: 100.0,
@@ -201,7 +194,7 @@ test "any dock's books balance, and its currents stay sane" (tiles: [Tile; 9], h
     if cell is :dock(_) { dock.moorings.push(berth(index)) }
   }
 
-  built: List<Candidate> = if has_culvert { [candidate(0, 11)] } else { [] }
+  built: List<Candidate> = if has_culvert { [candidate(culvert(0, 11))] } else { [] }
   found = outcome(dock, built)
 
   expect found.water.unaccounted == 0 and found.dye.unaccounted == 0
@@ -224,10 +217,8 @@ test "the dye is released into the water that earlier, higher tides would have l
 ) {
   set_time_limit(120s)
   dock = from_small_tides(["{row_of(beds[..2])} ~", "{row_of(beds[2..])} #"])
-  var pipe = candidate(2, 3)
-  pipe.culvert.floor_depth = floor.map(height => basin.Depth(depth_of(height)))
-  pipe.culvert.width = 10.0
-  pipe.culvert.height = 5.0
+  floor_depth = floor.map(height => basin.Depth(depth_of(height)))
+  pipe = candidate(culvert(2, 3, width: 10.0, height: 5.0, floor_depth: floor_depth))
   links = links_of(dock, if floor is none { [] } else { [pipe] })
 
   var lived = Run.warmed_up(dock, links, -60 * tide.hour)
@@ -286,8 +277,7 @@ test "a pond is cut off just when the sea never tops its bank, or its culvert's 
   var dock = Plan { ..plan_of(["3 {-sill} ~ # 3"]), tide: sea }
   dock.model.days = 1
   dock.model.mooring_days = mooring_days
-  var pipe = candidate(2, 4)
-  pipe.culvert.floor_depth = basin.Depth(-sill)
+  pipe = candidate(culvert(2, 4, floor_depth: basin.Depth(-sill)))
 
   expected: List<Size> = if is_topped { [] } else { [0, 1, 4] }
   expect outcome(dock, [pipe]).cut_off == expected
@@ -305,9 +295,7 @@ test "a study of over a year counts its own later tides in what's cut off" {
 test "a pond behind a high culvert clears when a separate model of critical flow says" {
   var pond = Plan { ..plan_of(["~ # 3"]), cell_size: 200.0, model: plan.Model { days: 9 } }
   pond.tide = tide.Tide { constituents: [wave(1.3, 12.42)] }
-  var high = candidate(0, 2)
-  high.culvert.length = 10.0
-  high.culvert.floor_depth = -0.5
+  high = candidate(culvert(0, 2, length: 10.0, floor_depth: -0.5))
   :cleared(time) = outcome(pond, [high]).clearings[2] else panic("it clears")
   expect (time - 186 * tide.hour).abs() <= tide.hour
 }
@@ -317,16 +305,14 @@ test "the tide's rush over a dry berth is as fast as a step of one second finds"
   var dock = Plan { ..plan_of(["~ # 3 -1 ~"]), cell_size: 30.0, moorings: [berth(3)] }
   dock.tide = tide.Tide { constituents: [wave(2.0, 12.42)] }
   dock.model = plan.Model { days: 1 }
-  var pipe = candidate(0, 2)
-  pipe.culvert.width = 0.3
-  pipe.culvert.height = 0.3
+  pipe = candidate(culvert(0, 2, width: 0.3, height: 0.3))
   expect outcome(dock, [pipe]).peaks[0].is_near(0.8, 0.08)
 }
 
 // The peak at the first mooring, from a high water until after the next.
-fn peak_of_one_tide(take dock: Plan, culvert: network.Culvert, step_s: plan.Step) -> F64 {
+fn peak_of_one_tide(take dock: Plan, pipe: network.Culvert, step_s: plan.Step) -> F64 {
   dock.model.step_s = step_s
-  var run = Run.warmed_up(dock, network.links(dock.basin, dock.cell_size, [culvert], 9.0), 0)
+  var run = Run.warmed_up(dock, network.links(dock.basin, dock.cell_size, [pipe], 9.0), 0)
   run.run_until(13 * tide.hour)
   run.peaks[0]
 }
@@ -348,7 +334,7 @@ test "wherever the tide rushes over a dry berth, the default step finds its peak
   dock.tide = tide.Tide { constituents: [wave(2.0, 12.42)] }
   dock.moorings = [berth(2 + pond_cells + Int(berth_choice) % flat_cells)]
   bore = F64(pipe_size * cell_size) / 300.0
-  pipe = network.Culvert { ..candidate(0, 2).culvert, width: bore, height: bore }
+  pipe = culvert(0, 2, width: bore, height: bore)
 
   fine = peak_of_one_tide(dock, pipe, 1)
   expect peak_of_one_tide(dock, pipe, plan.Model {}.step_s).is_near(fine, 0.1 * fine)

@@ -1,14 +1,9 @@
 import ./basin
-import ./network
+import ./builders { candidate, culvert }
 import ./tide
 
 expect choices([1, 2, 3], 2) == [[], [1], [2], [1, 2], [3], [1, 3], [2, 3]]
 expect choices([1, 2, 3], 9).size == 8
-
-fn candidate(name: plan.Name, cost: plan.Cost, from: Size, to: Size, width: F64) -> Candidate {
-  culvert = network.Culvert { from, to, width, height: 1.0, length: none, floor_depth: none }
-  Candidate { name, cost, culvert }
-}
 
 // Two ponds, with a boat in the nearer one.
 fn ponds(candidates: [Candidate], limit: plan.Speed) -> Plan {
@@ -23,7 +18,10 @@ fn ponds(candidates: [Candidate], limit: plan.Speed) -> Plan {
 }
 
 test "the best value is passed over if it's too fast for a mooring" {
-  candidates = [candidate("Wide", 200, 0, 2, 2.0), candidate("Narrow", 100, 0, 2, 0.2)]
+  candidates = [
+    candidate(culvert(0, 2, width: 2.0), "Wide", 200),
+    candidate(culvert(0, 2, width: 0.2), "Narrow", 100),
+  ]
   (limit, recommended) = each((0.5, some(0)), (0.1, some(1)), (0.01, none))
   found = Study(ponds(candidates, limit), 1)
   expect found.ranked.map(trial => trial.name()) == ["Narrow", "Wide"]
@@ -31,8 +29,10 @@ test "the best value is passed over if it's too fast for a mooring" {
 }
 
 test "a culvert between two ponds earns nothing until one of them is opened" {
-  found =
-    Study(ponds([candidate("Inner", 1, 2, 4, 1.0), candidate("Outer", 100, 0, 2, 1.0)], 1.0), 2)
+  found = Study(
+    ponds([candidate(culvert(2, 4), "Inner", 1), candidate(culvert(0, 2), "Outer", 100)], 1.0),
+    2,
+  )
   expect found.ranked.map(trial => trial.name()) == ["Inner + Outer", "Outer", "Inner"]
   expect found.ranked.map(trial => trial.outcome.cut_off) == [[], [4], [2, 4]]
   expect found.ranked[0].score.cost == 101 and found.ranked[2].score.saving == 0
@@ -40,7 +40,13 @@ test "a culvert between two ponds earns nothing until one of them is opened" {
 }
 
 test "a pipe that only lowers a stale pond earns nothing for the margin that it leaves dry" {
-  var pond = ponds([candidate("Straw", 1, 0, 2, 0.01), candidate("Wide", 1000, 0, 2, 2.0)], 9.0)
+  var pond = ponds(
+    [
+      candidate(culvert(0, 2, width: 0.01), "Straw", 1),
+      candidate(culvert(0, 2, width: 2.0), "Wide", 1000),
+    ],
+    9.0,
+  )
   pond.basin = basin.parse(["~ # 3 3 -0.85 -0.85"])
   pond.cell_size = 40.0
   found = Study(pond, 1)
@@ -65,10 +71,9 @@ type Height = Int where 0 <= it <= 10
 type FewDays = Int where 1 <= it <= 20
 
 fn high_candidate(name: plan.Name, cost: plan.Cost, floor: Height) -> Candidate {
-  var high = candidate(name, cost, 0, 2, 2.0)
-  high.culvert.floor_depth = basin.Depth(F64(-floor) / 10.0)
-  high.culvert.length = 600.0  // At critical flow, its worst would just be the highest tide.
-  high
+  // It's long, since at critical flow its worst would just be the highest tide.
+  floor_depth = basin.Depth(F64(-floor) / 10.0)
+  candidate(culvert(0, 2, width: 2.0, length: 600.0, floor_depth: floor_depth), name, cost)
 }
 
 fn lasting(dock: Plan, days: plan.Days) -> Plan {
@@ -149,7 +154,7 @@ fn high_ponds(floors: [Height; 2], costs: [Price; 3]) -> Plan {
   candidates = [
     high_candidate("First", costs[0], floors[0]),
     high_candidate("Second", costs[1], floors[1]),
-    candidate("Inner", costs[2], 2, 4, 1.0),
+    candidate(culvert(2, 4), "Inner", costs[2]),
   ]
 
   var dock = ponds(candidates, 9.0)
@@ -215,7 +220,7 @@ test "a layout that misses a target gets no long check, even if nothing else is 
 }
 
 test "if the dock already meets every target, no layout gets the long check" {
-  var dock = ponds([candidate("Inner", 1, 2, 4, 1.0)], each(0.0, 9.0))
+  var dock = ponds([candidate(culvert(2, 4), "Inner", 1)], each(0.0, 9.0))
   dock.basin = basin.parse(["~ 1 1 # 1"])
   dock.frontages = [frontage_at("Near", 3, 47)]
   found = Study(dock, 1)
@@ -281,7 +286,7 @@ test "a promise drops the layouts without it, and changes no other's order or re
 
 test "a promised culvert gets the long check, even if the dock already meets every target" {
   (limit, recommended, days_tried) = each((9.0, some(0), 9), (0.0, none, 2))
-  var dock = ponds([candidate("Inner", 1, 2, 4, 1.0)], limit)
+  var dock = ponds([candidate(culvert(2, 4), "Inner", 1)], limit)
   dock.basin = basin.parse(["~ 1 1 # 1"])
   dock.frontages = [frontage_at("Near", 3, 47)]
   dock.model.mooring_days = 9
