@@ -83,13 +83,17 @@ test "flow down a slope settles at Manning's speed" {
   expect rig.flow.current(20, 2.0).is_near((2.0).pow(2.0 / 3.0) * (1e-4).sqrt() / 0.03, 1e-3)
 }
 
+// The speed at which this head drives water through a full culvert that's 2 m square.
+fn drowned_speed(head: F64, length: F64) -> F64 {
+  wall_loss = 2.0 * 9.81 * 0.015 * 0.015 * length / (0.5).pow(4.0 / 3.0)
+  (2.0 * 9.81 * head / (1.5 + wall_loss)).sqrt()
+}
+
 test "a drowned culvert loses its head to its entry, its exit and its walls" {
   pipe = culvert(0, 2, width: 2.0, height: 2.0, length: 30.0)
   var rig = Rig("~ # 6", 100_000.0, 0.025, [pipe])
   rig.run(20, each(10.0, 300.0), _ => 0.2)
-
-  wall_loss = 2.0 * 9.81 * 0.015 * 0.015 * 30.0 / (0.5).pow(4.0 / 3.0)
-  expect rig.flow.current(2, 6.0).is_near((2.0 * 9.81 * 0.2 / (1.5 + wall_loss)).sqrt(), 1e-3)
+  expect rig.flow.current(2, 6.0).is_near(drowned_speed(0.2, 30.0), 1e-3)
 }
 
 test "a sill holds the dock's water in as the sea drops, and no depth goes below zero" {
@@ -214,7 +218,6 @@ test "however short a culvert is, its peak is what the tide's greatest head can 
     peak = max(peak, rig.flow.current(2, 9.0))
   }
 
-  wall_loss = 2.0 * 9.81 * 0.015 * 0.015 * metres / (0.5).pow(4.0 / 3.0)
-  driven = (2.0 * 9.81 * head / (1.5 + wall_loss)).sqrt()
+  driven = drowned_speed(head, metres)
   expect peak.is_near(driven, 0.02 * driven)
 }

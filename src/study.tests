@@ -119,6 +119,9 @@ test "going down the ranking, layouts get a long study's peaks until one of them
   expect found.baseline == simulation.outcome(dock, [])
 }
 
+// All of an outcome that a long check leaves alone.
+fn without_peaks(outcome: Outcome) -> Outcome { Outcome { ..outcome, peaks: [], mooring_days: 1 } }
+
 test "up to a year, mooring_days changes no rank, saving, clearing time or account" {
   // Only the tides around the middle of the year reach High.
   var dock = ponds([high_candidate("High", 1, 10), high_candidate("Low", 9, 0)], 9.0)
@@ -136,11 +139,7 @@ test "up to a year, mooring_days changes no rank, saving, clearing time or accou
   for rank, trial in found.ranked {
     same = usual.ranked[rank]
     expect trial.name() == same.name() and trial.score.saving == same.score.saving
-    expect Outcome {
-      ..trial.outcome,
-      peaks: same.outcome.peaks,
-      mooring_days: same.outcome.mooring_days,
-    } == same.outcome
+    expect without_peaks(trial.outcome) == without_peaks(same.outcome)
   }
 }
 
@@ -245,21 +244,17 @@ test "frontages change no clearing time, saving, cut-off list or account" (
       else panic("both studies have the same layouts")
 
     expect trial.score.saving == same.score.saving
-    expect Outcome {
-      ..trial.outcome,
-      peaks: same.outcome.peaks,
-      mooring_days: same.outcome.mooring_days,
-    } == same.outcome
+    expect without_peaks(trial.outcome) == without_peaks(same.outcome)
   }
 }
 
-type Culvert = Int where 0 <= it <= 2
+type CandidateIndex = Int where 0 <= it <= 2  // One of the three in `high_ponds`.
 type Together = Int where 1 <= it <= 4
 
 test "a promise drops the layouts without it, and changes no other's order or results" (
   floors: [Height; 2],
   costs: [Price; 3],
-  promised: Culvert,
+  promised: CandidateIndex,
   together: Together,
   target: TargetHours?,
 ) {
@@ -276,11 +271,7 @@ test "a promise drops the layouts without it, and changes no other's order or re
   for rank, trial in found.ranked {
     same = kept[rank]
     expect Score { ..trial.score, peaks: same.score.peaks } == same.score
-    expect Outcome {
-      ..trial.outcome,
-      peaks: same.outcome.peaks,
-      mooring_days: same.outcome.mooring_days,
-    } == same.outcome
+    expect without_peaks(trial.outcome) == without_peaks(same.outcome)
   }
 }
 
@@ -313,7 +304,7 @@ test "a promised culvert that's no improvement still has to pass the long check"
 test "layouts that improve the dock get the long check first, and then the promised culvert alone" (
   floors: [Height; 2],
   costs: [Price; 3],
-  promised: Culvert,
+  promised: CandidateIndex,
   is_hard_to_clear: Bool,
   limit_choice: u8,
 ) {
