@@ -1,7 +1,6 @@
 // Judges the water beside each frontage against its target, by its slowest cell.
 import ./clearing { Clearing, Time }
 import ./plan { Frontage, Plan }
-import ./simulation
 import ./tide
 
 // `overrun` is the seconds by which the slowest cell misses the target. A frontage that's all dry
@@ -49,8 +48,7 @@ pub fn judge(plan: Plan, frontage: Frontage, clearings: [Clearing]) -> Finding {
     }
   }
 
-  time = clearing.time(simulation.horizon(plan))
-    else return Finding { slowest, clearing, overrun: 0 }
+  time = clearing.time(plan.horizon()) else return Finding { slowest, clearing, overrun: 0 }
   Finding { slowest, clearing, overrun: max(time - frontage.target_h * tide.hour, 0) }
 }
 

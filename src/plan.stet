@@ -1,6 +1,7 @@
 // Reads the planner's JSON file, and refuses what couldn't be built or simulated.
 import json { Json }
 import ./basin { Basin, Depth, Place }
+import ./clearing { Time }
 import ./network { Culvert }
 import ./tide { Tide }
 
@@ -43,6 +44,9 @@ pub data Plan {
   frontages: List<Frontage> = [],
   model: Model = Model {},
 }
+
+// The time by which a cell has to clear.
+pub fn Plan.horizon(self) -> Time { @model.days * tide.day }
 
 data File is Json {
   cell_size_m: Metres,

@@ -176,7 +176,7 @@ fn frontage_table(plan: Plan, outcome: Outcome) -> Text {
 }
 
 fn corner_table(plan: Plan, outcome: Outcome) -> Text {
-  corners = chart.slowest_corners(plan.basin, outcome.clearings, simulation.horizon(plan))
+  corners = chart.slowest_corners(plan.basin, outcome.clearings, plan.horizon())
   if corners.is_empty() { return "" }
   var rows: List<List<Text>> = [["Slowest corners", "Clear after"]]
   for cell in corners {

@@ -1,6 +1,6 @@
 // Runs the tides through one layout: the basin, with some of its possible culverts built.
 import ./accounts { Account, Opening }
-import ./clearing { Clearing, Time, Watch }
+import ./clearing { Clearing, Watch }
 import ./contents { Contents, Transfer }
 import ./flow { Flow }
 import ./network { Link }
@@ -142,7 +142,7 @@ fn Run.follow_dye(edit self) -> List<Watch> {
       watches[cell].observe(@time, depth, @contents.concentration(cell) >= @plan.model.clear_below)
     }
 
-    if @time >= horizon(@plan) + tide.tidal_day { break }
+    if @time >= @plan.horizon() + tide.tidal_day { break }
     @step(@longest_step())
   }
 
@@ -153,16 +153,13 @@ fn Run.follow_dye(edit self) -> List<Watch> {
 // The study's own days, from the dye's release, with what was seen of each cell.
 fn study_run(plan: Plan, links: [Link]) -> (Run, List<Watch>) {
   claim if succeeds {
-    result.0.is_of(plan, links) and result.0.spans(0, horizon(plan) + tide.tidal_day)
+    result.0.is_of(plan, links) and result.0.spans(0, plan.horizon() + tide.tidal_day)
   }
 
   var run = Run.warmed_up(plan, links, 0)
   watches = run.follow_dye()
   (run, watches)
 }
-
-// The time by which a cell has to clear.
-pub fn horizon(plan: Plan) -> Time { plan.model.days * tide.day }
 
 // The tidal day that has `time` in its middle.
 fn run_around(plan: Plan, links: [Link], time: Int) -> Run {
@@ -336,7 +333,7 @@ pub fn outcome(plan: Plan, built: [Candidate]) -> Outcome {
   proof accounts.nothing_is_missed(dye, openings, run.contents.dye, plan.basin, links)
   Outcome {
     clearings: List.filled_by(cells.size, cell => {
-      watches[cell].verdict(reached.is_reached[cell], horizon(plan))
+      watches[cell].verdict(reached.is_reached[cell], plan.horizon())
     }),
     cut_off: reached.cut_off(cells),
     peaks: peaks_of_year(plan, links, run.peaks),

@@ -22,14 +22,14 @@ pub type Trial {
 spec fn Trial.is_of(self, plan: Plan, baseline: Outcome) -> Bool {
   @outcome.is_of(plan, @built)
     and @score.saving
-      == clearing.total_credit(baseline.clearings, @outcome.clearings, simulation.horizon(plan))
+      == clearing.total_credit(baseline.clearings, @outcome.clearings, plan.horizon())
     and (@score.overrun == 0) == frontage.meets_every_target(plan, @outcome.clearings)
 }
 
 spec fn Trial.earns_nothing_cut_off(self, plan: Plan, baseline: Outcome) -> Bool {
   every cell: Size {
     if simulation.is_cut_off(plan, @built, cell) {
-      clearing.credit(baseline.clearings, @outcome.clearings, cell, simulation.horizon(plan)) <= 0
+      clearing.credit(baseline.clearings, @outcome.clearings, cell, plan.horizon()) <= 0
         and @outcome.clearings.get(cell) is not some(:cleared(_))
     }
   }
@@ -253,12 +253,12 @@ fn Trial.new(
 ) -> Trial {
   claim identical(result.built, built) and identical(result.outcome, outcome)
   claim result.score.saving
-    == clearing.total_credit(baseline.clearings, outcome.clearings, simulation.horizon(plan))
+    == clearing.total_credit(baseline.clearings, outcome.clearings, plan.horizon())
   claim (result.score.overrun == 0) == frontage.meets_every_target(plan, outcome.clearings)
 
   score = Score {
     cost: built.sum(candidate => candidate.cost),
-    saving: clearing.total_saving(baseline.clearings, outcome.clearings, simulation.horizon(plan)),
+    saving: clearing.total_saving(baseline.clearings, outcome.clearings, plan.horizon()),
     overrun: frontage.total_overrun(plan, outcome.clearings),
     peaks: outcome.peaks,
   }
