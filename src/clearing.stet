@@ -19,7 +19,7 @@ pub data Watch {
 
 // Less water than this, in metres, is a film on the mud and not a stagnant pool. It's well above
 // the 2 cm that the solver leaves behind, or a cell would look stale as it floods again.
-pub const pool_depth = 0.1
+const pool_depth = 0.1
 
 pub fn Watch.observe(edit self, time: Time, depth: F64, is_dyed: Bool) {
   if depth < pool_depth { return }

@@ -2,17 +2,13 @@
 import ./accounts { Account, Opening }
 import ./clearing { Clearing, Watch }
 import ./contents { Contents, Transfer }
+import ./drying { Berths }
 import ./flow { Flow }
 import ./network { Link }
 import ./plan { Days, Mooring, Candidate, Plan }
 import ./reach
 import ./tide
 import ./basin
-
-// A rush over dry ground is over in minutes, and its peak needs steps of at most this many seconds.
-// Small cells fill sooner, so the step also has to be short beside their size in metres.
-const rush_step = 5.0
-const rush_step_per_metre = 0.2
 
 type Run {
   plan: read Plan,
@@ -21,9 +17,8 @@ type Run {
   contents: Contents,
   start: Int,
   time: Int,
-  peaks: List<F64>,          // The fastest current so far at each mooring.
-  tidal_berths: List<Size>,  // The moorings' cells that the sea can reach.
-  has_berth_dried: Bool = false,
+  peaks: List<F64>,  // The fastest current so far at each mooring.
+  berths: Berths,
 }
   claim @contents.water.is_for(@plan.basin.cells, @links)
   claim identical(@flow.links, @links)
@@ -53,7 +48,6 @@ fn Run.warmed_up(plan: Plan, links: [Link], time: Int) -> Run {
   cells = plan.basin.cells
   start = plan.tide.high_water_before(time, plan.model.step_s)
   depths = depths_at_rest(cells, links, plan.tide.level(F64(start)))
-  reached = reach.from_sea(cells, links)
   var run = Run {
     plan,
     links,
@@ -62,7 +56,7 @@ fn Run.warmed_up(plan: Plan, links: [Link], time: Int) -> Run {
     start,
     time: start,
     peaks: plan.moorings.map(_ => 0.0),
-    tidal_berths: plan.moorings.map(each => each.cell).filter(cell => reached.is_reached[cell]),
+    berths: Berths(plan, links),
   }
 
   run.run_until(time)
@@ -87,16 +81,11 @@ fn Run.run_until(edit self, time: Int) {
 }
 
 // Fast currents shorten the step. So does a fast tide, which would otherwise be far over a dry sill
-// before any water was let across. Once a berth has dried, the step stays short, since changing it
-// as the tide returns would itself jolt the thin water there.
+// before any water was let across.
 fn Run.longest_step(self) -> Int {
   rise = @plan.tide.level(F64(@time + 1)) - @plan.tide.level(F64(@time))
-  var longest = min(@flow.crossing_time(), flow.wet_depth / rise.abs())
-  if @has_berth_dried {
-    longest = min(longest, min(rush_step, rush_step_per_metre * @plan.cell_size))
-  }
-
-  longest.to_int_clamped(1, @plan.model.step_s)
+  longest = min(@flow.crossing_time(), flow.wet_depth / rise.abs())
+  min(longest, @berths.longest_step()).to_int_clamped(1, @plan.model.step_s)
 }
 
 // The depth over one cell that eddies swap across a link each second. A culvert has no eddies.
@@ -123,7 +112,7 @@ fn Run.step(edit self, seconds: Int) {
     @peaks[index] = max(@peaks[index], @flow.current(mooring.cell, depths[mooring.cell]))
   }
 
-  if @tidal_berths.any(cell => depths[cell] < clearing.pool_depth) { @has_berth_dried = true }
+  @berths.observe(depths)
 
   transfers = List.filled_by(@links.size, index => {
     Transfer { water: passing[index], mixed: @mixing(@links[index], levels) * F64(seconds) }
