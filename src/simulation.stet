@@ -10,14 +10,14 @@ import ./reach
 import ./tide
 import ./basin
 
-type Run {
+pub type Run {
   plan: read Plan,
   links: [Link],
   flow: Flow,
   contents: Contents,
   start: Int,
   time: Int,
-  peaks: List<F64>,  // The fastest current so far at each mooring.
+  pub readonly peaks: List<F64>,  // The fastest current so far at each mooring.
   berths: Berths,
 }
   claim @contents.water.is_for(@plan.basin.cells, @links)
@@ -42,7 +42,7 @@ spec fn Run.spans(self, from: Int, to: Int) -> Bool { @start <= from and to <= @
 
 // A dock that started from rest in mid-tide would surge, so this starts at an earlier high water,
 // when it really is near rest and full, and runs on to `time`.
-fn Run.warmed_up(plan: Plan, links: [Link], time: Int) -> Run {
+pub fn Run.warmed_up(plan: Plan, links: [Link], time: Int) -> Run {
   claim if succeeds { result.is_of(plan, links) and result.spans(time, time) }
 
   cells = plan.basin.cells
@@ -74,7 +74,7 @@ fn depths_at_rest(cells: [basin.Cell], links: [Link], high_water: F64) -> List<F
   })
 }
 
-fn Run.run_until(edit self, time: Int) {
+pub fn Run.run_until(edit self, time: Int) {
   claim if succeeds { @time == max(old @time, time) }
 
   while @time < time { @step(min(@longest_step(), time - @time)) }
@@ -246,7 +246,7 @@ pub spec fn Outcome.covers_long_check(self, plan: Plan, built: [Candidate]) -> B
 }
 
 pub spec fn is_outcome(found: Outcome, plan: Plan, built: [Candidate]) -> Bool {
-  outcome(plan, built) returns expected and identical(found, expected)
+  Outcome(plan, built) returns expected and identical(found, expected)
 }
 
 fn links_of(plan: Plan, built: [Candidate]) -> List<Link> {
@@ -261,7 +261,7 @@ fn links_of(plan: Plan, built: [Candidate]) -> List<Link> {
   network.links(plan.basin, plan.cell_size, culverts, highest_tide(plan))
 }
 
-pub fn outcome(plan: Plan, built: [Candidate]) -> Outcome {
+pub fn Outcome.new(plan: Plan, built: [Candidate]) -> Outcome {
   // The list has exactly the dock cells that this basin and these culverts don't join to the sea.
   claim if succeeds {
     every cell: Size { result.cut_off.has(cell) == is_cut_off(plan, built, cell) }
@@ -365,7 +365,7 @@ pub fn long_check(plan: Plan, built: [Candidate], studied: Outcome) -> Outcome {
 }
 
 pub spec fn is_checked_outcome(found: Outcome, plan: Plan, built: [Candidate]) -> Bool {
-  outcome(plan, built) returns studied
+  Outcome(plan, built) returns studied
     and long_check(plan, built, studied) returns expected
     and identical(found, expected)
 }

@@ -1,31 +1,13 @@
 import math
 import ./basin
-import ./builders { candidate, culvert }
-
-fn wave(
-  amplitude_m: tide.Amplitude,
-  period_h: tide.Period,
-  phase_deg: tide.Phase = 0.0,
-) -> tide.Constituent {
-  tide.Constituent { amplitude_m, period_h, phase_deg }
+import ./builders {
+  Height, berth, candidate, culvert, depth_of, from_small_tides, plan_of, row_of, wave,
 }
-
-// Two days of a 12-hour tide that rises and falls by a metre, from high water.
-fn plan_of(rows: [Text]) -> Plan {
-  Plan {
-    cell_size: 20.0,
-    basin: basin.parse(rows),
-    tide: tide.Tide { constituents: [wave(1.0, 12.0)] },
-    model: plan.Model { days: 2, step_s: 300, dispersion_m2_s: 0.0 },
-  }
-}
-
-fn berth(cell: Size) -> plan.Mooring { plan.Mooring { name: "Berth", cell, limit: 1.0 } }
 
 test "one cell clears when the tidal prism says that it should" {
   // Each tide leaves 3/5 of the dye. The second flood dilutes 0.6 in 3 m to 0.37 at a depth of
   // 4.865 m, which it reaches an hour before high water.
-  :cleared(time) = outcome(plan_of(["~ 4"]), []).clearings[1] else panic("it clears")
+  :cleared(time) = Outcome(plan_of(["~ 4"]), []).clearings[1] else panic("it clears")
   expect (time - 23 * tide.hour).abs() <= 300
 }
 
@@ -33,34 +15,34 @@ test "the plan's threshold decides when a cell is clear, and it has to be within
   // The dye falls to 0.6, 0.36 and 0.216 in the floods that end at 12, 24 and 36 hours.
   var dock = plan_of(["~ 4"])
   dock.model.clear_below = 0.27
-  :cleared(time) = outcome(dock, []).clearings[1] else panic("it clears")
+  :cleared(time) = Outcome(dock, []).clearings[1] else panic("it clears")
 
   // The third flood dilutes 0.36 in 3 m to 0.27 at a depth of 4 m, which is half tide.
   expect (time - 33 * tide.hour).abs() <= 300
 
   dock.model.days = 1
-  expect outcome(dock, []).clearings[1] == :stale
+  expect Outcome(dock, []).clearings[1] == :stale
 }
 
 test "a rougher bed lets less of the tide up a long, shallow channel" {
   var creek = Plan { ..plan_of(["~ 1.5 1.5 1.5"]), cell_size: 2000.0 }
-  smooth = outcome(creek, []).water.passages[0].inward
+  smooth = Outcome(creek, []).water.passages[0].inward
   creek.model.roughness = 0.2
-  expect outcome(creek, []).water.passages[0].inward < smooth / 2
+  expect Outcome(creek, []).water.passages[0].inward < smooth / 2
 }
 
 test "a pond keeps its dye until a culvert joins it to the sea" {
   pond = plan_of(["~ 3 # 3"])
-  walled = outcome(pond, [])
+  walled = Outcome(pond, [])
   expect walled.cut_off == [3] and walled.clearings[3] == :cut_off
   expect walled.dye.end >= 4_000_000_000
 
-  opened = outcome(pond, [candidate(culvert(0, 3))])
+  opened = Outcome(pond, [candidate(culvert(0, 3))])
   expect opened.cut_off.is_empty() and opened.clearings[3] is :cleared(_)
 }
 
 test "with no tide and no mixing, nothing moves" {
-  still = outcome(Plan { ..plan_of(["~ 3 5"]), tide: tide.Tide { constituents: [] } }, [])
+  still = Outcome(Plan { ..plan_of(["~ 3 5"]), tide: tide.Tide { constituents: [] } }, [])
   expect still.clearings == [:dry, :stale, :stale]
   expect still.water.passages == [accounts.Passage {}] and still.dye.end == 8_000_000_000
 }
@@ -68,28 +50,20 @@ test "with no tide and no mixing, nothing moves" {
 test "mixing alone clears a cell at the rate that dispersion gives" {
   var still = Plan { ..plan_of(["~ 3"]), tide: tide.Tide { constituents: [] } }
   still.model.dispersion_m2_s = 0.01
-  :cleared(time) = outcome(still, []).clearings[1] else panic("it clears")
+  :cleared(time) = Outcome(still, []).clearings[1] else panic("it clears")
   expect F64(time).is_near((1.0 / 0.37).ln() * 20.0 * 20.0 / 0.01, 450.0)
 }
 
 test "dye that's released at low water finds a dock still full behind its sill" {
   low = Plan { ..plan_of(["~ 0 4"]), tide: tide.Tide { constituents: [wave(1.0, 12.0, 180.0)] } }
-  expect 4_000_000_000 <= outcome(low, []).dye.start <= 4_040_000_000
-}
-
-// The sea has stayed below 0.7 m for a day at the release. It reaches 2 m at 60 hours either side.
-fn from_small_tides(rows: [Text]) -> Plan {
-  waves = [wave(1.0, 12.0), wave(1.0, 120.0, 180.0)]
-  var dock = Plan { ..plan_of(rows), tide: tide.Tide { constituents: waves } }
-  dock.model.days = 4
-  dock
+  expect 4_000_000_000 <= Outcome(low, []).dye.start <= 4_040_000_000
 }
 
 test "a pond that only the highest tides top up isn't flushed by them" {
-  expect outcome(from_small_tides(["~ -1.9 -1"]), []).clearings[2] == :stale
+  expect Outcome(from_small_tides(["~ -1.9 -1"]), []).clearings[2] == :stale
 
   high = candidate(culvert(0, 2, floor_depth: -1.9))
-  expect outcome(from_small_tides(["~ # -0.55"]), [high]).clearings[2] == :stale
+  expect Outcome(from_small_tides(["~ # -0.55"]), [high]).clearings[2] == :stale
 }
 
 test "a study of neaps still finds a mooring's current at springs" {
@@ -101,7 +75,7 @@ test "a study of neaps still finds a mooring's current at springs" {
 
   // The culvert's 1 m² has to fill 400 m² at the fastest rise of both constituents together.
   fastest_rise = math.tau / 3600.0 * (1.0 / 12.42 + 0.9 / 12.0)
-  expect outcome(neaps, [candidate(culvert(0, 2))]).peaks[0].is_near(400.0 * fastest_rise, 1e-3)
+  expect Outcome(neaps, [candidate(culvert(0, 2))]).peaks[0].is_near(400.0 * fastest_rise, 1e-3)
 }
 
 // The sea's level also swings over 20 days, and the fastest tides come when it's near its middle.
@@ -117,7 +91,7 @@ fn short_and_full_peaks(take dock: Plan, built: [Candidate]) -> (F64, F64) {
   links = links_of(dock, built)
   var full = Run.warmed_up(dock, links, 5 * tide.day)
   full.run_until(26 * tide.day)
-  (outcome(dock, built).peaks[0], full.peaks[0])
+  (Outcome(dock, built).peaks[0], full.peaks[0])
 }
 
 test "a culvert that only the highest tides reach is tried on them" {
@@ -135,7 +109,7 @@ test "a culvert that the study's tides only just miss is tried on the year's hig
     moorings: [berth(2)],
   }
 
-  expect outcome(dock, [high]).peaks[0] > 0.05
+  expect Outcome(dock, [high]).peaks[0] > 0.05
 }
 
 test "an entrance that only the lowest tides make shallow is tried on them" {
@@ -144,9 +118,9 @@ test "an entrance that only the lowest tides make shallow is tried on them" {
 }
 
 test "a mirrored or transposed dock clears in the same times" {
-  times = outcome(plan_of(["~ 2 1.5", "# 3 2"]), []).clearings
-  mirrored = outcome(plan_of(["2 3 #", "1.5 2 ~"]), []).clearings
-  transposed = outcome(plan_of(["~ #", "2 3", "1.5 2"]), []).clearings
+  times = Outcome(plan_of(["~ 2 1.5", "# 3 2"]), []).clearings
+  mirrored = Outcome(plan_of(["2 3 #", "1.5 2 ~"]), []).clearings
+  transposed = Outcome(plan_of(["~ #", "2 3", "1.5 2"]), []).clearings
   expect times[5] is :cleared(_)
   expect mirrored.reversed() == times
   expect [0, 2, 4, 1, 3, 5].map(cell => transposed[cell]) == times
@@ -195,7 +169,7 @@ test "any dock's books balance, and its currents stay sane" (tiles: [Tile; 9], h
   }
 
   built: List<Candidate> = if has_culvert { [candidate(culvert(0, 11))] } else { [] }
-  found = outcome(dock, built)
+  found = Outcome(dock, built)
 
   expect found.water.unaccounted == 0 and found.dye.unaccounted == 0
   expect found.dye.passages.all(passage => passage.inward == 0)
@@ -203,13 +177,6 @@ test "any dock's books balance, and its currents stay sane" (tiles: [Tile; 9], h
   // No water moves faster than a fall of the tide's whole range would make it.
   expect found.peaks.all(peak => peak < (2.0 * 9.81 * 2.0).sqrt())
 }
-
-// In tenths of a metre above the datum. A run's last tide is below some, and the highest tops all.
-type Height = Int where -10 <= it <= 16
-
-fn depth_of(height: Height) -> F64 { F64(-height) / 10.0 }
-
-fn row_of(beds: [Height]) -> Text { beds.map(bed => "{depth_of(bed)}").join(" ") }
 
 test "the dye is released into the water that earlier, higher tides would have left" (
   beds: [Height; 4],
@@ -241,7 +208,7 @@ test "no ground clears if only stale water ever covers it" (beds: [Height; 4], i
     dock.model.days = 2
   }
 
-  expect outcome(dock, []).clearings.all(each => each is :dry | :stale)
+  expect Outcome(dock, []).clearings.all(each => each is :dry | :stale)
 }
 
 type Degrees = Int where 0 <= it <= 359
@@ -280,7 +247,7 @@ test "a pond is cut off just when the sea never tops its bank, or its culvert's 
   pipe = candidate(culvert(2, 4, floor_depth: basin.Depth(-sill)))
 
   expected: List<Size> = if is_topped { [] } else { [0, 1, 4] }
-  expect outcome(dock, [pipe]).cut_off == expected
+  expect Outcome(dock, [pipe]).cut_off == expected
 }
 
 test "a study of over a year counts its own later tides in what's cut off" {
@@ -296,53 +263,6 @@ test "a pond behind a high culvert clears when a separate model of critical flow
   var pond = Plan { ..plan_of(["~ # 3"]), cell_size: 200.0, model: plan.Model { days: 9 } }
   pond.tide = tide.Tide { constituents: [wave(1.3, 12.42)] }
   high = candidate(culvert(0, 2, length: 10.0, floor_depth: -0.5))
-  :cleared(time) = outcome(pond, [high]).clearings[2] else panic("it clears")
+  :cleared(time) = Outcome(pond, [high]).clearings[2] else panic("it clears")
   expect (time - 186 * tide.hour).abs() <= tide.hour
-}
-
-// A pond lags behind the tide through a small pipe, until the sea tops the berth beside it.
-test "the tide's rush over a dry berth is as fast as a step of one second finds" {
-  var dock = Plan { ..plan_of(["~ # 3 -1 ~"]), cell_size: 30.0, moorings: [berth(3)] }
-  dock.tide = tide.Tide { constituents: [wave(2.0, 12.42)] }
-  dock.model = plan.Model { days: 1 }
-  pipe = candidate(culvert(0, 2, width: 0.3, height: 0.3))
-  expect outcome(dock, [pipe]).peaks[0].is_near(0.8, 0.08)
-}
-
-// The peak at the first mooring, from a high water until after the next.
-fn peak_of_one_tide(take dock: Plan, pipe: network.Culvert, step_s: plan.Step) -> F64 {
-  dock.model.step_s = step_s
-  var run = Run.warmed_up(dock, network.links(dock.basin, dock.cell_size, [pipe], 9.0), 0)
-  run.run_until(13 * tide.hour)
-  run.peaks[0]
-}
-
-type CellSize = Int where 5 <= it <= 100
-type Few = Int where 1 <= it <= 3
-
-test "wherever the tide rushes over a dry berth, the default step finds its peak within 10%" (
-  cell_size: CellSize,
-  bed: Height,
-  pond_cells: Few,
-  flat_cells: Few,
-  pipe_size: Few,
-  berth_choice: u8,
-) {
-  set_time_limit(120s)
-  row = "~ #" + " 3".repeat(pond_cells) + " {depth_of(bed)}".repeat(flat_cells) + " ~"
-  var dock = Plan { ..plan_of([row]), cell_size: plan.Metres(F64(cell_size)) }
-  dock.tide = tide.Tide { constituents: [wave(2.0, 12.42)] }
-  dock.moorings = [berth(2 + pond_cells + Int(berth_choice) % flat_cells)]
-  bore = F64(pipe_size * cell_size) / 300.0
-  pipe = culvert(0, 2, width: bore, height: bore)
-
-  fine = peak_of_one_tide(dock, pipe, 1)
-  expect peak_of_one_tide(dock, pipe, plan.Model {}.step_s).is_near(fine, 0.1 * fine)
-}
-
-test "a berth that stays wet, or that no tide reaches, changes no step" {
-  // The first is held wet by a sill, the second is too high, and the third is walled in.
-  dock = plan_of(["~ 0 0.2 -1.1 # -0.95"])
-  moored = Plan { ..dock, moorings: [berth(each(2, 3, 5))] }
-  expect Outcome { ..outcome(moored, []), peaks: [] } == outcome(dock, [])
 }

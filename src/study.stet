@@ -81,7 +81,7 @@ pub type Study {
   // The same goes for one that would pass the long check, whether or not it was given one. With
   // frontages, no such layout is cheaper.
   claim every other in @ranked {
-    if simulation.outcome(@plan, other.built) returns studied
+    if Outcome(@plan, other.built) returns studied
         and simulation.long_check(@plan, other.built, studied) returns checked
         and passes(checked, @plan)
         and is_worth_building(other, @plan, @promised, @baseline) {
@@ -93,7 +93,7 @@ pub type Study {
   }
   // Something is recommended if the promised culvert alone would pass the long check.
   claim every other in @ranked {
-    if simulation.outcome(@plan, other.built) returns studied
+    if Outcome(@plan, other.built) returns studied
         and simulation.long_check(@plan, other.built, studied) returns checked
         and passes(checked, @plan)
         and is_fallback(other, @plan, @promised) {
@@ -296,7 +296,7 @@ pub fn Study.new(take plan: Plan, together: Int, take promised: Text? = none) ->
   }
 
   layouts = layouts_to_try(plan.candidates, together, promised)
-  outcomes = parallel.map(layouts, built => simulation.outcome(plan, built))
+  outcomes = parallel.map(layouts, built => Outcome(plan, built))
   prove every i, built in layouts { simulation.is_outcome(outcomes[i], plan, built) }
   prove every i, built in layouts { outcomes[i].is_of(plan, built) }
   baseline = outcomes[0]

@@ -94,8 +94,8 @@ test "going down the ranking, layouts get a long study's peaks until one of them
   dock.model.clear_below = 0.9  // So that even a high culvert improves the dock in two days.
   dock.model.mooring_days = mooring_days
   long_days = max(dock.model.days, mooring_days)
-  short = dock.candidates.map(each => simulation.outcome(dock, [each]))
-  long = dock.candidates.map(each => simulation.outcome(lasting(dock, long_days), [each]))
+  short = dock.candidates.map(each => Outcome(dock, [each]))
+  long = dock.candidates.map(each => Outcome(lasting(dock, long_days), [each]))
 
   // The limit is one of the four peaks, so that it's always a close call.
   limit = (short + long)[Int(limit_choice) % 4].peaks[0]
@@ -116,7 +116,7 @@ test "going down the ranking, layouts get a long study's peaks until one of them
   }
 
   expect found.recommended == recommended
-  expect found.baseline == simulation.outcome(dock, [])
+  expect found.baseline == Outcome(dock, [])
 }
 
 // All of an outcome that a long check leaves alone.
@@ -182,21 +182,20 @@ test "with frontages, the long check goes only to layouts that meet every target
   // The limit is a peak of a layout that opens the frontages, so that it's often a close call.
   var built: List<Candidate> = [dock.candidates[Int(limit_choice) % 2]]
   if has_far_frontage { built.push(dock.candidates[2]) }
-  limit =
-    simulation.outcome(lasting(dock, if limit_choice % 4 < 2 { 2 } else { 9 }), built).peaks[0]
+  limit = Outcome(lasting(dock, if limit_choice % 4 < 2 { 2 } else { 9 }), built).peaks[0]
   dock.moorings[0].limit = plan.Speed(limit)
 
   found = Study(dock, 2)
   var recommended: Size? = none, order = List<(Int, Int, Int)>()
   for rank, trial in found.ranked {
-    var expected = simulation.outcome(dock, trial.built)
+    var expected = Outcome(dock, trial.built)
     overrun = dock.frontages.sum(each => {
       time = if expected.clearings[each.from.column - 1] is :cleared(at) { at } else { 48 * 3600 }
       max(time - each.target_h * 3600, 0)
     })
 
     if recommended is none and overrun == 0 and expected.peaks[0] <= limit {
-      expected.peaks = simulation.outcome(lasting(dock, 9), trial.built).peaks
+      expected.peaks = Outcome(lasting(dock, 9), trial.built).peaks
       expected.mooring_days = 9
       if expected.peaks[0] <= limit { recommended = rank }
     }
@@ -289,8 +288,8 @@ test "a promised culvert that's no improvement still has to pass the long check"
   var dock = high_ponds([10, 10], [1, 1, 1])
   dock.model.clear_below = 0.01
   built = [dock.candidates[0]]
-  short = simulation.outcome(dock, built).peaks[0]
-  long = simulation.outcome(lasting(dock, 9), built).peaks[0]
+  short = Outcome(dock, built).peaks[0]
+  long = Outcome(lasting(dock, 9), built).peaks[0]
   expect 0.0 < short < long
 
   (limit, recommended, days_tried) =
@@ -316,17 +315,17 @@ test "layouts that improve the dock get the long check first, and then the promi
   // The limit is a peak of one of the layouts, so that it's always a close call.
   layouts = choices(dock.candidates, 2).filter(built => built.any(each => each.name == name))
   days: plan.Days = if limit_choice % 2 == 0 { 2 } else { 9 }
-  limit = simulation.outcome(lasting(dock, days), layouts[Int(limit_choice) % 3]).peaks[0]
+  limit = Outcome(lasting(dock, days), layouts[Int(limit_choice) % 3]).peaks[0]
   dock.moorings[0].limit = plan.Speed(limit)
 
   found = Study(dock, 2, name)
-  var expected = found.ranked.map(trial => simulation.outcome(dock, trial.built))
+  var expected = found.ranked.map(trial => Outcome(dock, trial.built))
   var recommended: Size? = none
   for is_last_resort in [false, true] {
     for rank, trial in found.ranked {
       is_due = if is_last_resort { trial.name() == name } else { found.is_improved_by(trial) }
       if recommended is none and is_due and expected[rank].peaks[0] <= limit {
-        expected[rank].peaks = simulation.outcome(lasting(dock, 9), trial.built).peaks
+        expected[rank].peaks = Outcome(lasting(dock, 9), trial.built).peaks
         expected[rank].mooring_days = 9
         if expected[rank].peaks[0] <= limit { recommended = rank }
       }
