@@ -1,5 +1,6 @@
 import ./builders { Height, berth, candidate, culvert, depth_of, plan_of, wave }
-import ./simulation { Outcome, Run }
+import ./outcome { Outcome }
+import ./simulation { Run }
 import ./tide
 
 // The berth is in cell 1.

@@ -5,8 +5,8 @@ import ./basin { Cell, Place }
 import ./clearing { Clearing }
 import ./contents { cubic_metres }
 import ./frontage
+import ./outcome { Outcome }
 import ./plan { Frontage, Plan }
-import ./simulation { Outcome }
 import ./study { Study }
 import ./tide
 

@@ -5,8 +5,8 @@ import ./clearing { Clearing }
 import ./contents
 import ./frontage
 import ./network
+import ./outcome { Outcome }
 import ./plan { Mooring, Plan }
-import ./simulation { Outcome }
 import ./study { Study, Trial, needs_no_opening }
 import ./tide
 

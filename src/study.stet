@@ -2,9 +2,9 @@
 import parallel
 import ./clearing
 import ./frontage
+import ./outcome { Outcome, is_cut_off, is_outcome, keeps_limit_throughout, long_check }
 import ./plan { Candidate, Plan }
 import ./ranking { Goal, Score }
-import ./simulation { Outcome }
 
 // A smaller fall in the average clearing time, in seconds, is about one step, and may be noise.
 const least_average_saving = 360
@@ -28,7 +28,7 @@ spec fn Trial.is_of(self, plan: Plan, baseline: Outcome) -> Bool {
 
 spec fn Trial.earns_nothing_cut_off(self, plan: Plan, baseline: Outcome) -> Bool {
   every cell: Size {
-    if simulation.is_cut_off(plan, @built, cell) {
+    if is_cut_off(plan, @built, cell) {
       clearing.credit(baseline.clearings, @outcome.clearings, cell, plan.horizon()) <= 0
         and @outcome.clearings.get(cell) is not some(:cleared(_))
     }
@@ -38,8 +38,7 @@ spec fn Trial.earns_nothing_cut_off(self, plan: Plan, baseline: Outcome) -> Bool
 spec fn Trial.leaves_no_frontage_cut_off(self, plan: Plan) -> Bool {
   every each in plan.frontages {
     every cell, verdict in @outcome.clearings {
-      if plan.basin.is_dock_in(cell, each.from, each.to)
-          and simulation.is_cut_off(plan, @built, cell) {
+      if plan.basin.is_dock_in(cell, each.from, each.to) and is_cut_off(plan, @built, cell) {
         verdict is :dry
       }
     }
@@ -60,9 +59,7 @@ pub type Study {
     best < @ranked.size and ranking.is_safe(@ranked[best].score, @plan.moorings)
   }
   claim if @recommended is some(best) {
-    every mooring in @plan.moorings {
-      simulation.keeps_limit_throughout(@plan, @ranked[best].built, mooring)
-    }
+    every mooring in @plan.moorings { keeps_limit_throughout(@plan, @ranked[best].built, mooring) }
   }
   // The recommended layout is worth building, or else is the promised culvert alone.
   claim if @recommended is some(best) {
@@ -82,7 +79,7 @@ pub type Study {
   // frontages, no such layout is cheaper.
   claim every other in @ranked {
     if Outcome(@plan, other.built) returns studied
-        and simulation.long_check(@plan, other.built, studied) returns checked
+        and long_check(@plan, other.built, studied) returns checked
         and passes(checked, @plan)
         and is_worth_building(other, @plan, @promised, @baseline) {
       @recommended is some(best)
@@ -94,7 +91,7 @@ pub type Study {
   // Something is recommended if the promised culvert alone would pass the long check.
   claim every other in @ranked {
     if Outcome(@plan, other.built) returns studied
-        and simulation.long_check(@plan, other.built, studied) returns checked
+        and long_check(@plan, other.built, studied) returns checked
         and passes(checked, @plan)
         and is_fallback(other, @plan, @promised) {
       @recommended is not none
@@ -103,7 +100,7 @@ pub type Study {
   // No water under a frontage's windows is left cut off, whatever its target.
   claim if @recommended is some(best) { @ranked[best].leaves_no_frontage_cut_off(@plan) }
   claim is_in_order(@ranked, goal_of(@plan, @baseline))
-  claim simulation.is_outcome(@baseline, @plan, [])
+  claim is_outcome(@baseline, @plan, [])
   claim every trial in @ranked { trial.is_of(@plan, @baseline) }
   // A cell that a layout leaves cut off earns it nothing, and doesn't count as cleared.
   claim every trial in @ranked { trial.earns_nothing_cut_off(@plan, @baseline) }
@@ -267,13 +264,13 @@ fn Trial.new(
 }
 
 fn Trial.give_long_check(edit self, plan: Plan) {
-  proved require simulation.is_outcome(@outcome, plan, @built)
+  proved require is_outcome(@outcome, plan, @built)
   claim if succeeds { @outcome.is_of(plan, @built) }
   claim identical(@built, old @built) and @score.saving == old @score.saving
   claim @score.overrun == old @score.overrun
   claim identical(@outcome.clearings, old @outcome.clearings)
 
-  checked = simulation.long_check(plan, @built, @outcome)
+  checked = long_check(plan, @built, @outcome)
   @score.peaks = checked.peaks
   @outcome = checked
 }
@@ -297,11 +294,11 @@ pub fn Study.new(take plan: Plan, together: Int, take promised: Text? = none) ->
 
   layouts = layouts_to_try(plan.candidates, together, promised)
   outcomes = parallel.map(layouts, built => Outcome(plan, built))
-  prove every i, built in layouts { simulation.is_outcome(outcomes[i], plan, built) }
+  prove every i, built in layouts { is_outcome(outcomes[i], plan, built) }
   prove every i, built in layouts { outcomes[i].is_of(plan, built) }
   baseline = outcomes[0]
   prove identical(layouts[0], [])
-  prove simulation.is_outcome(baseline, plan, [])
+  prove is_outcome(baseline, plan, [])
 
   var ranked = List<Trial>()
   for i in 1..layouts.size {
@@ -361,7 +358,7 @@ fn Study.recommending(
   take baseline: Outcome,
   take ranked: List<Trial>,
 ) -> Study {
-  proved require simulation.is_outcome(baseline, plan, [])
+  proved require is_outcome(baseline, plan, [])
   proved require is_in_order(ranked, goal_of(plan, baseline))
   proved require every trial in ranked { has_promised(trial.built, promised) }
   proved require every trial in ranked { trial.is_of(plan, baseline) }
