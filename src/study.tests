@@ -2,9 +2,6 @@ import ./basin
 import ./builders { candidate, culvert }
 import ./tide
 
-expect choices([1, 2, 3], 2) == [[], [1], [2], [1, 2], [3], [1, 3], [2, 3]]
-expect choices([1, 2, 3], 9).size == 8
-
 // Two ponds, with a boat in the nearer one.
 fn ponds(candidates: [Candidate], limit: plan.Speed) -> Plan {
   Plan {
@@ -313,7 +310,8 @@ test "layouts that improve the dock get the long check first, and then the promi
   name = dock.candidates[promised].name
 
   // The limit is a peak of one of the layouts, so that it's always a close call.
-  layouts = choices(dock.candidates, 2).filter(built => built.any(each => each.name == name))
+  layouts =
+    layouts_to_try(dock.candidates, 2, none).filter(built => built.any(each => each.name == name))
   days: plan.Days = if limit_choice % 2 == 0 { 2 } else { 9 }
   limit = Outcome(lasting(dock, days), layouts[Int(limit_choice) % 3]).peaks[0]
   dock.moorings[0].limit = plan.Speed(limit)
