@@ -58,12 +58,13 @@ pub fn keeps_limit(peaks: [F64], index: Size, mooring: Mooring) -> Bool {
   peaks.get(index) is some(peak) and peak <= mooring.limit
 }
 
-pub spec fn is_safe(score: Score, moorings: [Mooring]) -> Bool {
-  every i, mooring in moorings { i < score.peaks.size and score.peaks[i] <= mooring.limit }
+// Whether these peaks keep every mooring's limit.
+pub spec fn is_safe(peaks: [F64], moorings: [Mooring]) -> Bool {
+  every i, mooring in moorings { i < peaks.size and peaks[i] <= mooring.limit }
 }
 
 pub fn Score.keeps_limits(self, moorings: [Mooring]) -> Bool {
-  claim result == is_safe(self, moorings)
+  claim result == is_safe(@peaks, moorings)
 
   for index, mooring in moorings {
     if not keeps_limit(@peaks, index, mooring) { return false }
@@ -75,18 +76,18 @@ pub fn Score.keeps_limits(self, moorings: [Mooring]) -> Bool {
 // The position of the best among the layouts that are safe and reach the goal.
 pub fn recommend(scores: [Score], moorings: [Mooring], goal: Goal) -> Size? {
   claim if result is some(best) {
-    best < scores.size and is_safe(scores[best], moorings) and scores[best].reaches(goal)
+    best < scores.size and is_safe(scores[best].peaks, moorings) and scores[best].reaches(goal)
   }
 
   claim every other in scores {
-    if goal is :best_value(least) and is_safe(other, moorings) and other.saving >= least {
+    if goal is :best_value(least) and is_safe(other.peaks, moorings) and other.saving >= least {
       result is some(best) and not other.is_better_value(scores[best])
     }
   }
 
   // A tie in value goes to the cheaper layout.
   claim every other in scores {
-    if is_safe(other, moorings) and other.reaches(goal) {
+    if is_safe(other.peaks, moorings) and other.reaches(goal) {
       result is some(best) and not beats(other, scores[best], goal)
     }
   }

@@ -57,7 +57,7 @@ pub type Study {
 }
   // A layout that exceeds the current limit at a mooring is never recommended.
   claim if @recommended is some(best) {
-    best < @ranked.size and ranking.is_safe(@ranked[best].score, @plan.moorings)
+    best < @ranked.size and ranking.is_safe(@ranked[best].score.peaks, @plan.moorings)
   }
   claim if @recommended is some(best) {
     every mooring in @plan.moorings { keeps_limit_throughout(@plan, @ranked[best].built, mooring) }
@@ -69,7 +69,7 @@ pub type Study {
   }
   // If a safe layout is worth building, so is the recommended one, and it isn't beaten.
   claim every other in @ranked {
-    if ranking.is_safe(other.score, @plan.moorings)
+    if ranking.is_safe(other.score.peaks, @plan.moorings)
         and is_worth_building(other, @plan, @promised, @baseline) {
       @recommended is some(best)
         and is_worth_building(@ranked[best], @plan, @promised, @baseline)
@@ -79,9 +79,7 @@ pub type Study {
   // The same goes for one that would pass the long check, whether or not it was given one. With
   // frontages, no such layout is cheaper.
   claim every other in @ranked {
-    if Outcome(@plan, other.built) returns studied
-        and long_check(@plan, other.built, studied) returns checked
-        and passes(checked, @plan)
+    if would_pass_long_check(other, @plan)
         and is_worth_building(other, @plan, @promised, @baseline) {
       @recommended is some(best)
         and is_worth_building(@ranked[best], @plan, @promised, @baseline)
@@ -91,10 +89,7 @@ pub type Study {
   }
   // Something is recommended if the promised culvert alone would pass the long check.
   claim every other in @ranked {
-    if Outcome(@plan, other.built) returns studied
-        and long_check(@plan, other.built, studied) returns checked
-        and passes(checked, @plan)
-        and is_fallback(other, @plan, @promised) {
+    if would_pass_long_check(other, @plan) and is_fallback(other, @plan, @promised) {
       @recommended is not none
     }
   }
@@ -127,8 +122,10 @@ spec fn is_fallback(trial: Trial, plan: Plan, promised: Text?) -> Bool {
     and trial.built[0].name == name
 }
 
-spec fn passes(checked: Outcome, plan: Plan) -> Bool {
-  every i, mooring in plan.moorings { i < checked.peaks.size and checked.peaks[i] <= mooring.limit }
+spec fn would_pass_long_check(trial: Trial, plan: Plan) -> Bool {
+  Outcome(plan, trial.built) returns studied
+    and long_check(plan, trial.built, studied) returns checked
+    and ranking.is_safe(checked.peaks, plan.moorings)
 }
 
 spec fn is_in_order(ranked: [Trial], goal: Goal) -> Bool {
@@ -314,9 +311,7 @@ pub fn Study.is_improved_by(self, trial: Trial) -> Bool {
 
 // The names of the moorings where the current is too fast.
 pub fn Study.exceeded_moorings(self, outcome: Outcome) -> List<Text> {
-  claim result.is_empty() == every i, mooring in @plan.moorings {
-    i < outcome.peaks.size and outcome.peaks[i] <= mooring.limit
-  }
+  claim result.is_empty() == ranking.is_safe(outcome.peaks, @plan.moorings)
 
   var names = List<Text>()
   for index, mooring in @plan.moorings {
