@@ -122,10 +122,19 @@ spec fn is_fallback(trial: Trial, plan: Plan, promised: Text?) -> Bool {
     and trial.built[0].name == name
 }
 
+// Each `returns _` makes this false, and not meaningless, where that call would panic or never end.
 spec fn would_pass_long_check(trial: Trial, plan: Plan) -> Bool {
-  Outcome(plan, trial.built) returns studied
+  Outcome(plan, trial.built) returns _
+    and Outcome(plan, trial.built) returns studied
+    and long_check(plan, trial.built, studied) returns _
     and long_check(plan, trial.built, studied) returns checked
     and ranking.is_safe(checked.peaks, plan.moorings)
+}
+
+// The long check only raises peaks, so a layout that would pass it is safe so far.
+proof fn is_safe_so_far(trial: Trial, plan: Plan) {
+  require trial.outcome.is_of(plan, trial.built), would_pass_long_check(trial, plan)
+  claim ranking.is_safe(trial.score.peaks, plan.moorings)
 }
 
 spec fn is_in_order(ranked: [Trial], goal: Goal) -> Bool {
@@ -257,6 +266,12 @@ spec fn has_same_layouts(after: [Trial], before: [Trial]) -> Bool {
 // The position of the promised culvert alone. It's to be built anyway, but like any other layout
 // it's never recommended if it's too fast for a mooring.
 fn fallback(plan: Plan, promised: Text?, ranked: [Trial]) -> Size? {
+  // Every layout has the promised culvert, so a layout of one culvert is that one alone.
+  proved require every trial in ranked { has_promised(trial.built, promised) }
+  claim if result is some(alone) {
+    alone < ranked.size and is_fallback(ranked[alone], plan, promised)
+  }
+
   if promised is none or not plan.frontages.is_empty() { return none }
   ranked.find_where(trial => trial.built.size == 1 and trial.score.keeps_limits(plan.moorings))
 }
@@ -292,6 +307,12 @@ fn Study.recommending(
     if recommended is some(best) and ranked[best].outcome.needs_long_check(plan) {
       ranked[best].give_long_check(plan)
     } else {
+      prove every trial in ranked {
+        if would_pass_long_check(trial, plan) { ranking.is_safe(trial.score.peaks, plan.moorings) }
+      } by {
+        is_safe_so_far(trial, plan)
+      }
+
       return Study { plan, promised, baseline, ranked, recommended }
     }
   }
