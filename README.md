@@ -1,11 +1,19 @@
 # dockflush
 
-Steps tides and a marker dye through a disused dock. It maps how long each corner takes to clear, and ranks possible culverts by improvement for their cost, or finds the cheapest that clear the water beside new homes in time.
+dockflush is a command for planners who are turning an old dock into a waterfront, and don't want stagnant water under the new windows. You draw the dock as a grid of depths, and give it the tides and the culverts that you might build. It dyes the dock's water, runs the tides, and maps how long each part takes to clear. Then it recommends the culverts that help most for their cost, without making the current too fast for moored boats.
+
+It's for comparing options, and hasn't been calibrated against a real dock. Read [the model's limits](#the-model-and-its-limits) before you rely on a result.
+
+## Running it
+
+From this folder, build the command and run it on the example:
 
     stet build -o out/dockflush
     out/dockflush example/old-dock.json
 
-The report begins with the ranking:
+The run takes about a minute on four cores, and prints nothing until it's done. It spends about 10 s trying each *layout*, which is a choice of culverts to build. The rest goes on [the long check](#the-long-check), which tries the best layout's moorings on a whole year of tides.
+
+The report begins with the ranking. These are the first three of its ten layouts:
 
     Recommended: Graving Dock, at a cost of 120,000. The average cell clears 9.1 h sooner.
     Days of tides tried at the moorings: 365 for this layout, 15 for lower ranks.
@@ -15,9 +23,46 @@ The report begins with the ranking:
        2  Pontoon Cut + Graving Dock  270,000     13.2 h      20,485.21  too fast at Houseboats
        3  East Quay + Graving Dock    540,000     16.6 h      32,607.05  within limits
 
-Then, with no new opening and with the recommended layout, it gives a map of clearing times, the slowest corners, the cells cut off from the sea, the peak current at each mooring, and the water and dye through each opening.
+"Sooner by" is how much sooner the average cell clears than with no new opening, and "Cost per hour" is the cost of each of those hours. The best value that keeps every mooring's limit is recommended.
 
-Peaks are rounded up, so still water may show as 0.001 m/s, except at a berth that could dry.
+### Reading a map
+
+Next comes a map of the dock with no new opening, and later one with the recommended layout. This is the example's first:
+
+    Each digit in a map is 12 h of clearing time: 0 is under 12 h, 1 is under 24 h, and so on.
+    ! not clear in 15 days   X cut off   _ dry   ~ sea   ^ island   . wall
+
+    == With no new opening ==
+
+       1       5        10        15        20        25        30
+     1 ~ . . . . . . . . . . . . . . . . . . . . . . . . . . . . . . .
+     2 ~ . . . 6 6 6 6 6 . . . . . . . . . . . . . . . . . . . . . . .
+     3 ~ . . . 5 6 6 6 6 . . . . . 6 6 6 6 . . . . . . X X X . . . . .
+     4 ~ . . . 5 6 6 6 6 . . . . . 6 6 6 6 . . . . . . X X X . . . . .
+     5 ~ . . . 5 5 6 6 6 . . . . . 6 6 6 6 . . . . . . X X X . . . . .
+     6 ~ . . . 5 5 6 6 6 . . . . . 6 6 6 6 . . . . . . X X X . . . . .
+     7 ~ . . . 5 5 5 5 5 . . . . . 6 5 5 5 . . . . . . X X X . . . . .
+     8 ~ . . . 5 5 5 5 5 . . . . . 5 5 5 5 . . . . . . . . . . . . . .
+     9 ~ . . . 5 4 5 5 5 . . . . . 5 5 4 4 . . . . . . . . . . . . . .
+    10 ~ . . . 4 4 4 5 5 4 4 4 4 4 4 4 4 5 5 5 5 5 5 5 5 5 5 6 6 . . .
+    11 ~ . . . 4 4 4 4 4 4 4 4 4 4 4 4 4 4 4 5 5 5 5 5 5 5 5 5 5 . . .
+    12 ~ . . . 4 4 4 3 3 3 3 3 3 3 3 3 3 3 ^ ^ ^ 5 5 5 5 5 5 5 5 . . .
+    13 ~ . . . 3 3 3 3 2 2 2 2 2 2 2 2 1 1 ^ ^ ^ 4 4 4 4 4 5 5 5 . . .
+    14 ~ 2 2 3 3 2 2 2 2 1 1 1 1 1 1 1 1 1 ^ ^ ^ 3 3 3 4 4 4 5 5 . . .
+    15 ~ 1 1 1 1 1 1 1 1 1 1 1 1 1 1 1 1 1 1 2 2 3 3 3 3 4 4 5 5 . . .
+    16 ~ . . . 1 1 1 1 1 1 1 1 1 1 1 1 1 1 2 2 2 3 3 3 3 4 5 5 5 . . .
+    17 ~ . . . 1 1 1 1 1 1 1 1 1 1 1 1 2 2 2 2 3 3 3 3 4 4 5 5 5 . . .
+    18 ~ . . . . . . . . . . . . . . . . . . . . . . . . . . . . . . .
+    19 ~ . . . . . . . . . . . . . . . . . . . . . . . . . . . . . . .
+    20 ~ ~ ~ ~ ~ ~ ~ ~ ~ ~ ~ ~ ~ ~ ~ ~ ~ ~ ~ ~ ~ ~ ~ ~ ~ ~ ~ ~ ~ ~ ~ ~
+
+Each symbol is a cell of your drawing, with rows numbered down the side and columns along the top. A digit says when the cell clears, which is when the dyed water in it falls below 37% and stays there. Here each digit is 12 hours, so the 1s by the entrance in row 15 clear in 12 to 24 hours, and the 6s at the ends of the arms take 72 to 84. The hours in a digit are the same for all the maps of one report, but can differ between reports.
+
+An `X` has no way to the sea, like the graving dock at the top right. A `!` has a way, but doesn't clear within the study's days. A `_` is dry, which means that it never has 10 cm of water.
+
+Under each map, the report lists the slowest corners, the cells that are cut off, the peak current at each mooring, and the water and dye through each *opening*, which is an entrance or a culvert. Peaks are rounded up, so still water may show as 0.001 m/s, except at a berth that could dry.
+
+### Options
 
 | Option | |
 |-|-|
@@ -35,11 +80,11 @@ A plan is one JSON file. Start from [example/old-dock.json](example/old-dock.jso
 | Key | |
 |-|-|
 | `cell_size_m` | The side of a square cell. |
-| `basin` | A string for each row, with spaces between cells: `#` for a wall, `~` for the sea, or a depth in metres below your datum (negative if above it). |
+| `basin` | A string for each row, with spaces between cells: `#` for a wall, `~` for the sea, or a depth in metres below your datum (negative if above it). The grid's edge is a wall, and cells that touch only at a corner aren't joined. |
 | `tide` | `constituents`, each with `amplitude_m`, `period_h` and an optional `phase_deg`, and an optional `mean_level_m` above the datum. Each adds amplitude × cos(360° × t / period − phase). The dye is released at t = 0. Release it at neaps, as the example does, to see the worst case. |
 | `culverts` | Optional. Each has a `name`, a whole `cost`, the water cells `from` and `to`, `width_m` and `height_m`. It runs straight and lies on the shallower bed, unless you give `length_m` or `floor_depth_m`. |
-| `islands` | Optional. Each has a `name`, and the corners `from` and `to` of a rectangle. They're in every layout. |
-| `moorings` | Optional. Each has a `name`, a place `at`, and `limit_m_s`. |
+| `islands` | Optional. Each has a `name`, and the corners `from` and `to` of a rectangle. It covers both dock and sea, so nothing can be moored there, and no culvert can end there. Islands are in every layout, and aren't ranked. |
+| `moorings` | Optional. Each has a `name`, a dock cell `at`, and `limit_m_s`. |
 | `frontages` | Optional. Each has a `name`, the corners `from` and `to` of a rectangle with some dock in it, and a target, `clear_within_h`. That's a whole number of hours, at least 1 and less than 24 × `days`. They may overlap. |
 | `model` | Optional: `days` to study (15), `mooring_days` for the long check (365), the share of dye that's `clear_below` (0.37), Manning's `roughness` (0.025), `dispersion_m2_s` (0.02), and the longest `step_s` (60). |
 
@@ -97,11 +142,21 @@ The promised culvert counts towards `--together`, and its cost is part of each l
 - With frontages, it doesn't matter that the dock already meets every target, since it won't stay as it is.
 - Without frontages, if no layout both improves the dock and keeps the limits, the promised culvert is recommended alone: "It's promised, and nothing more is worth building." **It still has to keep the moorings' limits, through the long check.** If it's too fast, nothing is recommended, and its verdict says where.
 
-## The model
+## The long check
 
-It solves the shallow water equations semi-implicitly on a staggered grid, with advection, bed friction, culvert losses, and wetting and drying. The example's 11 layouts take about 10 s on four cores, before the long check. A dock of 100 by 100 cells takes about 40 s for each simulated day of each layout, with a layout on each core. Strong dispersion in small cells is far slower, since the work of mixing grows with `dispersion_m2_s` over a cell's area.
+Every layout's moorings are tried on the study's own days, and on the fastest, highest and lowest tides of the year. Another tide can be worse, so a layout is recommended only after a long check: every tide of `mooring_days` (1 to 36500), or of `days` if that's longer. Its peaks become those that a study of that length gives.
 
-It's for comparing options, and hasn't been calibrated against a real dock. It has no wind, salinity layers or Coriolis force, and dye that reaches the sea never returns. It has these limits too:
+The check goes down the ranking, to each layout that improves the dock and keeps the limits so far, and stops at the first that passes. With frontages, a layout has to meet every target in place of improving the dock, and none is checked if the dock already meets them and nothing is promised. Without frontages, if none passes, a promised culvert alone is checked last. One that fails keeps its rank, and is shown as too fast, with its new peaks. A plan without moorings has no long check.
+
+**The limits aren't promised beyond the long check.** A later year may have a worse tide, and a lower rank that's "within limits" hasn't had the check.
+
+The check runs on one core, for one layout after another. With the defaults, it takes about 17 times as long as a layout's own study. That's about 50 s for each layout of the example that needs it. Lower `mooring_days` while you're drafting.
+
+## The model and its limits
+
+The program solves the shallow water equations semi-implicitly on a staggered grid, with advection, bed friction, culvert losses, and wetting and drying. The example's 11 layouts take about 10 s on four cores, before the long check. A dock of 100 by 100 cells takes about 40 s for each simulated day of each layout, with a layout on each core. Strong dispersion in small cells is far slower, since the work of mixing grows with `dispersion_m2_s` over a cell's area.
+
+The model hasn't been calibrated against a real dock. It has no wind, salinity layers or Coriolis force, and dye that reaches the sea never returns. It has these limits too:
 - Coarse cells smear both the dye and narrow jets, so leave a margin in the current limits, and rerun a close call with smaller cells.
 - Rerun a close call with a shorter `step_s` too. It can raise or lower a peak, and in a small dock one cell can make a saving of 0.1 h.
 - A culvert holds no water of its own, which flatters a long one.
@@ -115,17 +170,7 @@ The tide can rush over a berth that has dried. So once a mooring that the sea ca
 
 A cell is cut off if it has no way to the sea below the highest tide. That's the highest level that the sea really reaches in a year, or in `days` or `mooring_days` if either is longer. So `mooring_days` changes no saving, rank, clearing time or account while it's 365 or less, but a longer one may find a higher tide that opens a way.
 
-`days` can change the ranking: water that never clears counts as stale for the whole study, so a longer one favours opening a pond.
-
-## The long check
-
-Every layout's moorings are tried on the study's own days, and on the fastest, highest and lowest tides of the year. Another tide can be worse, so a layout is recommended only after a long check: every tide of `mooring_days` (1 to 36500), or of `days` if that's longer. Its peaks become those that a study of that length gives.
-
-The check goes down the ranking, to each layout that improves the dock and keeps the limits so far, and stops at the first that passes. With frontages, a layout has to meet every target in place of improving the dock, and none is checked if the dock already meets them and nothing is promised. Without frontages, if none passes, a promised culvert alone is checked last. One that fails keeps its rank, and is shown as too fast, with its new peaks. A plan without moorings has no long check.
-
-**The limits aren't promised beyond the long check.** A later year may have a worse tide, and a lower rank that's "within limits" hasn't had the check.
-
-The check runs on one core, for one layout after another. With the defaults, it takes about 17 times as long as a layout's own study. That's about 50 s for each layout of the example that needs it. Lower `mooring_days` while you're drafting.
+`days` can change the ranking: water that's cut off or never clears counts as stale for the whole study, so a longer one favours opening a pond.
 
 ## What's proved
 

@@ -26,6 +26,11 @@ expect_text out '30 for this layout, 15 for lower ranks.'
 expect_text out 'too fast at Houseboats'
 expect_text out 'Cut off from the sea: 15 cells'
 
+# The README's map.
+expect_text out 'Each digit in a map is 12 h of clearing time'
+expect_text out ' 3 ~ . . . 5 6 6 6 6 . . . . . 6 6 6 6 . . . . . . X X X . . . . .'
+expect_text out '14 ~ 2 2 3 3 2 2 2 2 1 1 1 1 1 1 1 1 1 ^ ^ ^ 3 3 3 4 4 4 5 5 . . .'
+
 # The README's worked example of a frontage.
 east_end='{"name": "East end", "from": {"row": 10, "column": 27}, "to": {"row": 17, "column": 29}, "clear_within_h": 60}'
 sed "s/\"cell_size_m\"/\"frontages\": [$east_end], &/" plan.json > frontages.json
