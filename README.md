@@ -174,54 +174,45 @@ A cell is cut off if it has no way to the sea below the highest tide. That's the
 
 ## What's proved
 
-These hold for every plan whose study finishes. They're about the figures that the program works out, and not about how well those match a real dock.
+These rules hold for every plan whose study finishes. They're about the figures that the program works out, and not about how well those match a real dock. Several rest on figures that are only tested, such as when each cell clears, and the next section lists those.
 
-Several rules rest on two things that are only tested:
-- **When each cell clears, and whether it counts as dry.** Savings and frontages are judged from those.
-- **The level of the highest tide.** It decides which ways are open, and so which cells are cut off.
-
-**The plan.** Each culvert, mooring and frontage is kept, where the plan puts it and with its own cost, limit or target. No part of an island is left as dock or sea. Decoding the JSON, reading the drawing and refusing bad plans are only tested.
-
-**Walls.** Water and dye move only along a layout's open ways, and the model has every one of those. A way joins two water cells that share a side, or the ends of one of that layout's culverts. It's open if both beds are below the highest tide, and a culvert also needs its floor below that tide and its roof above both beds.
-
-**The accounts.**
+For each layout:
+- Each culvert, mooring and frontage is kept, where the plan puts it and with its own cost, limit or target. No part of an island is left as dock or sea.
+- Water and dye move only along the layout's open ways, and the model has every one of those. A way joins two water cells that share a side, or the ends of one of that layout's culverts. It's open if both beds are below the highest tide, and a culvert also needs its floor below that tide and its roof above both beds.
 - Each cell holds exactly the water and dye that it began with, plus what came in, less what went out. No dock cell holds less than nothing, or more dye than water.
 - Each culvert, and each side between the sea and the dock, is counted under exactly one opening. The openings' totals come from that layout's own run, and account for all that the dock gains or loses.
-- Only tested: that the accounts cover the whole run from the dye's release, how much moves in each step, and which sides are grouped as one entrance.
+- The cut-off list has exactly the dock cells that no chain of open ways joins to the sea. A listed cell never counts as cleared, and adds nothing to the time that the layout saves.
+- Ground that dries out stale waits for the dock cells joined to it, and for what they wait for, and no longer. It never waits across the sea or a dry cell.
+- The long check changes only the layout's peaks, and a peak that was over its limit stays over.
 
-**Cut-off cells.** A layout's list has exactly the dock cells that no chain of its open ways joins to the sea. A listed cell never counts as cleared, and adds nothing to the time that the layout saves.
-
-**Ground that dries out stale** waits for the dock cells joined to it, and for what they wait for, and no longer. It never waits across the sea or a dry cell. Which cells were wet, and when each was last stale, are only tested.
-
-**Moorings.**
-- In the recommended layout, the computed current in each mooring's cell is within its limit at every step. That covers the study, the long check, and the day around each of the year's harshest tides.
-- The long check changes only a layout's peaks, and a peak that was over its limit stays over.
-- Only tested: finding the harshest tides, working out a cell's current, and which other layouts get the long check. It's also only tested that a reported peak isn't too high, and that the long check's peaks equal those of a study that long.
-
-**The ranking.** The rules from here on speak only of the layouts that are ranked.
+For the ranking, and the choice among the layouts in it:
 - The ranking has exactly the choices of 1 to `--together` culverts. With `--promised`, it has exactly those that include that culvert.
 - Each layout has the cost and the simulated results of the culverts that it names. Its saving is the sum of its cells' savings against the dock with no new opening. So `--promised` changes no layout's cost, clearing times, saving, cut-off list or accounts.
-
-**Without frontages.** A layout *improves* the dock if its saving averages at least 0.1 h over the cells that aren't dry today.
-- Layouts are in order of value, which is saving for their cost. The cheaper comes first in a tie.
-- Of the layouts that improve the dock and would pass the long check, the best value is recommended. Any that improves it at better value has a peak over a mooring's limit.
-- If there's no such layout, a promised culvert is recommended alone, so long as it passes the long check. Otherwise nothing is.
-
-**With frontages.**
+- In the recommended layout, the computed current in each mooring's cell is within its limit at every step. That covers the study, the long check, and the day around each of the year's harshest tides.
+- Without frontages, layouts are in order of value, which is saving for their cost. The cheaper comes first in a tie. A layout *improves* the dock if its saving averages at least 0.1 h over the cells that aren't dry today. Of the layouts that improve the dock and would pass the long check, the best value is recommended, and any that improves it at better value has a peak over a mooring's limit. If there's no such layout, a promised culvert is recommended alone, so long as it passes the long check. Otherwise nothing is.
+- With frontages, layouts are in order of hours over, then cost, then saving. A layout's hours over are 0 exactly when it meets every target. If the dock already meets every target and no culvert is promised, nothing is recommended. Otherwise, of the layouts that meet every target and would pass the long check, the cheapest is recommended.
 - In the recommended layout, every dock cell of every frontage clears within its target or is dry. So none of those cells is cut off, unless it's dry.
-- If the dock already meets every target and no culvert is promised, nothing is recommended.
-- Otherwise, of the layouts that meet every target and would pass the long check, the cheapest is recommended.
-- Layouts are in order of hours over, then cost, then saving. A layout's hours over are 0 exactly when it meets every target.
-- Only tested: the hours over of a layout that misses, which cell is shown as slowest, and that frontages change no clearing time, saving, cut-off list or account.
 
-## What else is only tested
+## What's only tested
 
-- That a study finishes, and doesn't diverge.
-- The hydraulics, against still water, the tidal prism, a seiche, a standing tide, Manning's formula and a culvert's head loss.
-- That no culvert passes more than critical flow, and that a sluice has no false peak.
-- The peak at a berth that dries, against a step of one second.
-- The water that a run starts with, against a dock that has been through the highest tides.
-- Carrying the dye, against a plain model.
-- The command line, with refusing a promise of an unknown culvert, and all that's printed: the text, the maps and the JSON. The proofs stop at the study that these are printed from.
+The proved rules take these figures as given, so a mistake in one could still change a recommendation:
+- Tests check when each cell was last stale, and whether it counts as dry. Savings, frontages and the wait of dried ground are judged from those.
+- They check the level of the highest tide. It decides which ways are open, and so which cells are cut off.
+- They check how the year's harshest tides are found, and how a cell's current is worked out.
+- They check how much moves in each step. The hydraulics are compared with still water, the tidal prism, a seiche, a standing tide, Manning's formula and a culvert's head loss, and the carrying of the dye with a plain model.
+
+The rest is only tested too:
+- The plan's JSON and its drawing are read correctly, and bad plans are refused, as is a promise of an unknown culvert.
+- A study finishes, and doesn't diverge.
+- A run starts with the water that the highest tides would have left in the dock.
+- No culvert passes more than critical flow, and a sluice has no false peak. The peak at a berth that dries is close to what a step of one second gives.
+- A reported peak isn't too high. The long check goes to the right layouts besides the recommended one, and its peaks equal those of a study that long.
+- The accounts cover the whole run from the dye's release, and the right sides are grouped as one entrance.
+- A layout that misses a target has the right hours over, and the right cell is shown as slowest. Frontages change no clearing time, saving, cut-off list or account.
+- The command line works as described, and the text, the maps and the JSON show the study's results. The proofs stop at the study that these are printed from.
 
 Indexes, overflow and the ranges of a plan's numbers are checked at run time.
+
+## Working on it
+
+`stet prove` checks the proofs, and `stet test --scripts` runs the tests. Each module's tests are beside it in src/. Those in src/main.tests and src/command/ run the whole command on a plan in test/plans/, and many compare its output with a file in test/reports/ that's named for the plan and the options. [NOTES.md](NOTES.md) has the rules that must always hold, and the smaller ones that this page leaves out.
