@@ -144,7 +144,7 @@ The promised culvert counts towards `--together`, and its cost is part of each l
 
 ## The long check
 
-Every layout's moorings are tried on the study's own days, and on the fastest, highest and lowest tides of the year. Another tide can be worse, so a layout is recommended only after a long check: every tide of `mooring_days` (1 to 36500), or of `days` if that's longer. Its peaks become those that a study of that length gives.
+Every layout's moorings are tried on the study's own days, and on the day around each of the fastest, highest and lowest tides of the year after the release. Another tide can be worse, so a layout is recommended only after a long check: every tide of `mooring_days` (1 to 36500), or of `days` if that's longer. Its peaks become those that a study of that length gives.
 
 The check goes down the ranking, to each layout that improves the dock and keeps the limits so far, and stops at the first that passes. With frontages, a layout has to meet every target in place of improving the dock, and none is checked if the dock already meets them and nothing is promised. Without frontages, if none passes, a promised culvert alone is checked last. One that fails keeps its rank, and is shown as too fast, with its new peaks. A plan without moorings has no long check.
 

@@ -95,7 +95,7 @@ fn is_open(link: Link, basin: Basin, highest_tide: F64) -> Bool {
     and link.height > 0.0
 }
 
-// The rules about ways, as NOTES.md words them. They call none of the code above, so that a slip
+// The rules about ways, as README.md words them. They call none of the code above, so that a slip
 // there can't change them too.
 
 // Whether two cells are next to each other in a row or in a column.
