@@ -56,7 +56,7 @@ Next comes a map of the dock with no new opening, and later one with the recomme
     19 ~ . . . . . . . . . . . . . . . . . . . . . . . . . . . . . . .
     20 ~ ~ ~ ~ ~ ~ ~ ~ ~ ~ ~ ~ ~ ~ ~ ~ ~ ~ ~ ~ ~ ~ ~ ~ ~ ~ ~ ~ ~ ~ ~ ~
 
-Each symbol is a cell of your drawing, with rows numbered down the side and columns along the top. A digit says when the cell clears, which is when the dyed water in it falls below 37% and stays there. Here each digit is 12 hours, so the 1s by the entrance in row 15 clear in 12 to 24 hours, and the 6s at the ends of the arms take 72 to 84. The hours in a digit are the same for all the maps of one report, but can differ between reports.
+Each symbol is a cell of your drawing, with rows numbered down the side and columns along the top. A digit says when the cell clears, which is when the dyed water in it falls below `clear_below`, 37% by default, and stays there. Here each digit is 12 hours, so the 1s by the entrance in row 15 clear in 12 to 24 hours, and the 6s at the ends of the arms take 72 to 84. The hours in a digit are the same for all the maps of one report, but can differ between reports.
 
 An `X` has no way to the sea, like the graving dock at the top right. A `!` has a way, but doesn't clear within the study's days. A `_` is dry, which means that it never has 10 cm of water.
 
